@@ -1,0 +1,3 @@
+# Search Experiment Traffic Calendar
+
+An HTTP service that books buckets of search users for ranking experiments.

@@ -12,7 +12,17 @@ data Part is Json { name: Text }
 // Starts the server, and waits until it says that it's ready.
 fn start() -> exec.Child {
   program = settings.program("PROGRAM") else panic("PROGRAM isn't set")
-  options = exec.Start { output: :pipe, error: :inherit, overrides: exec.any_environment() }
+  admin: List<exec.EnvVar> = [
+    exec.EnvVar { name: "ADMIN_NAME", value: "ann" },
+    exec.EnvVar { name: "ADMIN_PASSWORD", value: "a long password" },
+  ]
+  options = exec.Start {
+    settings: admin,
+    output: :pipe,
+    error: :inherit,
+    overrides: exec.any_environment(),
+  }
+
   :started(server) = exec.start(program, options) else panic("the server didn't start")
   if Exec.stream(server, :output)?.next() is none { panic("the server didn't start") }
   server
@@ -22,7 +32,7 @@ fn main() {
   url = settings.url("URL") else panic("URL isn't set")
   var api = web.Client { site: web.site(url) }, server = start()
   login = Login { name: "ann", password: "a long password" }
-  token = api.post_json<Joined>("/join", json.encode(login)).token
+  token = api.post_json<Joined>("/login", json.encode(login)).token
   api.auth = web.bearer_from_secret(copy token, url)
   _ = api.post_json<Part>("/parts", json.encode(Part { name: "spelling" }))
 

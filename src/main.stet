@@ -13,10 +13,12 @@ import ./access { Role }
 import ./accounts
 import ./parts
 import ./state { database }
+import ./traffic
 
 fn add_routes(edit router: http.Router<Text>) {
   accounts.add_routes(edit router)
   parts.add_routes(edit router)
+  traffic.add_routes(edit router)
   router.health("/healthz", () => true)
 }
 

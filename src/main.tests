@@ -1,5 +1,5 @@
 // These tests run the real server on a simulated network, disk and clock.
-import server/scenarios { anonymous, as_user, kill, start }
+import server/scenarios { TestClient, anonymous, as_user, kill, start }
 import ./team { hire, log_in }
 
 with scenarios
@@ -36,5 +36,51 @@ test "a part has one spelling, is registered once, and survives a crash" {
     start([])
     expect rita.post("/parts", `{"name":"spelling"}`).status() == 200
     expect rita.get("/parts").body == `{"parts":["spelling"]}`
+  })
+}
+
+fn forecast_week(by: TestClient, week: Str, searches: Int) -> Int {
+  by.patch("/forecast", "\{\"weeks\":[\{\"week\":\"{week}\",\"searches\":{searches}}]}").status()
+}
+
+test "a reviewer forecasts whole weeks, up to the horizon" {
+  with_server(() => {
+    rita = hire("rita", "reviewer")
+    expect forecast_week(hire("ann", "engineer"), "2027-03-08", 5) == 403
+    expect forecast_week(rita, "2027-03-08", -1) == 400
+    for week in ["2027-03-09", "2027-02-22", "2030-03-04", "9999-12-27"] {
+      expect forecast_week(rita, week, 5) == 400
+    }
+
+    expect forecast_week(rita, "2030-02-25", 7) == 200
+    expect forecast_week(rita, "2027-03-01", 5) == 200
+    expect forecast_week(rita, "2027-03-01", 6) == 200
+    expect rita.get("/forecast").json_at("weeks")
+      == `[{"week":"2027-03-01","searches":6},{"week":"2030-02-25","searches":7}]`
+  })
+}
+
+test "a forecast with a repeated or a past week saves none of its weeks" {
+  with_server(() => {
+    rita = hire("rita", "reviewer")
+    for body in [
+      `{"weeks":[{"week":"2027-03-08","searches":1},{"week":"2027-03-08","searches":2}]}`,
+      `{"weeks":[{"week":"2027-03-08","searches":1},{"week":"2027-02-22","searches":2}]}`,
+    ] {
+      expect rita.patch("/forecast", body).status() == 400
+    }
+
+    expect rita.get("/forecast").int_at("weeks.size") == 0
+  })
+}
+
+test "an admin sets an even number of buckets, and their rest" {
+  with_server(() => {
+    (root, rita) = (log_in("root"), hire("rita", "reviewer"))
+    expect rita.get("/settings").body == `{"buckets":1000,"rest_weeks":2}`
+    expect rita.put("/settings", `{"buckets":8,"rest_weeks":1}`).status() == 403
+    expect root.put("/settings", `{"buckets":7,"rest_weeks":1}`).status() == 400
+    expect root.put("/settings", `{"buckets":8,"rest_weeks":1}`).status() == 200
+    expect rita.get("/settings").body == `{"buckets":8,"rest_weeks":1}`
   })
 }

@@ -1,0 +1,62 @@
+// The routes for the traffic that there is to book: its forecast, its buckets and their rest.
+import error
+import json { Json }
+import server/http { Request, Response }
+import server/verbs { Verbs }
+import ./access { Admin, Engineer, Reviewer }
+import ./booking { Searches }
+import ./state { database, Settings, State }
+import ./weeks { Monday, Week }
+
+pub fn add_routes(edit router: http.Router<Text>) {
+  router.read("GET /settings", show_settings)
+
+  // allow(mass-assignment): an admin is meant to set every setting.
+  router.write("PUT /settings", set_settings)
+  router.read("GET /forecast", show_forecast)
+  router.write("PATCH /forecast", revise_forecast)
+}
+
+fn show_settings(_: Engineer) -> Settings { database.state().settings }
+
+fn set_settings(admin: Admin, request: Request, new: Settings) -> Response {
+  database.write(request, admin, (state, _) => {
+    state.settings = new
+    http.json_of(200, new)
+  })
+}
+
+data WeekForecast { week: Monday, searches: Searches }
+data ForecastBody is Json { weeks: List<WeekForecast> }
+
+fn forecast_from(state: State, first: Week) -> ForecastBody {
+  rows = state.forecast.all().from(first).to_list()
+  ForecastBody {
+    weeks: rows.map(((week, searches)) => WeekForecast { week: weeks.monday(week), searches }),
+  }
+}
+
+fn show_forecast(_: Engineer, request: Request) -> ForecastBody {
+  this_week = weeks.at(Clock.now())
+  database.read(request, state => forecast_from(state, this_week))
+}
+
+// Sets the weeks that are sent, and keeps the others.
+fn revise_forecast(reviewer: Reviewer, request: Request, revised: ForecastBody) -> Response {
+  distinct_weeks = Set.of(revised.weeks.map(entry => weeks.containing(entry.week)))
+  error.check(distinct_weeks.size == revised.weeks.size, "a week is given twice")
+
+  database.write(request, reviewer.caller, (state, tx) => {
+    this_week = weeks.at(tx.now)
+    for entry in revised.weeks {
+      week = weeks.containing(entry.week)
+      error.check(
+        this_week <= week <= this_week + weeks.horizon,
+        "only this week and the next {weeks.horizon} can be forecast",
+      )
+      state.forecast.put(week, entry.searches)
+    }
+
+    http.json_of(200, forecast_from(state, this_week))
+  })
+}

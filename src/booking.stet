@@ -1,4 +1,8 @@
-// What an experiment reserves.
+// What an experiment reserves, and when two reservations can both stand.
+//
+// Buckets are booked as twins: 0 with 1, 2 with 3, and so on. One twin is treated and the other is
+// its comparison, so a booking only stores its treatment group and one set of dates.
+import ./weeks { Week }
 
 // The name of a part of the ranking. It has one spelling, so equal parts have equal names.
 pub type Part = Text
@@ -12,3 +16,139 @@ pub type BucketCount = Int
 
 pub type Searches = Int where 0 <= it <= 1_000_000_000_000
 pub type RestWeeks = Int where 0 <= it <= 52
+pub type RunWeeks = Int where 1 <= it <= weeks.horizon
+
+pub type Bucket = Int where 0 <= it < max_buckets
+
+pub fn twin(bucket: Bucket) -> Bucket {
+  if bucket % 2 == 0 { bucket + 1 } else { bucket - 1 }
+}
+
+// Buckets in rising order, of which no two are twins.
+pub type Group = List<Bucket>
+  where it.size >= 1 and every i in 1..it.size { it[i - 1] / 2 < it[i] / 2 }
+
+pub data Booking {
+  parts: List<Part>,
+  treatment: Group,
+  start: Week,
+  weeks: RunWeeks,
+  rest_weeks: RestWeeks,
+}
+
+pub fn Booking.comparison(self) -> List<Bucket> {
+  claim result == twins(@treatment) and result.size == @treatment.size
+  claim every bucket in result { not @treatment.has(bucket) }
+  claim every i in 1..result.size {
+    result[i - 1] < result[i] and @treatment[i - 1] < @treatment[i]
+  }
+
+  @treatment.map(bucket => twin(bucket))
+}
+
+// The first week in which it no longer runs.
+pub fn Booking.end(self) -> Week { @start + @weeks }
+
+// The first week in which it no longer rests.
+pub fn Booking.rest_end(self) -> Week { @end() + @rest_weeks }
+
+// Whether there's a week in which each of the two runs or rests.
+pub fn Booking.overlaps(self, other: Booking) -> Bool {
+  claim result == any week: Week { holds(self, week) and holds(other, week) }
+
+  spec first = max(@start, other.start)
+  overlaps = @start < other.rest_end() and other.start < @rest_end()
+  prove if overlaps { holds(self, first) and holds(other, first) }
+  overlaps
+}
+
+pub fn Booking.alters_any(self, parts: [Part]) -> Bool { @parts.any(part => parts.has(part)) }
+
+// Whether both can be on the calendar. This judges the planner's choices, so it shares none of the
+// planner's reasoning about buckets.
+pub fn are_compatible(a: Booking, b: Booking) -> Bool {
+  claim result
+    == if not a.overlaps(b) {
+      true
+    } else if any part in a.parts { b.parts.has(part) } {
+      share_no_bucket(a, b)
+    } else {
+      touch_equally(a, b)
+    }
+
+  if not a.overlaps(b) { return true }
+  (alike, opposite) = count_shared(a.treatment, b.treatment)
+  proof none_in_both(a.treatment, b.treatment)
+  proof none_in_both(a.treatment, twins(b.treatment))
+  proof none_in_both(twins(a.treatment), b.treatment)
+  proof none_in_both(twins(a.treatment), twins(b.treatment))
+  if a.alters_any(b.parts) { alike == 0 and opposite == 0 } else { alike == opposite }
+}
+
+// Returns how many of `ours` are among `theirs`, and how many have their twin there.
+fn count_shared(ours: [Bucket], theirs: [Bucket]) -> (Int, Int) {
+  claim result.0 == in_both(ours, theirs) and result.0 == in_both(twins(ours), twins(theirs))
+  claim result.1 == in_both(twins(ours), theirs) and result.1 == in_both(ours, twins(theirs))
+
+  var is_theirs = [false; max_buckets]
+  for done, bucket in theirs {
+    invariant every b in 0..max_buckets { is_theirs[b] == theirs[..done].has(b) }
+
+    is_theirs[bucket] = true
+  }
+
+  proof twins_mirror(ours, theirs)
+  proof count_same(ours, bucket => is_theirs[bucket], bucket => theirs.has(bucket))
+  proof count_same(ours, bucket => is_theirs[twin(bucket)], bucket => theirs.has(twin(bucket)))
+  (ours.count(bucket => is_theirs[bucket]), ours.count(bucket => is_theirs[twin(bucket)]))
+}
+
+// The terms that the claims above are written in.
+
+spec fn holds(booking: Booking, week: Week) -> Bool {
+  booking.start <= week < booking.start + booking.weeks + booking.rest_weeks
+}
+
+spec fn twins(group: [Bucket]) -> [Bucket] { group.map(bucket => twin(bucket)) }
+
+spec fn in_both(ours: [Bucket], theirs: [Bucket]) -> Int {
+  ours.count(bucket => theirs.has(bucket))
+}
+
+spec fn are_apart(ours: [Bucket], theirs: [Bucket]) -> Bool {
+  every bucket in ours { not theirs.has(bucket) }
+}
+
+spec fn share_no_bucket(a: Booking, b: Booking) -> Bool {
+  are_apart(a.treatment, b.treatment)
+    and are_apart(a.treatment, twins(b.treatment))
+    and are_apart(twins(a.treatment), b.treatment)
+    and are_apart(twins(a.treatment), twins(b.treatment))
+}
+
+// Each group of one has the same number of buckets in each group of the other.
+spec fn touch_equally(a: Booking, b: Booking) -> Bool {
+  both_treated = in_both(a.treatment, b.treatment)
+  in_both(a.treatment, twins(b.treatment)) == both_treated
+    and in_both(twins(a.treatment), b.treatment) == both_treated
+    and in_both(twins(a.treatment), twins(b.treatment)) == both_treated
+}
+
+proof fn none_in_both(ours: [Bucket], theirs: [Bucket]) {
+  claim (in_both(ours, theirs) == 0) == are_apart(ours, theirs)
+}
+
+proof fn twins_mirror(ours: [Bucket], theirs: [Bucket]) {
+  claim in_both(twins(ours), twins(theirs)) == in_both(ours, theirs)
+  claim in_both(twins(ours), theirs) == ours.count(bucket => theirs.has(twin(bucket)))
+  claim in_both(ours, twins(theirs)) == in_both(twins(ours), theirs)
+
+  if ours.last() is some(last) {
+    rest = ours[..ours.size - 1]
+    twins_mirror(rest, theirs)
+    prove ours == rest + [last]
+    prove twins(ours) == twins(rest) + [twin(last)]
+    prove twins(theirs).has(last) == theirs.has(twin(last))
+    prove twins(theirs).has(twin(last)) == theirs.has(last)
+  }
+}

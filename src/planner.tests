@@ -1,0 +1,113 @@
+import ./samples { needing, steady, supply_of }
+
+// The start, the weeks and the size of each group.
+fn shape(found: Booking?) -> (Int, Int, Int)? {
+  booked = try found
+  (booked.start, Int(booked.weeks), Int(booked.treatment.size))
+}
+
+test "it takes just enough buckets, and more weeks only when it has to" {
+  expect shape(plan(needing("links", 300), 1, steady(9), [])) == (1, 1, 3)
+  expect shape(plan(needing("links", 301), 1, steady(9), [])) == (1, 1, 4)
+  expect shape(plan(needing("links", 1_001), 1, steady(9), [])) == (1, 2, 6)
+}
+
+test "limits trade the audience against the length" {
+  needs = needing("links", 900)
+  expect shape(plan(Needs { ..needs, max_buckets: 2 }, 1, steady(9), [])) == (1, 5, 2)
+  expect shape(plan(Needs { ..needs, min_weeks: 3 }, 1, steady(9), [])) == (1, 3, 3)
+  expect plan(Needs { ..needs, max_buckets: 2, max_weeks: 4 }, 1, steady(9), []) is none
+}
+
+test "it follows the forecast, and never books a week without one" {
+  expect shape(plan(needing("links", 500), 1, supply_of([0, 0, 10_000]), [])) == (3, 1, 1)
+  expect plan(needing("links", 1), 1, steady(0), []) is none
+  expect plan(needing("links", 1), 400_000, steady(9), []) is none
+
+  var with_gap = steady(4)
+  _ = with_gap.forecast.swap_remove(2)
+  expect shape(plan(needing("links", 2_000), 1, with_gap, [])) == (3, 2, 10)
+}
+
+test "the same part waits out the rest, and another part overlaps at once" {
+  first = plan(needing("links", 1_000), 1, steady(9), []) else panic("it fits")
+  expect shape(plan(needing("links", 100), 1, steady(9), [first])) == (4, 1, 1)
+  expect shape(plan(needing("spelling", 1_000), 1, steady(9), [first])) == (1, 1, 10)
+}
+
+test "a booking goes ahead of another only if its own rest fits too" {
+  (later_start, expected) = each((4, 1), (3, 6))
+  later = plan(needing("links", 1_000), later_start, steady(9), []) else panic("it fits")
+  expect shape(plan(needing("links", 100), 1, steady(9), [later])) == (expected, 1, 1)
+}
+
+// Tries every end, size and length in order of preference. It shares only Room with the planner.
+fn slow_plan(
+  needs: Needs,
+  earliest: Week,
+  traffic: [Searches],
+  others: [Booking],
+) -> (Int, Int, Int)? {
+  for end in 2..=traffic.size + 1 {
+    for size in 1..=needs.max_buckets {
+      for length in needs.min_weeks..=needs.max_weeks {
+        start = end - length
+        if start < earliest { continue }
+        if size * traffic[start - 1..end - 1].sum() / 20 < needs.searches { continue }
+
+        dates = Booking {
+          parts: [],
+          treatment: [0],
+          start,
+          weeks: length,
+          rest_weeks: needs.rest_weeks,
+        }
+
+        var room = Room(20, needs.parts)
+        for other in others {
+          if other.overlaps(dates) { room.add(other) }
+        }
+
+        if room.size_for(size) == size { return (start, length, size) }
+      }
+    }
+  }
+
+  none
+}
+
+type Few = Int where 0 <= it <= 3
+type Several = Int where 1 <= it <= 12
+
+data Wish {
+  parts: (Few, Few),
+  hundreds: Several,
+  cap: Several,
+  weeks: (Few, Few),
+  rest: Few,
+  wait: Few,
+}
+
+test "each plan is the best that a slow search finds, and suits every other" (
+  wishes: [Wish; 12],
+  levels: [Few; 10],
+) {
+  traffic: List<Searches> = levels.map(level => (3 - level) * 900)
+  var calendar = List<Booking>()
+  for wish in wishes {
+    needs = Needs {
+      parts: ["part-{wish.parts.0}", "part-{wish.parts.1}"],
+      searches: wish.hundreds * 100,
+      min_weeks: 1 + wish.weeks.0,
+      max_weeks: 1 + wish.weeks.0 + wish.weeks.1,
+      max_buckets: 13 - wish.cap,
+      rest_weeks: wish.rest,
+    }
+
+    found = plan(needs, 1 + wish.wait, supply_of(traffic), calendar)
+    expect shape(found) == slow_plan(needs, 1 + wish.wait, traffic, calendar)
+    new = found else continue
+    expect calendar.all(other => booking.are_compatible(new, other))
+    calendar.push(new)
+  }
+}

@@ -2,6 +2,7 @@
 //
 // Buckets are booked as twins: 0 with 1, 2 with 3, and so on. One twin is treated and the other is
 // its comparison, so a booking only stores its treatment group and one set of dates.
+import json { Json }
 import ./weeks { Week }
 
 // The name of a part of the ranking. It has one spelling, so equal parts have equal names.
@@ -51,6 +52,15 @@ pub fn Booking.end(self) -> Week { @start + @weeks }
 
 // The first week in which it no longer rests.
 pub fn Booking.rest_end(self) -> Week { @end() + @rest_weeks }
+
+pub type Phase = booked | running | resting | finished
+pub Phase is Json
+
+pub fn Booking.phase(self, week: Week) -> Phase {
+  if week < @start { return :booked }
+  if week < @end() { return :running }
+  if week < @rest_end() { :resting } else { :finished }
+}
 
 // Whether there's a week in which each of the two runs or rests.
 pub fn Booking.overlaps(self, other: Booking) -> Bool {

@@ -11,6 +11,7 @@ import server/members
 import server/saved_state
 import ./access { Role }
 import ./accounts
+import ./experiments
 import ./parts
 import ./state { database }
 import ./traffic
@@ -19,6 +20,7 @@ fn add_routes(edit router: http.Router<Text>) {
   accounts.add_routes(edit router)
   parts.add_routes(edit router)
   traffic.add_routes(edit router)
+  experiments.add_routes(edit router)
   router.health("/healthz", () => true)
 }
 

@@ -1,10 +1,18 @@
 // These tests run the real server on a simulated network, disk and clock.
+import tasks
 import server/scenarios { TestClient, anonymous, as_user, kill, start }
-import ./team { hire, log_in }
+import ./team { book, hire, log_in, path_of }
 
 with scenarios
 
 fn with_server(scene: fn()) { scenarios.run(main, settings: team.admin_settings, scene) }
+
+fn with_calendar(scene: fn()) {
+  with_server(() => {
+    team.open_calendar()
+    scene()
+  })
+}
 
 test "only an admin lets someone in, and can shut them out again" {
   with_server(() => {
@@ -82,5 +90,64 @@ test "an admin sets an even number of buckets, and their rest" {
     expect root.put("/settings", `{"buckets":7,"rest_weeks":1}`).status() == 400
     expect root.put("/settings", `{"buckets":8,"rest_weeks":1}`).status() == 200
     expect rita.get("/settings").body == `{"buckets":8,"rest_weeks":1}`
+  })
+}
+
+test "a booking has two equal groups for whole weeks, and then the buckets are fixed" {
+  with_calendar(() => {
+    ann = hire("ann", "engineer")
+    booked = book(ann, "links", 450)
+    expect booked.status() == 201 and booked.text_at("phase") == "booked"
+    expect booked.json_at("booking")
+      == `{"starts_on":"2027-03-08","ends_on":"2027-03-21","rests_through":"2027-03-28","weeks":2,`
+        + `"expected_searches":600,"treatment":[0,2,4],"comparison":[1,3,5]}`
+
+    root = log_in("root")
+    expect root.put("/settings", `{"buckets":10,"rest_weeks":1}`).status() == 409
+    expect root.put("/settings", `{"buckets":8,"rest_weeks":0}`).status() == 200
+    expect ann.get(path_of(booked)).body == booked.body
+
+    // A new forecast shows that it will fall short, and doesn't move it.
+    expect forecast_week(root, "2027-03-15", 0) == 200
+    expect ann.get(path_of(booked)).body == booked.body.replace(":600", ":300")
+  })
+}
+
+test "a proposal that can't be booked is told why" {
+  with_calendar(() => {
+    ann = hire("ann", "engineer")
+    expect book(ann, "speling", 1).text_at("error") == "unknown_part"
+    expect book(ann, "links", 0).status() == 400
+    expect book(ann, "links", 4_801).text_at("error") == "no_room"
+    for (fields, status) in [
+      (`"parts":[]`, 400),
+      (`"parts":["links"],"min_weeks":3,"max_weeks":2`, 400),
+      (`"parts":["links"],"not_before":"2027-03-10"`, 400),
+      (`"parts":["links"],"not_before":"9999-12-27"`, 409),
+      (`"parts":["links"],"max_buckets":1,"max_weeks":1`, 409),
+    ] {
+      expect ann.post("/experiments", `{"name":"a","searches":200,` + fields + "}").status()
+        == status
+    }
+  })
+}
+
+test "a booking starts no sooner than asked, and never before next Monday" {
+  with_calendar(() => {
+    ann = hire("ann", "engineer")
+    for (asked, given) in [("2027-04-05", "2027-04-05"), ("2020-01-06", "2027-03-08")] {
+      body = `{"name":"a","parts":["links"],"searches":1,"not_before":"` + asked + `"}`
+      expect ann.post("/experiments", body).text_at("booking.starts_on") == given
+    }
+  })
+}
+
+test "engineers who book one part at the same time get it in turn" {
+  with_calendar(() => {
+    engineers = ["ann", "bo", "cy"].map(name => hire(name, "engineer"))
+    replies = simulate(only: [], () => tasks.map_index(3, i => book(engineers[i], "links", 400)))
+    starts = replies.map(reply => reply.text_at("booking.starts_on"))
+    expect starts.sorted() == ["2027-03-08", "2027-03-22", "2027-04-05"]
+    expect book(engineers[0], "spelling", 400).text_at("booking.starts_on") == "2027-03-08"
   })
 }

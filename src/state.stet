@@ -3,19 +3,35 @@ import json { Json }
 import server/saved_state { Tx }
 import server/store
 import ./access
-import ./booking { BucketCount, RestWeeks, Searches }
+import ./booking { Booking, BucketCount, RestWeeks, Searches }
+import ./planner { Needs, Supply }
 import ./weeks { Week }
 
 const max_parts = 10_000
+const max_unfinished = 2_000
 
 pub data PartRecord { added_by: Text }
 
 pub data Settings { buckets: BucketCount, rest_weeks: RestWeeks }
 pub Settings is Json
 
+pub type Name = Text
+  where not it.is_blank() and it.size <= 200, "must be 1 to 200 bytes, and not blank"
+
+pub data Experiment { name: Name, owner: Text, needs: Needs, booking: Booking }
+
+pub data ExperimentIndexes { rest_end: store.Index<Week> }
+
+pub ExperimentIndexes is store.Indexes<Text, Experiment> {
+  fn add_keys(edit self, _id: Text, experiment: Experiment) {
+    @rest_end.add(experiment.booking.rest_end())
+  }
+}
+
 pub type State {
   pub settings: Settings = Settings { buckets: 1_000, rest_weeks: 2 },
   pub parts: store.Table<Text, PartRecord> = store.Table(),
+  pub experiments: store.Table<Text, Experiment, store.InMemory, ExperimentIndexes> = store.Table(),
 
   // The searches that are expected in each week, from all of the buckets together.
   pub forecast: store.Table<Week, Searches> = store.Table(),
@@ -25,13 +41,26 @@ pub State is store.Tables
 
 pub const database = saved_state.Database<State>.new()
 
+// The experiments that run or rest in `week` or later, with their ids.
+pub fn State.holding_from(self, week: Week) -> List<(Text, Experiment)> {
+  @experiments.all_by(it => it.rest_end).after(week).to_list()
+}
+
+// The traffic that can still be booked.
+pub fn State.supply(self, this_week: Week) -> Supply {
+  Supply {
+    buckets: @settings.buckets,
+    forecast: Map.of_pairs(@forecast.all().after(this_week).to_list()),
+  }
+}
+
 pub State is saved_state.Stored {
   keeps_members = true
 
   // This runs after every change, whichever route made it. If a rule is broken, nothing is saved.
   fn rules(before: State, after: State, edit tx: Tx) {
     // A new table won't compile until it's listed here.
-    State { settings, parts, forecast } = after
+    State { settings, parts, forecast, experiments: _ } = after
 
     tx.guard_rule("a part stays registered", parts.all_old_rows(before.parts, _ => false))
 
@@ -56,5 +85,45 @@ pub State is saved_state.Stored {
       parts.size() <= max_parts,
       message: "There are too many parts.",
     )
+
+    guard_calendar(before, after, edit tx)
   }
+}
+
+// The planner only proposes bookings. These rules decide whether they're saved.
+fn guard_calendar(before: State, after: State, edit tx: Tx) {
+  tx.guard_rule(
+    "the buckets are fixed",
+    after.settings.buckets == before.settings.buckets or before.experiments.size() == 0,
+    message: "The number of buckets can't change once there are experiments.",
+  )
+
+  var changed = List<(Text, Booking)>()
+  _ = after.experiments.all_changes(before.experiments, (id, _, new) => {
+    if new is some(experiment) { changed.push((id, experiment.booking)) }
+    true
+  })
+
+  first_start = changed.map(((_, booked)) => booked.start).min() else return
+  nearby = after.holding_from(first_start)
+  for (id, booked) in changed {
+    tx.guard_rule(
+      "a booking's buckets exist",
+      booked.treatment.all(bucket => bucket < after.settings.buckets),
+    )
+
+    tx.guard_rule(
+      "related experiments stay apart, and others overlap evenly",
+      nearby.all(
+        ((other_id, other)) => other_id == id or booking.are_compatible(booked, other.booking)
+      ),
+    )
+  }
+
+  unfinished = after.experiments.all_by(it => it.rest_end).after(weeks.at(tx.now)).count()
+  tx.guard_rule(
+    "the experiments are within their quota",
+    unfinished <= max_unfinished,
+    message: "There are too many unfinished experiments.",
+  )
 }

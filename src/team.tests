@@ -1,6 +1,8 @@
 // Helpers for the tests that run the real server on a simulated network, disk and clock. Each of
 // those begins on Monday 2027-03-01.
+import json
 import server/scenarios { Reply, TestClient, anonymous, as_user }
+import ./weeks
 
 pub const admin_settings: [Str; 2] = ["ADMIN_NAME=root", "ADMIN_PASSWORD=root password"]
 
@@ -22,3 +24,30 @@ pub fn hire(name: Str, role: Str) -> TestClient {
   expect set_role(log_in("root"), joined.text_at("id"), role).status() == 200
   as_user(name).with_login(joined)
 }
+
+// Sets up 8 buckets that each see 100 searches a week, for 12 weeks from 2027-03-08. They rest for
+// one week.
+pub fn open_calendar() {
+  root = log_in("root")
+  expect root.put("/settings", `{"buckets":8,"rest_weeks":1}`).status() == 200
+  for part in ["links", "spelling"] {
+    expect root.post("/parts", json.object().put("name", part).finish()).status() == 201
+  }
+
+  next_week = weeks.at(Clock.now()) + 1
+  entries = List.filled_by(12, index => {
+    json.object().put("week", "{weeks.monday(next_week + index)}").put("searches", 800).finish()
+  })
+
+  expect root.patch("/forecast", "\{\"weeks\":[{entries.join(",")}]}").status() == 200
+}
+
+pub fn proposal(part: Str, searches: Int) -> Text {
+  "\{\"name\":\"A test\",\"parts\":[\"{part}\"],\"searches\":{searches}}"
+}
+
+pub fn book(by: TestClient, part: Str, searches: Int) -> Reply {
+  by.post("/experiments", proposal(part, searches))
+}
+
+pub fn path_of(booked: Reply) -> Text { "/experiments/{booked.text_at("id")}" }

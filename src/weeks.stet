@@ -14,3 +14,5 @@ pub fn containing(date: Date) -> Week { (date.day_number() + 3).floor_div(7) }
 pub fn at(now: Moment) -> Week { containing(time.date(now)) }
 
 pub fn monday(week: Week) -> Date { Date.from_day_number(week * 7 - 3) }
+
+pub fn sunday_before(week: Week) -> Date { Date.from_day_number(week * 7 - 4) }

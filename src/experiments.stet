@@ -12,7 +12,10 @@ import ./weeks { Monday, Week }
 
 pub fn add_routes(edit router: http.Router<Text>) {
   router.write("POST /experiments", book)
+  router.read("POST /quotes", quote)
+  router.read("GET /experiments", list)
   router.read("GET /experiments/:id", show)
+  router.read("GET /calendar/:monday", show_week)
 }
 
 type PartList = List<Part> where 1 <= it.size <= 20, "must name 1 to 20 parts"
@@ -65,9 +68,52 @@ fn book(engineer: Engineer, request: Request, proposal: Proposal) -> Response {
   })
 }
 
+// Shows what a proposal would get now, and reserves nothing.
+fn quote(_: Engineer, request: Request, proposal: Proposal) -> BookingView {
+  this_week = weeks.at(Clock.now())
+  database.read(request, state => {
+    found = find_booking(state, proposal.needs(state), proposal.not_before, this_week)
+    views.of_booking(state, found)
+  })
+}
+
 fn show(_: Engineer, request: Request, id: Str) -> ExperimentView {
   this_week = weeks.at(Clock.now())
   database.read(request, state => {
     views.of_experiment(state, id, error.found(state.experiments.get(id)), this_week)
+  })
+}
+
+type PageSize = Int where 1 <= it <= 200
+data PageWanted is http.Query { from: Text = "", limit: PageSize = 50 }
+
+data ExperimentPage { experiments: List<ExperimentView>, next: Text? }
+ExperimentPage is Json { writes_null = true }
+
+fn list(_: Engineer, request: Request, wanted: PageWanted) -> ExperimentPage {
+  this_week = weeks.at(Clock.now())
+  database.read(request, state => {
+    page = state.experiments.all().page(wanted.from, wanted.limit, (id, experiment) => {
+      views.of_experiment(state, id, experiment, this_week)
+    })
+
+    ExperimentPage { experiments: page.items, next: page.next }
+  })
+}
+
+data WeekView is Json { experiments: List<ExperimentView> }
+
+// Lists the experiments that hold buckets in a week, each with its phase in that week.
+fn show_week(_: Engineer, request: Request, monday: Monday) -> WeekView {
+  week = weeks.containing(monday)
+  database.read(request, state => {
+    var experiments = List<ExperimentView>()
+    for row in state.experiments.all_by(it => it.rest_end).after(week) {
+      experiment = row.value()
+      if experiment.booking.start > week { continue }
+      experiments.push(views.of_experiment(state, row.key(), experiment, week))
+    }
+
+    WeekView { experiments }
   })
 }

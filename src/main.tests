@@ -151,3 +151,34 @@ test "engineers who book one part at the same time get it in turn" {
     expect book(engineers[0], "spelling", 400).text_at("booking.starts_on") == "2027-03-08"
   })
 }
+
+test "a quote is what a booking would get, and reserves nothing" {
+  with_calendar(() => {
+    ann = hire("ann", "engineer")
+    quote = ann.post("/quotes", team.proposal("links", 400))
+    expect ann.get("/experiments").int_at("experiments.size") == 0
+    expect book(ann, "links", 400).json_at("booking") == quote.body
+  })
+}
+
+test "experiments are listed in pages, and by the weeks in which they run or rest" {
+  with_calendar(() => {
+    ann = hire("ann", "engineer")
+    (first, second) = (book(ann, "links", 400), book(ann, "links", 400))
+    page = ann.get("/experiments?limit=1")
+    expect page.json_at("experiments") == "[{first.body}]"
+    expect ann.get("/experiments?from={page.text_at("next")}").json_at("experiments")
+      == "[{second.body}]"
+
+    expect ann.get("/calendar/2027-03-01").int_at("experiments.size") == 0
+    expect ann.get("/calendar/2027-03-09").status() == 404
+    for (monday, booked, phase) in [
+      ("2027-03-08", first, "running"),
+      ("2027-03-15", first, "resting"),
+      ("2027-03-22", second, "running"),
+    ] {
+      expect ann.get("/calendar/{monday}").json_at("experiments")
+        == "[{booked.body.replace("booked", phase)}]"
+    }
+  })
+}

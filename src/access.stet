@@ -19,3 +19,7 @@ pub type Reviewer = verbs.HasRole<Text, 2>
 pub type Admin = http.Staff<Text>
 
 pub fn is_at_least(rank: Int, role: Role) -> Bool { rank >= role.rank }
+
+pub fn may_cancel(user_id: Str, rank: Int, owner: Str) -> Bool {
+  is_at_least(rank, if user_id == owner { :engineer } else { :reviewer })
+}

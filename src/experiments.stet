@@ -1,4 +1,4 @@
-// The routes that book experiments and show them.
+// The routes that book, show and cancel experiments.
 import error
 import json { Json }
 import server/http { Request, Response }
@@ -15,6 +15,7 @@ pub fn add_routes(edit router: http.Router<Text>) {
   router.read("POST /quotes", quote)
   router.read("GET /experiments", list)
   router.read("GET /experiments/:id", show)
+  router.write("DELETE /experiments/:id", cancel)
   router.read("GET /calendar/:monday", show_week)
 }
 
@@ -81,6 +82,22 @@ fn show(_: Engineer, request: Request, id: Str) -> ExperimentView {
   this_week = weeks.at(Clock.now())
   database.read(request, state => {
     views.of_experiment(state, id, error.found(state.experiments.get(id)), this_week)
+  })
+}
+
+fn cancel(engineer: Engineer, request: Request, id: Str) -> Response {
+  database.write(request, engineer.caller, (state, tx) => {
+    experiment = error.found(state.experiments.get(id))
+    if not access.may_cancel(tx.user_id, tx.role, experiment.owner) {
+      fail error.forbidden("only its owner or a reviewer can cancel an experiment")
+    }
+
+    if experiment.booking.phase(weeks.at(tx.now)) is not :booked {
+      fail error.conflict("it has started, so its buckets have to rest", code: "already_started")
+    }
+
+    state.experiments.remove(id)
+    http.empty(204)
   })
 }
 

@@ -1,6 +1,6 @@
 // These tests run the real server on a simulated network, disk and clock.
 import tasks
-import server/scenarios { TestClient, anonymous, as_user, kill, start }
+import server/scenarios { TestClient, anonymous, as_user, day, kill, start, wait }
 import ./team { book, hire, log_in, path_of }
 
 with scenarios
@@ -179,6 +179,26 @@ test "experiments are listed in pages, and by the weeks in which they run or res
     ] {
       expect ann.get("/calendar/{monday}").json_at("experiments")
         == "[{booked.body.replace("booked", phase)}]"
+    }
+  })
+}
+
+test "its owner or a reviewer can cancel a booking until it starts, which frees its buckets" {
+  with_calendar(() => {
+    (ann, bo, rita) = (hire("ann", "engineer"), hire("bo", "engineer"), hire("rita", "reviewer"))
+    for canceler in [ann, rita] {
+      path = path_of(book(ann, "links", 400))
+      expect bo.delete(path).status() == 403
+      expect canceler.delete(path).status() == 204
+      expect ann.get(path).status() == 404
+    }
+
+    booked = book(ann, "links", 400)
+    expect booked.text_at("booking.starts_on") == "2027-03-08"
+    for phase in ["running", "resting", "finished"] {
+      wait(day * 7)
+      expect ann.get(path_of(booked)).text_at("phase") == phase
+      expect rita.delete(path_of(booked)).text_at("error") == "already_started"
     }
   })
 }

@@ -86,8 +86,40 @@ pub State is saved_state.Stored {
       message: "There are too many parts.",
     )
 
+    guard_experiments(before, after, edit tx)
     guard_calendar(before, after, edit tx)
   }
+}
+
+// Who may change an experiment, and until when.
+fn guard_experiments(before: State, after: State, edit tx: Tx) {
+  is_permitted = after.experiments.all_changes(before.experiments, (_, was, now) => {
+    match (was, now) {
+      (none, _) => access.is_at_least(tx.role, :engineer) and now?.owner == tx.user_id
+      (some(canceled), none) => access.may_cancel(tx.user_id, tx.role, canceled.owner)
+      (some(edited), some(saved)) =>
+        access.is_at_least(tx.role, :reviewer) and saved.owner == edited.owner
+    }
+  })
+
+  tx.guard_rule("owners book and cancel, and only a reviewer does more", is_permitted)
+
+  this_week = weeks.at(tx.now)
+  keeps_past = after.experiments.all_changes(before.experiments, (_, was, now) => {
+    keeps_the_past(was?.booking, now?.booking, this_week)
+  })
+
+  tx.guard_rule("what has started can only be lengthened", keeps_past)
+}
+
+fn keeps_the_past(was: Booking?, now: Booking?, this_week: Week) -> Bool {
+  if was is some(started) and started.start <= this_week {
+    kept = now else return false
+    if started.end() <= this_week { return kept == started }
+    return kept.weeks >= started.weeks and kept == Booking { ..started, weeks: kept.weeks }
+  }
+
+  if now is some(upcoming) { upcoming.start > this_week } else { true }
 }
 
 // The planner only proposes bookings. These rules decide whether they're saved.

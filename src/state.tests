@@ -1,0 +1,89 @@
+// These tests break each rule in `State.rules` on purpose. The routes never do, so nothing else
+// would notice if a rule were weakened or removed.
+import ./access { Role }
+import ./booking { Group, Part }
+import ./samples
+
+fn experiment_of(owner: Str, part: Part, take treatment: Group, start: Week) -> Experiment {
+  booked = Booking { parts: [part], treatment, start, weeks: 2, rest_weeks: 2 }
+  Experiment { name: "A test", owner, needs: samples.needing(part, 1), booking: booked }
+}
+
+// Returns whether the rules allow an edit in week 0, when Ann has an experiment in each phase.
+fn is_allowed(user_id: Str, role: Role, make_edit: fn(edit State)) -> Bool {
+  var before = State { settings: Settings { buckets: 20, rest_weeks: 2 } }
+  before.parts.put("links", PartRecord { added_by: "rita" })
+  before.experiments.put("resting", experiment_of("ann", "links", [0, 2], -2))
+  before.experiments.put("running", experiment_of("ann", "links", [4, 6], 0))
+  before.experiments.put("booked", experiment_of("ann", "links", [4, 6], 5))
+
+  var after = copy before, tx = saved_state.fake_tx(user_id, Moment.epoch(), role: role.rank)
+  make_edit(edit after)
+  saved_state.run_rules(before, after, edit tx)
+  tx.broken_rule is none
+}
+
+fn can_add(experiments: [Experiment]) -> Bool {
+  is_allowed("bo", :engineer, state => {
+    for index, experiment in experiments { state.experiments.put("{index}", experiment) }
+  })
+}
+
+fn can_edit(role: Role, id: Str, change: fn(edit Booking)) -> Bool {
+  is_allowed("ann", role, state => {
+    _ = state.experiments.update(id, experiment => change(edit experiment.booking))
+  })
+}
+
+test "a new booking is its maker's, in the future, and on buckets that exist" {
+  expect can_add([experiment_of("bo", "links", [19], 1)])
+  expect not can_add([experiment_of("ann", "links", [19], 1)])
+  expect not can_add([experiment_of("bo", "links", [19], 0)])
+  expect not can_add([experiment_of("bo", "links", [20], 1)])
+}
+
+test "a new booking suits those that rest, and those that are saved with it" {
+  expect not can_add([experiment_of("bo", "links", [0, 3], 1)])
+  expect can_add([experiment_of("bo", "links", [0, 3], 2)])
+  expect can_add([experiment_of("bo", "spelling", [0, 3], 1)])
+  expect not can_add([experiment_of("bo", "spelling", [0, 2], 1)])
+  expect not can_add([experiment_of("bo", "links", [8], 1), experiment_of("bo", "links", [9], 1)])
+}
+
+test "only a reviewer lengthens a booking, and not into another or after its end" {
+  expect can_edit(:reviewer, "running", booked => { booked.weeks = 3 })
+  expect not can_edit(:engineer, "running", booked => { booked.weeks = 3 })
+  expect not can_edit(:reviewer, "running", booked => { booked.weeks = 4 })
+  expect not can_edit(:reviewer, "resting", booked => { booked.weeks = 3 })
+}
+
+test "only a booking that hasn't started can be moved, shortened or canceled" {
+  id = each("booked", "running", "resting")
+  is_open = id == "booked"
+  expect can_edit(:admin, id, booked => { booked.start = 20 }) == is_open
+  expect can_edit(:admin, id, booked => { booked.treatment = [10] }) == is_open
+  expect can_edit(:admin, id, booked => { booked.weeks = 1 }) == is_open
+  expect can_edit(:admin, id, booked => { booked.rest_weeks = 0 }) == is_open
+  expect is_allowed("ann", :engineer, state => state.experiments.remove(id)) == is_open
+  expect not is_allowed("bo", :engineer, state => state.experiments.remove(id))
+}
+
+test "reviewers keep the parts and the forecast, and admins the settings" {
+  role = each(Role.all)
+  reviews = role is :reviewer | :admin
+  record = PartRecord { added_by: "bo" }
+  expect is_allowed("bo", role, state => state.parts.put("spelling", record)) == reviews
+  expect is_allowed("bo", role, state => state.forecast.put(1, 100)) == reviews
+  expect is_allowed("bo", role, state => { state.settings.rest_weeks = 0 }) == (role is :admin)
+  expect not is_allowed("bo", role, state => { state.settings.buckets = 40 })
+  expect not is_allowed("bo", role, state => state.parts.remove("links"))
+}
+
+test "there are at most 10,000 parts and 2,000 unfinished experiments" {
+  (extra, fits) = each((0, true), (1, false))
+  added = List.filled_by(1_997 + extra, index => experiment_of("bo", "links", [8], 1 + 4 * index))
+  expect can_add(added) == fits
+  expect fits == is_allowed("bo", :reviewer, state => {
+    for index in 0..9_999 + extra { state.parts.put("{index}", PartRecord { added_by: "bo" }) }
+  })
+}

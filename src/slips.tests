@@ -1,0 +1,60 @@
+import ./booking { Part }
+import ./planner { SampleSize }
+import ./samples { needing, steady }
+
+// Books each of these in turn, and leaves out any that don't fit.
+fn reserve(wanted: [Needs], supply: Supply) -> List<Reservation> {
+  var reserved = List<Reservation>()
+  for needs in wanted {
+    found = planner.plan(needs, 1, supply, reserved.map(each => each.booking)) else continue
+    reserved.push(Reservation { needs, booking: found })
+  }
+
+  reserved
+}
+
+// Adds a week to the first experiment, and returns when each of the others starts.
+fn starts_after_extension(wanted: [(Part, SampleSize)], supply: Supply) -> List<Int?> {
+  reserved = reserve(wanted.map(((part, searches)) => needing(part, searches)), supply)
+  first = reserved[0].booking
+  outcomes = make_way(Booking { ..first, weeks: first.weeks + 1 }, reserved[1..], supply)
+  outcomes.map(outcome => outcome?.start)
+}
+
+test "the next booking of a part slips, and an unrelated one stays" {
+  wanted: List<(Part, SampleSize)> = [("links", 1_000), ("links", 1_000), ("spelling", 1_000)]
+  expect starts_after_extension(wanted, steady(9)) == [some(5), some(1)]
+  expect starts_after_extension(wanted, steady(4)) == [none, some(1)]
+}
+
+test "a booking that slips goes behind one that isn't in the way" {
+  wanted: List<(Part, SampleSize)> = [("links", 1_000), ("links", 1_000), ("links", 1_000)]
+  expect starts_after_extension(wanted, steady(12)) == [some(10), some(7)]
+}
+
+type Few = Int where 0 <= it <= 2
+type Several = Int where 1 <= it <= 10
+data Wish { part: Few, size: Several, cap: Several, rest: Few }
+
+test "after any extension, every two bookings suit each other" (wishes: [Wish; 14], extra: Few) {
+  supply = steady(16)
+  wanted = wishes.map(wish => Needs {
+    ..needing("part-{wish.part}", wish.size * 200),
+    max_buckets: 11 - wish.cap,
+    rest_weeks: wish.rest,
+  })
+
+  reserved = reserve(wanted, supply)
+  for chosen in 0..reserved.size {
+    var others = copy reserved
+    original = others.remove(chosen).booking
+    extended = Booking { ..original, weeks: original.weeks + 1 + extra }
+
+    var calendar: List<Booking> = [extended]
+    for outcome in make_way(extended, others, supply) {
+      booked = outcome else continue
+      expect calendar.all(other => are_compatible(booked, other))
+      calendar.push(booked)
+    }
+  }
+}

@@ -11,11 +11,12 @@ pub type Part = Text
     "must be 1 to 64 lower-case letters, digits or hyphens"
 
 pub const max_buckets = 1_000
+pub const max_weekly_searches = 1_000_000_000_000
 
 pub type BucketCount = Int
   where 2 <= it <= max_buckets and it % 2 == 0, "must be an even number from 2 to 1000"
 
-pub type Searches = Int where 0 <= it <= 1_000_000_000_000
+pub type Searches = Int where 0 <= it <= max_weekly_searches
 pub type RestWeeks = Int where 0 <= it <= 52
 pub type RunWeeks = Int where 1 <= it <= weeks.horizon
 

@@ -12,6 +12,7 @@ import server/saved_state
 import ./access { Role }
 import ./accounts
 import ./experiments
+import ./extensions
 import ./parts
 import ./state { database }
 import ./traffic
@@ -21,6 +22,7 @@ fn add_routes(edit router: http.Router<Text>) {
   parts.add_routes(edit router)
   traffic.add_routes(edit router)
   experiments.add_routes(edit router)
+  extensions.add_routes(edit router)
   router.health("/healthz", () => true)
 }
 

@@ -1,6 +1,7 @@
 // These tests run the real server on a simulated network, disk and clock.
+import json
 import tasks
-import server/scenarios { TestClient, anonymous, as_user, day, kill, start, wait }
+import server/scenarios { Reply, TestClient, anonymous, as_user, day, kill, start, wait }
 import ./team { book, hire, log_in, path_of }
 
 with scenarios
@@ -200,5 +201,106 @@ test "its owner or a reviewer can cancel a booking until it starts, which frees 
       expect ann.get(path_of(booked)).text_at("phase") == phase
       expect rita.delete(path_of(booked)).text_at("error") == "already_started"
     }
+  })
+}
+
+fn preview(by: TestClient, booked: Reply, weeks: Int) -> Reply {
+  by.get("{path_of(booked)}/extension?weeks={weeks}")
+}
+
+fn extend(by: TestClient, booked: Reply, weeks: Int, digest: Text? = none) -> Reply {
+  by.post(
+    "{path_of(booked)}/extension",
+    json.object().put("weeks", weeks).put("digest", digest).finish(),
+  )
+}
+
+test "a reviewer sees who would slip, and extending a running test does just that" {
+  with_calendar(() => {
+    (ann, rita) = (hire("ann", "engineer"), hire("rita", "reviewer"))
+    (first, second) = (book(ann, "links", 400), book(ann, "links", 400))
+    _ = book(ann, "spelling", 400)
+    wait(day * 8)
+    expect preview(ann, first, 2).status() == 403 and extend(ann, first, 2).status() == 403
+
+    seen = preview(rita, first, 2)
+    expect seen.text_at("booking.ends_on") == "2027-03-28"
+    expect seen.json_at("booking.treatment") == first.json_at("booking.treatment")
+    expect seen.int_at("moves.size") == 1 and seen.text_at("moves.0.id") == second.text_at("id")
+    expect seen.int_at("moves.0.start_delay_weeks") == 2
+    expect seen.int_at("moves.0.end_delay_weeks") == 2
+    expect ann.get(path_of(second)).body == second.body
+
+    expect extend(rita, first, 2, seen.text_at("digest")).body == seen.body
+    expect ann.get(path_of(first)).json_at("booking") == seen.json_at("booking")
+    expect ann.get(path_of(second)).json_at("booking") == seen.json_at("moves.0.to")
+  })
+}
+
+test "a booking that's made after a preview isn't moved unseen" {
+  with_calendar(() => {
+    (ann, rita) = (hire("ann", "engineer"), hire("rita", "reviewer"))
+    first = book(ann, "links", 400)
+    digest = preview(rita, first, 1).text_at("digest")
+    replies = simulate(only: [], () => tasks.map_index(2, i => {
+      if i == 0 { extend(rita, first, 1, digest) } else { book(ann, "links", 400) }
+    }))
+
+    outcome = (replies[0].status(), replies[1].text_at("booking.starts_on"))
+    expect outcome is (200, "2027-03-29") | (409, "2027-03-22")
+    expect extend(rita, first, 1, digest).text_at("error") == "stale_preview"
+    expect ann.get(path_of(replies[1])).body == replies[1].body
+  })
+}
+
+test "an extension that would leave a booking without room changes nothing" {
+  with_calendar(() => {
+    rita = hire("rita", "reviewer")
+    booked = [400, 400, 400].map(searches => book(rita, "links", searches))
+    before = rita.get("/experiments").body
+
+    seen = preview(rita, booked[0], 9)
+    expect seen.json_at("is_possible") == "false"
+    expect seen.text_at("moves.0.to.starts_on") == "2027-05-24"
+    expect seen.json_at("moves.1.to") == "null"
+    expect seen.text_at("moves.1.id") == booked[2].text_at("id")
+
+    expect extend(rita, booked[0], 9).text_at("error") == "no_room"
+    expect rita.get("/experiments").body == before
+  })
+}
+
+test "a test can't be extended past the forecast, or once it has ended" {
+  with_calendar(() => {
+    rita = hire("rita", "reviewer")
+    booked = book(rita, "links", 400)
+    expect extend(rita, booked, 0).status() == 400
+    expect extend(rita, booked, 12).text_at("error") == "no_forecast"
+    wait(day * 14)
+    expect extend(rita, booked, 1).text_at("error") == "already_ended"
+  })
+}
+
+test "a test that slips keeps its own extension" {
+  with_calendar(() => {
+    rita = hire("rita", "reviewer")
+    (first, second) = (book(rita, "links", 400), book(rita, "links", 400))
+    expect extend(rita, second, 1).status() == 200 and extend(rita, first, 1).status() == 200
+
+    slipped = rita.get(path_of(second))
+    expect slipped.text_at("booking.starts_on") == "2027-03-29"
+    expect slipped.int_at("booking.weeks") == 2
+      and slipped.int_at("booking.expected_searches") == 800
+  })
+}
+
+test "a booking that's in the way keeps its dates if other buckets are free" {
+  with_calendar(() => {
+    rita = hire("rita", "reviewer")
+    booked = [200, 200, 200].map(searches => book(rita, "links", searches))
+    made = extend(rita, booked[0], 1)
+    expect made.int_at("moves.size") == 1 and made.int_at("moves.0.end_delay_weeks") == 0
+    expect made.json_at("moves.0.from.treatment") == "[0,2]"
+    expect made.json_at("moves.0.to.treatment") == "[4,6]"
   })
 }

@@ -3,7 +3,7 @@ import ./booking { Booking, BucketCount, Part, RestWeeks, RunWeeks, Searches }
 import ./room { Room }
 import ./weeks { Week }
 
-pub type SampleSize = Searches where it >= 1
+pub type SampleSize = Int where 1 <= it <= booking.max_weekly_searches * weeks.horizon
 pub type GroupSize = Int where 1 <= it <= booking.max_buckets / 2
 
 // What any booking for an experiment has to give it. `searches` and `max_buckets` are for each of

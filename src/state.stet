@@ -54,6 +54,12 @@ pub fn State.supply(self, this_week: Week) -> Supply {
   }
 }
 
+// The searches that each of a booking's groups is forecast to see.
+pub fn State.expected_searches(self, booked: Booking) -> Int {
+  traffic = @forecast.all().from(booked.start).before(booked.end()).values().sum()
+  booked.treatment.size * traffic / @settings.buckets
+}
+
 pub State is saved_state.Stored {
   keeps_members = true
 

@@ -19,13 +19,12 @@ pub data BookingView {
 pub BookingView is Json
 
 pub fn of_booking(state: State, booked: Booking) -> BookingView {
-  traffic = state.forecast.all().from(booked.start).before(booked.end()).values().sum()
   BookingView {
     starts_on: weeks.monday(booked.start),
     ends_on: weeks.sunday_before(booked.end()),
     rests_through: weeks.sunday_before(booked.rest_end()),
     weeks: booked.weeks,
-    expected_searches: booked.treatment.size * traffic / state.settings.buckets,
+    expected_searches: state.expected_searches(booked),
     treatment: booked.treatment,
     comparison: booked.comparison(),
   }

@@ -1,6 +1,8 @@
 // These tests run the real server on a simulated network, disk and clock.
 import json
 import tasks
+import server/access_test { Customer }
+import server/request_search
 import server/scenarios { Reply, TestClient, anonymous, as_user, day, kill, start, wait }
 import ./team { book, hire, log_in, path_of }
 
@@ -303,4 +305,56 @@ test "a booking that's in the way keeps its dates if other buckets are free" {
     expect made.json_at("moves.0.from.treatment") == "[0,2]"
     expect made.json_at("moves.0.to.treatment") == "[4,6]"
   })
+}
+
+test "whatever fails, an extension is saved with its slips, and a retry doesn't repeat it" {
+  with_calendar(() => {
+    rita = hire("rita", "reviewer")
+    (first, second) = (book(rita, "links", 400), book(rita, "links", 400))
+    retrying = rita.with_header("idempotency-key", "once")
+    reply = simulate(() => extend(retrying, first, 1))
+
+    length = rita.get(path_of(first)).int_at("booking.weeks")
+    next_start = rita.get(path_of(second)).text_at("booking.starts_on")
+    expect (length, next_start) is (1, "2027-03-22") | (2, "2027-03-29")
+    if reply.end is :status(200) { expect length == 2 }
+
+    expect extend(retrying, first, 1).status() == 200
+    expect rita.get(path_of(first)).int_at("booking.weeks") == 2
+    expect rita.get(path_of(second)).text_at("booking.starts_on") == "2027-03-29"
+  })
+}
+
+// Gives the next two tests someone in each role, and a request that works for each hard route.
+fn set_up_people(name: Str) -> Customer {
+  (reviewer, engineer) = (hire("{name}-reviewer", "reviewer"), hire("{name}-engineer", "engineer"))
+  outsider = hire("{name}-outsider", "outsider")
+  _ = engineer.post("/quotes", team.proposal("links", 200))
+  first = book(engineer, "links", 300)
+  _ = book(engineer, "links", 200)
+  _ = book(engineer, "spelling", 300)
+  _ = preview(reviewer, first, 1)
+  _ = extend(reviewer, first, 1)
+  _ = forecast_week(reviewer, "2027-05-31", 800)
+
+  Customer {
+    people: [reviewer, engineer, outsider],
+    staff: [log_in("root")],
+    staff_only: ["PUT /settings", "PUT /members/:id/role"],
+    refused: [
+      (outsider, "/* except /join /login /logout /healthz"),
+      (engineer, "/experiments/:id/extension"),
+      (engineer, "POST /parts"),
+      (engineer, "PATCH /forecast"),
+    ],
+  }
+}
+
+test "each route refuses the roles that it isn't for" {
+  set_time_limit(5m)
+  access_test.run(with_calendar, set_up_people, [:shared("/*")])
+}
+
+test "no sequence of requests breaks a rule" (seed: request_search.Seed) {
+  request_search.run(with_calendar, seed, set_up_people)
 }

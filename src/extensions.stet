@@ -13,8 +13,11 @@ import ./views { BookingView }
 import ./weeks { Week }
 
 pub fn add_routes(edit router: http.Router<Text>) {
-  router.read("GET /experiments/:id/extension", preview)
-  router.write("POST /experiments/:id/extension", extend)
+  // On a full calendar, planning hundreds of moves takes several seconds.
+  router.with(http.Options { cpu: 60s, time_limit: 120s }, group => {
+    group.read("GET /experiments/:id/extension", preview)
+    group.write("POST /experiments/:id/extension", extend)
+  })
 }
 
 // `to` is none if the experiment has no room left.

@@ -24,3 +24,24 @@ SPEC.md leaves these open. Each says what the service does until the owner decid
 6. An extension never loses my booking or starts it earlier, and moves it only if it's in the way.
    The reviewer can see those moves first.
 7. Only a reviewer extends a test, and only I or a reviewer can cancel mine.
+
+## Other rules
+- A booking starts next Monday at the soonest, and only runs in weeks that have a forecast. Its rest
+  may go past the forecast.
+- Every bucket is taken to get the same share of a week's searches.
+- Buckets are numbered from 0 and booked as twins (0 with 1, 2 with 3), one twin in each group.
+- Unused buckets are booked before shared ones. Shared ones come two at a time, so a group may get
+  one more than it needs.
+- The search doesn't try every even overlap that exists, so on a crowded calendar it can book later,
+  or refuse, where some arrangement would fit. About nine experiments can share all the same buckets.
+- A new forecast moves no booking, but changes its `expected_searches`.
+- A new rest length applies only to experiments that are booked afterward.
+- The number of buckets can't change while there's any experiment, and a part can't be removed.
+- Canceling deletes an experiment, and moves no other forward.
+- A test can be extended until its last week is over, and keeps its buckets. Its `searches` and its
+  minimum length rise to match, so it keeps the extension if it slips later.
+- Bookings that have to move choose in the order that they were due to start. One may get other
+  buckets on the same dates, or another size and length within its limits, and so may even end sooner.
+- An admin can't change the role of an admin.
+- The limits are 1,000 buckets, 156 weeks of forecast ahead or of one test, 52 weeks of rest, 10^12
+  searches a week, 10,000 parts, 20 parts in a proposal and 2,000 unfinished experiments.

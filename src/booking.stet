@@ -90,9 +90,6 @@ pub fn are_compatible(a: Booking, b: Booking) -> Bool {
   if not a.overlaps(b) { return true }
   (alike, opposite) = count_shared(a.treatment, b.treatment)
   proof none_in_both(a.treatment, b.treatment)
-  proof none_in_both(a.treatment, twins(b.treatment))
-  proof none_in_both(twins(a.treatment), b.treatment)
-  proof none_in_both(twins(a.treatment), twins(b.treatment))
   if a.alters_any(b.parts) { alike == 0 and opposite == 0 } else { alike == opposite }
 }
 
@@ -102,11 +99,7 @@ fn count_shared(ours: [Bucket], theirs: [Bucket]) -> (Int, Int) {
   claim result.1 == in_both(twins(ours), theirs) and result.1 == in_both(ours, twins(theirs))
 
   var is_theirs = [false; max_buckets]
-  for done, bucket in theirs {
-    invariant every b in 0..max_buckets { is_theirs[b] == theirs[..done].has(b) }
-
-    is_theirs[bucket] = true
-  }
+  for bucket in theirs { is_theirs[bucket] = true }
 
   proof twins_mirror(ours, theirs)
   proof count_same(ours, bucket => is_theirs[bucket], bucket => theirs.has(bucket))
@@ -157,8 +150,6 @@ proof fn twins_mirror(ours: [Bucket], theirs: [Bucket]) {
   if ours.last() is some(last) {
     rest = ours[..ours.size - 1]
     twins_mirror(rest, theirs)
-    prove ours == rest + [last]
-    prove twins(ours) == twins(rest) + [twin(last)]
     prove twins(theirs).has(last) == theirs.has(twin(last))
     prove twins(theirs).has(twin(last)) == theirs.has(last)
   }

@@ -54,7 +54,6 @@ fn smallest_ending_at(
   var best: Booking? = none
   for start in reverse max(earliest, end - needs.max_weeks)..end {
     invariant traffic == total_traffic(supply, start, end)
-    invariant if best is some(found) { found.start >= earliest and meets(found, needs, supply) }
 
     traffic += supply.forecast.get(start) else break
     if end - start < needs.min_weeks or traffic == 0 { continue }

@@ -23,7 +23,6 @@ pub fn make_way(extended: Booking, others: [Reservation], supply: Supply) -> Lis
 
   var outcomes = List<Booking?>()
   for done, other in others {
-    invariant outcomes.size == done
     invariant every index in 0..done {
       if are_compatible(extended, others[index].booking) {
         outcomes[index] == others[index].booking

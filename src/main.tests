@@ -283,6 +283,22 @@ test "a test can't be extended past the forecast, or once it has ended" {
   })
 }
 
+test "a test can be extended to 156 weeks, and no further" {
+  with_calendar(() => {
+    rita = hire("rita", "reviewer")
+    booked = book(rita, "links", 400)
+    wait(day * 7)
+    team.forecast_steadily(156)
+    expect extend(rita, booked, 156).text_at("error") == "too_long"
+    expect extend(rita, booked, 155).int_at("booking.weeks") == 156
+    expect preview(rita, booked, 1).text_at("error") == "too_long"
+
+    refused = extend(rita, booked, 1)
+    expect refused.status() == 409 and refused.text_at("error") == "too_long"
+    expect rita.get(path_of(booked)).int_at("booking.weeks") == 156
+  })
+}
+
 test "a test that slips keeps its own extension" {
   with_calendar(() => {
     rita = hire("rita", "reviewer")

@@ -34,12 +34,17 @@ pub fn open_calendar() {
     expect root.post("/parts", json.object().put("name", part).finish()).status() == 201
   }
 
+  forecast_steadily(12)
+}
+
+// Forecasts 800 searches for each of the next `count` weeks.
+pub fn forecast_steadily(count: Size) {
   next_week = weeks.at(Clock.now()) + 1
-  entries = List.filled_by(12, index => {
+  entries = List.filled_by(count, index => {
     json.object().put("week", "{weeks.monday(next_week + index)}").put("searches", 800).finish()
   })
 
-  expect root.patch("/forecast", "\{\"weeks\":[{entries.join(",")}]}").status() == 200
+  expect log_in("root").patch("/forecast", "\{\"weeks\":[{entries.join(",")}]}").status() == 200
 }
 
 pub fn proposal(part: Str, searches: Int) -> Text {

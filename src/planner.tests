@@ -1,3 +1,4 @@
+import ./booking { Bucket, Group }
 import ./samples { needing, steady, supply_of }
 
 // The start, the weeks and the size of each group.
@@ -41,7 +42,7 @@ test "a booking goes ahead of another only if its own rest fits too" {
   expect shape(plan(needing("links", 100), 1, steady(9), [later])) == (expected, 1, 1)
 }
 
-// Tries every end, size and length in order of preference. It shares only Room with the planner.
+// Tries every end, size and length in order of preference. It shares nothing with the planner.
 fn slow_plan(
   needs: Needs,
   earliest: Week,
@@ -55,25 +56,50 @@ fn slow_plan(
         if start < earliest { continue }
         if size * traffic[start - 1..end - 1].sum() / 20 < needs.searches { continue }
 
-        dates = Booking {
-          parts: [],
+        trial = Booking {
+          parts: needs.parts,
           treatment: [0],
           start,
           weeks: length,
           rest_weeks: needs.rest_weeks,
         }
 
-        var room = Room(20, needs.parts)
-        for other in others {
-          if other.overlaps(dates) { room.add(other) }
-        }
-
-        if room.size_for(size) == size { return (start, length, size) }
+        if can_make_group(size, trial, others) { return (start, length, size) }
       }
     }
   }
 
   none
+}
+
+// Whether a group of this size can be made from pieces of one or two buckets, each of which would
+// suit `others` by itself. It finds them by trying each one in `trial`.
+fn can_make_group(size: Int, trial: Booking, others: [Booking]) -> Bool {
+  var singles = 0, couples = 0, unmatched = List<Bucket>()
+  for bucket in 0..20 by 2 {
+    if fits([bucket], trial, others) {
+      singles += 1
+      continue
+    }
+
+    partner = unmatched.find_where(earlier => {
+      fits([earlier, bucket], trial, others) or fits([earlier, bucket + 1], trial, others)
+    })
+
+    if partner is some(index) {
+      _ = unmatched.remove(index)
+      couples += 1
+    } else {
+      unmatched.push(bucket)
+    }
+  }
+
+  any taken in 0..=couples { 0 <= size - 2 * taken <= singles }
+}
+
+fn fits(take treatment: Group, trial: Booking, others: [Booking]) -> Bool {
+  tried = Booking { ..trial, treatment }
+  others.all(other => booking.are_compatible(tried, other))
 }
 
 type Few = Int where 0 <= it <= 3

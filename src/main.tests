@@ -4,6 +4,7 @@ import tasks
 import server/access_test { Customer }
 import server/request_search
 import server/scenarios { Reply, TestClient, anonymous, as_user, day, kill, start, wait }
+import ./history
 import ./team { book, hire, log_in, path_of }
 
 with scenarios
@@ -339,6 +340,13 @@ test "whatever fails, an extension is saved with its slips, and a retry doesn't 
     expect rita.get(path_of(first)).int_at("booking.weeks") == 2
     expect rita.get(path_of(second)).text_at("booking.starts_on") == "2027-03-29"
   })
+}
+
+test "whatever is booked, extended, canceled and revised as weeks pass, the spec holds" (
+  seed: u64,
+) {
+  set_time_limit(120s)
+  with_calendar(() => history.play(seed, steps: 50))
 }
 
 // Gives the next two tests someone in each role, and a request that works for each hard route.

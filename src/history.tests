@@ -1,0 +1,208 @@
+// Plays a drawn history on the real server, and has judge.tests check the calendar at each step.
+import json { Json }
+import random
+import time { Date }
+import server/scenarios { Reply, TestClient, day, kill, start, wait }
+import ./judge { Forecast, Served, Slot, Terms, weeks_after }
+import ./team
+
+const part_choices: List<List<Text>> = [["links"], ["spelling"], ["links", "spelling"]]
+
+data Listing is Json { experiments: List<Served> }
+data Move { id: Text, from: Slot, to: Slot? }
+data Preview is Json { is_possible: Bool, booking: Slot, moves: List<Move> }
+
+type History {
+  rng: random.Rng,
+  root: TestClient,
+  today: Date,
+  rest_weeks: Int = 1,
+  forecast: Forecast = Map(),
+  terms: Map<Text, Terms> = Map(),  // by experiment
+
+  // What the server has to show next. Each step changes just what it's allowed to.
+  calendar: List<Served> = [],
+}
+
+// Starts from `team.open_calendar`. A seed gives a busier history than a generated list would.
+pub fn play(seed: u64, steps: Int) {
+  today = time.date(Clock.now())
+  var history = History { rng: random.new(seed), root: team.log_in("root"), today }
+  for week in 1..=12 { history.forecast[weeks_after(today, week)] = 100 }
+
+  for _ in 0..steps {
+    match history.rng.below(20) {
+      0..=7 => history.book()
+      8..=12 => history.extend()
+      13 => history.cancel()
+      14 | 15 => history.revise_forecast(history.rng.below(15))
+      16 => history.change_rest()
+      17 | 18 => history.pass_week()
+      else => {
+        kill()
+        start([])
+      }
+    }
+
+    history.check_calendar()
+  }
+}
+
+fn History.list(self, path: Str) -> List<Served> {
+  json.decode<Listing>(@root.get(path).body).experiments
+}
+
+// The same buckets and dates. The expected searches follow the forecast, and are checked apart.
+fn is_same_place(a: Slot, b: Slot) -> Bool {
+  a == Slot { ..b, expected_searches: a.expected_searches }
+}
+
+fn History.check_calendar(edit self) {
+  served = @list("/experiments?limit=200")
+  expect served.map(each => each.id) == @calendar.map(each => each.id)
+  for index, experiment in served {
+    expect is_same_place(experiment.booking, @calendar[index].booking)
+    judge.expect_sound(experiment, @terms[experiment.id], @forecast, @today)
+    expect not served[..index].any(other => judge.clash(experiment, other))
+    expect not served[..index].any(other => judge.clash(other, experiment))
+  }
+
+  holding = served.filter(each => each.phase is "running" | "resting")
+  expect @list("/calendar/{@today}").sorted_by(each => each.id) == holding
+  @calendar = served
+}
+
+// Rule 4, and that no unshared buckets would have let it end sooner.
+fn History.expect_well_placed(self, slot: Slot?, terms: Terms, earliest: Date, others: [Served]) {
+  soonest = judge.soonest_unshared_end(terms, earliest, @forecast, others)
+  if slot is some(placed) {
+    expect placed.starts_on >= earliest and placed.starts_on > @today
+    expect placed.expected_searches >= terms.searches
+    expect placed.ends_on <= (soonest else placed.ends_on)
+  } else {
+    expect soonest is none
+  }
+}
+
+fn History.book(edit self) {
+  min_weeks = 1 + @rng.below(2)
+  terms = Terms {
+    parts: part_choices[@rng.below(3)],
+    searches: 1 + @rng.below(700),
+    not_before: weeks_after(@today, @rng.below(5) - 1),
+    min_weeks,
+    max_weeks: min_weeks + @rng.below(4),
+    max_buckets: 1 + @rng.below(5),
+    rest_weeks: @rest_weeks,
+  }
+
+  proposal = json.object()
+    .put("name", "A test")
+    .put("parts", terms.parts)
+    .put("searches", terms.searches)
+    .put("not_before", "{terms.not_before}")
+    .put("min_weeks", terms.min_weeks)
+    .put("max_weeks", terms.max_weeks)
+    .put("max_buckets", terms.max_buckets)
+    .finish()
+  reply = @root.post("/experiments", proposal)
+  earliest = if terms.not_before > @today { terms.not_before } else { weeks_after(@today, 1) }
+  if reply.status() != 201 {
+    expect_refusal(reply, "no_room")
+    return @expect_well_placed(none, terms, earliest, @calendar)
+  }
+
+  booked = json.decode<Served>(reply.body)
+  @expect_well_placed(booked.booking, terms, earliest, @calendar)
+  @terms[booked.id] = terms
+  @calendar.push(booked)
+}
+
+fn expect_refusal(reply: Reply, code: Str) {
+  expect reply.status() == 409 and reply.text_at("error") == code
+}
+
+fn History.extend(edit self) {
+  if @calendar.is_empty() { return }
+  (index, extra) = (@rng.below(@calendar.size), 1 + @rng.below(3))
+  var extended = copy @calendar[index]
+  was = copy extended.booking
+  path = "/experiments/{extended.id}/extension"
+  seen = @root.get("{path}?weeks={extra}")
+  made = @root.post(path, "\{\"weeks\":{extra}}")
+
+  if was.ends_on < @today { return expect_refusal(made, "already_ended") }
+  per_bucket = judge.searches_in(@forecast, was.starts_on, was.weeks + extra)
+    else return expect_refusal(made, "no_forecast")
+
+  extended.booking = Slot {
+    ..was,
+    ends_on: weeks_after(was.ends_on, extra),
+    rests_through: weeks_after(was.rests_through, extra),
+    weeks: was.weeks + extra,
+    expected_searches: per_bucket * was.treatment.size,
+  }
+
+  preview = json.decode<Preview>(seen.body)
+  expect preview.booking == extended.booking
+  after = @calendar_after(extended, preview.moves)
+  expect preview.is_possible == (after.size == @calendar.size)
+  if not preview.is_possible { return expect_refusal(made, "no_room") }
+
+  expect made.status() == 200 and made.body == seen.body
+  @calendar = after.sorted_by(each => each.id)
+  edit terms = @terms[extended.id]
+  terms.searches = max(terms.searches, extended.booking.expected_searches)
+  terms.min_weeks = extended.booking.weeks
+  terms.max_weeks = max(terms.max_weeks, extended.booking.weeks)
+}
+
+// Checks a preview's moves by rules 5 and 6, and returns the experiments that would have a place.
+fn History.calendar_after(self, extended: Served, moves: [Move]) -> List<Served> {
+  others = @calendar.filter(other => other.id != extended.id)
+  in_the_way =
+    others.filter(other => judge.clash(extended, other)).sorted_by(other => other.booking.starts_on)
+  expect moves.map(move => move.id) == in_the_way.map(other => other.id)
+
+  var after = others.filter(other => not judge.clash(extended, other))
+  after.push(extended)
+  for index, move in moves {
+    other = in_the_way[index]
+    expect other.phase == "booked" and move.from == other.booking
+    @expect_well_placed(move.to, @terms[move.id], move.from.starts_on, after)
+    if move.to is some(slot) { after.push(Served { ..other, booking: slot }) }
+  }
+
+  after
+}
+
+fn History.cancel(edit self) {
+  if @calendar.is_empty() { return }
+  index = @rng.below(@calendar.size)
+  reply = @root.delete("/experiments/{@calendar[index].id}")
+  if @calendar[index].phase != "booked" { return expect_refusal(reply, "already_started") }
+
+  expect reply.status() == 204
+  _ = @calendar.remove(index)
+}
+
+// A week far enough ahead leaves a gap in the forecast.
+fn History.revise_forecast(edit self, weeks_ahead: Int) {
+  (monday, per_bucket) = (weeks_after(@today, weeks_ahead), 50 * @rng.below(5))
+  week = json.object().put("week", "{monday}").put("searches", per_bucket * judge.bucket_count)
+  expect @root.patch("/forecast", "\{\"weeks\":[{week.finish()}]}").status() == 200
+  @forecast[monday] = per_bucket
+}
+
+fn History.change_rest(edit self) {
+  @rest_weeks = @rng.below(4)
+  settings = json.object().put("buckets", judge.bucket_count).put("rest_weeks", @rest_weeks)
+  expect @root.put("/settings", settings.finish()).status() == 200
+}
+
+fn History.pass_week(edit self) {
+  wait(day * 7)
+  @today = weeks_after(@today, 1)
+  @root = team.log_in("root")  // A session doesn't last for the whole history.
+  @revise_forecast(12)
+}

@@ -65,12 +65,9 @@ pub fn Booking.phase(self, week: Week) -> Phase {
 
 // Whether there's a week in which each of the two runs or rests.
 pub fn Booking.overlaps(self, other: Booking) -> Bool {
-  claim result == any week: Week { holds(self, week) and holds(other, week) }
+  claim result == share_a_week(self, other)
 
-  spec first = max(@start, other.start)
-  overlaps = @start < other.rest_end() and other.start < @rest_end()
-  prove if overlaps { holds(self, first) and holds(other, first) }
-  overlaps
+  @start < other.rest_end() and other.start < @rest_end()
 }
 
 pub fn Booking.alters_any(self, parts: [Part]) -> Bool { @parts.any(part => parts.has(part)) }
@@ -78,14 +75,7 @@ pub fn Booking.alters_any(self, parts: [Part]) -> Bool { @parts.any(part => part
 // Whether both can be on the calendar. This judges the planner's choices, so it shares none of the
 // planner's reasoning about buckets.
 pub fn are_compatible(a: Booking, b: Booking) -> Bool {
-  claim result
-    == if not a.overlaps(b) {
-      true
-    } else if any part in a.parts { b.parts.has(part) } {
-      share_no_bucket(a, b)
-    } else {
-      touch_equally(a, b)
-    }
+  claim result == can_both_stand(a, b)
 
   if not a.overlaps(b) { return true }
   (alike, opposite) = count_shared(a.treatment, b.treatment)
@@ -109,9 +99,32 @@ fn count_shared(ours: [Bucket], theirs: [Bucket]) -> (Int, Int) {
 
 // The terms that the claims above are written in.
 
-spec fn holds(booking: Booking, week: Week) -> Bool {
-  booking.start <= week < booking.start + booking.weeks + booking.rest_weeks
+// Rules 1 and 3, for two bookings.
+pub spec fn can_both_stand(a: Booking, b: Booking) -> Bool {
+  if not share_a_week(a, b) { return true }
+  if are_related(a.parts, b.parts) { share_no_bucket(a, b) } else { touch_equally(a, b) }
 }
+
+pub spec fn are_related(ours: [Part], theirs: [Part]) -> Bool {
+  any part in ours { theirs.has(part) }
+}
+
+pub spec fn share_a_week(a: Booking, b: Booking) -> Bool {
+  claim result == (a.start < rest_end_of(b) and b.start < rest_end_of(a))
+
+  first = max(a.start, b.start)
+  prove if a.start < rest_end_of(b) and b.start < rest_end_of(a) {
+    holds(a, first) and holds(b, first)
+  }
+
+  any week: Week { holds(a, week) and holds(b, week) }
+}
+
+spec fn holds(booking: Booking, week: Week) -> Bool { booking.start <= week < rest_end_of(booking) }
+
+pub spec fn end_of(booking: Booking) -> Int { booking.start + booking.weeks }
+
+pub spec fn rest_end_of(booking: Booking) -> Int { end_of(booking) + booking.rest_weeks }
 
 spec fn twins(group: [Bucket]) -> [Bucket] { group.map(bucket => twin(bucket)) }
 
@@ -123,7 +136,7 @@ spec fn are_apart(ours: [Bucket], theirs: [Bucket]) -> Bool {
   every bucket in ours { not theirs.has(bucket) }
 }
 
-spec fn share_no_bucket(a: Booking, b: Booking) -> Bool {
+pub spec fn share_no_bucket(a: Booking, b: Booking) -> Bool {
   are_apart(a.treatment, b.treatment)
     and are_apart(a.treatment, twins(b.treatment))
     and are_apart(twins(a.treatment), b.treatment)
@@ -153,4 +166,30 @@ proof fn twins_mirror(ours: [Bucket], theirs: [Bucket]) {
     prove twins(theirs).has(last) == theirs.has(twin(last))
     prove twins(theirs).has(twin(last)) == theirs.has(last)
   }
+}
+
+// So it doesn't matter which of two bookings came first.
+pub proof fn order_is_ignored(a: Booking, b: Booking) {
+  about can_both_stand(a, b)
+  claim can_both_stand(a, b) == can_both_stand(b, a)
+
+  has_no_repeats(a.treatment)
+  has_no_repeats(b.treatment)
+  in_both_either_way(a.treatment, b.treatment)
+  in_both_either_way(a.treatment, twins(b.treatment))
+  in_both_either_way(twins(a.treatment), b.treatment)
+  in_both_either_way(twins(a.treatment), twins(b.treatment))
+}
+
+pub proof fn has_no_repeats(group: Group) {
+  claim group.all_distinct(bucket => bucket / 2)
+  claim group.all_distinct(bucket => bucket) and twins(group).all_distinct(bucket => bucket)
+}
+
+proof fn in_both_either_way(ours: [Bucket], theirs: [Bucket]) {
+  require ours.all_distinct(bucket => bucket), theirs.all_distinct(bucket => bucket)
+  claim in_both(ours, theirs) == in_both(theirs, ours)
+
+  pigeonhole(ours.filter(b => theirs.has(b)), b => b, theirs.filter(b => ours.has(b)))
+  pigeonhole(theirs.filter(b => ours.has(b)), b => b, ours.filter(b => theirs.has(b)))
 }

@@ -1,5 +1,5 @@
 // What becomes of the other bookings when one is extended.
-import ./booking { are_compatible, Booking, RunWeeks }
+import ./booking { are_compatible, Booking, can_both_stand, RunWeeks }
 import ./planner { Needs, Supply }
 
 pub data Reservation { needs: Needs, booking: Booking }
@@ -55,8 +55,8 @@ pub proof fn only_later_bookings_are_in_the_way(
   weeks: RunWeeks,
   other: Booking,
 ) {
-  claim if are_compatible(original, other)
-      and not are_compatible(Booking { ..original, weeks }, other) {
-    other.start >= original.rest_end()
+  claim if can_both_stand(original, other)
+      and not can_both_stand(Booking { ..original, weeks }, other) {
+    other.start >= booking.rest_end_of(original)
   }
 }

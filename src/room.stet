@@ -9,21 +9,26 @@ import ./booking { Booking, Bucket, BucketCount, Group, Part, twin }
 // `lead` is the twin that was treated by the last booking to be added.
 type Pair = free | barred | held(class: Int, lead: Bucket)
 
-pub type Room {
-  parts: [Part],
-  pairs: List<Pair>,
-  free_count: Int,
-  class_sizes: List<Int> = [],
-  couple_count: Int = 0,
-}
+pub type Room { pub readonly parts: [Part], pairs: List<Pair>, tally: Tally }
+  claim @pairs.size <= booking.max_buckets / 2
+  claim @tally.free_count == @pairs.count(pair => pair is :free)
+  claim every class, size in @tally.class_sizes { size == @pairs.count(pair => is_in(pair, class)) }
+  claim every index, pair in @pairs { fits(pair, index, @tally.class_sizes.size) }
+
+type Tally { free_count: Int, class_sizes: List<Int> = [], couple_count: Int = 0 }
+  claim @couple_count == @class_sizes.sum(size => size / 2)
 
 // The room that an experiment which alters `parts` has on an empty calendar.
 pub fn Room.new(buckets: BucketCount, parts: [Part]) -> Room {
-  Room { parts, pairs: List.filled(buckets / 2, Pair.free), free_count: buckets / 2 }
+  Room {
+    parts,
+    pairs: List.filled(buckets / 2, Pair.free),
+    tally: Tally { free_count: buckets / 2 },
+  }
 }
 
 // The size of the largest group that `pick` can find. Adding a booking never raises it.
-pub fn Room.capacity(self) -> Int { @free_count + 2 * @couple_count }
+pub fn Room.capacity(self) -> Int { @tally.free_count + 2 * @tally.couple_count }
 
 // Takes account of a booking that the new experiment would overlap.
 pub fn Room.add(edit self, other: Booking) {
@@ -35,26 +40,34 @@ pub fn Room.add(edit self, other: Booking) {
   // The pairs that it takes from a class form two new ones, by whether it treats their lead.
   var new_classes = Map<(Int?, Bool), Int>()
   for bucket in other.treatment {
+    invariant every _, class in new_classes { 0 <= class < @tally.class_sizes.size }
+
     origin: (Int?, Bool) = match @pairs[bucket / 2] {
       :barred => continue
       :free => (none, true)
       :held(class, lead) => (class, lead == bucket)
     }
 
-    class = new_classes.get_or_insert(origin, @class_sizes.size)
-    if class == @class_sizes.size { @class_sizes.push(0) }
+    class = new_classes.get_or_insert(origin, @tally.class_sizes.size)
+    if class == @tally.class_sizes.size { @tally.add_class() }
     @set(bucket / 2, :held(class, bucket))
   }
 }
 
 // Replaces a pair, and keeps the counts in step.
 fn Room.set(edit self, index: Int, pair: Pair) {
-  @adjust_counts(@pairs[index], -1)
-  @adjust_counts(pair, 1)
+  proved require fits(pair, index, @tally.class_sizes.size)
+  claim @pairs == (old @pairs).with_item_at(index, pair) and @parts == old @parts
+  claim @tally.class_sizes.size == old @tally.class_sizes.size
+
+  @tally.adjust(@pairs[index], -1)
+  @tally.adjust(pair, 1)
   @pairs[index] = pair
 }
 
-fn Room.adjust_counts(edit self, pair: Pair, step: Int) {
+fn Tally.add_class(edit self) { @class_sizes.push(0) }
+
+fn Tally.adjust(edit self, pair: Pair, step: Int) {
   match pair {
     :barred => {}
     :free => @free_count += step
@@ -69,7 +82,7 @@ fn Room.adjust_counts(edit self, pair: Pair, step: Int) {
 // The size of the smallest group that `pick` can find with at least `needed` buckets.
 pub fn Room.size_for(self, needed: Int) -> Int? {
   // An odd size takes a free pair, since the others only come in couples.
-  size = if @free_count == 0 { needed.round_up(2) } else { needed }
+  size = if @tally.free_count == 0 { needed.round_up(2) } else { needed }
   if size <= @capacity() { size } else { none }
 }
 
@@ -78,7 +91,7 @@ pub fn Room.pick(self, size: Int) -> Group {
   require size >= 1 and @size_for(size) == size
   claim result.size == size
 
-  from_couples = max(size - @free_count, 0).round_up(2)
+  from_couples = max(size - @tally.free_count, 0).round_up(2)
   chosen = @free_buckets()[..size - from_couples] + @coupled_buckets()[..from_couples]
   chosen.sorted()
 }
@@ -110,4 +123,12 @@ fn Room.coupled_buckets(self) -> List<Bucket> {
   }
 
   buckets
+}
+
+// The terms that the claims above are written in.
+
+spec fn is_in(pair: Pair, class: Int) -> Bool { pair is :held(own, _) and own == class }
+
+spec fn fits(pair: Pair, index: Int, class_count: Int) -> Bool {
+  if pair is :held(class, lead) { 0 <= class < class_count and lead / 2 == index }
 }

@@ -32,26 +32,78 @@ pub fn Room.capacity(self) -> Int { @tally.free_count + 2 * @tally.couple_count 
 
 // Takes account of a booking that the new experiment would overlap.
 pub fn Room.add(edit self, other: Booking) {
-  if other.alters_any(@parts) {
-    for bucket in other.treatment { @set(bucket / 2, :barred) }
-    return
+  claim @parts == old @parts and @pairs.size == old @pairs.size
+  claim @allows_for(other)
+  claim every earlier: Booking {
+    if (old self).allows_for(earlier) { @allows_for(earlier) }
   }
 
-  // The pairs that it takes from a class form two new ones, by whether it treats their lead.
-  var new_classes = Map<(Int?, Bool), Int>()
-  for bucket in other.treatment {
-    invariant every _, class in new_classes { 0 <= class < @tally.class_sizes.size }
+  claim every index, pair in old @pairs {
+    if not uses_pair(other, index) { @pairs[index] == pair }
+  }
 
-    origin: (Int?, Bool) = match @pairs[bucket / 2] {
-      :barred => continue
-      :free => (none, true)
-      :held(class, lead) => (class, lead == bucket)
+  if other.alters_any(@parts) { return @bar(other.treatment) }
+  @split_classes(other.treatment)
+  proof split_leans_alike(old @pairs, @pairs, other, old @tally.class_sizes.size)
+}
+
+fn Room.bar(edit self, treatment: Group) {
+  claim @parts == old @parts and @pairs.size == old @pairs.size
+  claim every index, pair in old @pairs {
+    @pairs[index] == if has_pair(treatment, index) { :barred } else { pair }
+  }
+
+  for done, bucket in treatment {
+    invariant @parts == old @parts and @pairs.size == old @pairs.size
+    invariant every index, pair in old @pairs {
+      @pairs[index] == if has_pair(treatment[..done], index) { :barred } else { pair }
     }
 
-    class = new_classes.get_or_insert(origin, @tally.class_sizes.size)
+    @set(bucket / 2, :barred)
+  }
+}
+
+// The pairs that a group takes from a class form two new ones, by whether it treats their lead.
+fn Room.split_classes(edit self, treatment: Group) {
+  claim @parts == old @parts
+  claim is_split(old @pairs, @pairs, treatment, old @tally.class_sizes.size)
+
+  var new_classes = Map<Origin, Int>()
+  spec first_new = @tally.class_sizes.size
+  proof booking.has_no_repeats(treatment)
+  for done, bucket in treatment {
+    invariant @parts == old @parts and @pairs.size == old @pairs.size
+    invariant first_new <= @tally.class_sizes.size
+    invariant every _, class in new_classes { first_new <= class < @tally.class_sizes.size }
+    invariant every a, class in new_classes {
+      every b, same in new_classes {
+        if class == same { a == b }
+      }
+    }
+
+    invariant every index, was in old @pairs {
+      if was is :barred or not has_pair(treatment[..done], index) {
+        @pairs[index] == was
+      } else {
+        @pairs[index] is :held(class, lead)
+          and treatment.has(lead)
+          and new_classes.get(was.origin(lead)) == class
+      }
+    }
+
+    pair = @pairs[bucket / 2]
+    if pair is :barred { continue }
+    class = new_classes.get_or_insert(pair.origin(bucket), @tally.class_sizes.size)
     if class == @tally.class_sizes.size { @tally.add_class() }
     @set(bucket / 2, :held(class, bucket))
   }
+}
+
+// The class that a treated bucket was in, if any, and whether it was its pair's lead.
+type Origin = (Int?, Bool)
+
+fn Pair.origin(self, treated: Bucket) -> Origin {
+  if self is :held(class, lead) { (class, lead == treated) } else { (none, true) }
 }
 
 // Replaces a pair, and keeps the counts in step.
@@ -131,4 +183,71 @@ spec fn is_in(pair: Pair, class: Int) -> Bool { pair is :held(own, _) and own ==
 
 spec fn fits(pair: Pair, index: Int, class_count: Int) -> Bool {
   if pair is :held(class, lead) { 0 <= class < class_count and lead / 2 == index }
+}
+
+// Whether the room is arranged so that any group that it picks will suit `other`.
+pub spec fn Room.allows_for(self, other: Booking) -> Bool {
+  if booking.are_related(other.parts, @parts) {
+    every index, pair in @pairs {
+      if uses_pair(other, index) { pair is :barred }
+    }
+  } else {
+    (every index, pair in @pairs {
+      if uses_pair(other, index) { pair is not :free }
+    }) and classes_lean_alike(@pairs, other)
+  }
+}
+
+spec fn uses_pair(other: Booking, index: Int) -> Bool { has_pair(other.treatment, index) }
+
+spec fn has_pair(buckets: [Bucket], index: Int) -> Bool {
+  any bucket in buckets { bucket / 2 == index }
+}
+
+spec fn classes_lean_alike(pairs: [Pair], other: Booking) -> Bool {
+  every a in pairs {
+    every b in pairs {
+      if a is :held(class, ours) and b is :held(same, theirs) and class == same {
+        lean(other, ours) == lean(other, theirs)
+      }
+    }
+  }
+}
+
+// 1 if a booking treats a bucket, -1 if it compares with it, and otherwise 0.
+spec fn lean(other: Booking, bucket: Bucket) -> Int {
+  Int(other.treatment.has(bucket)) - Int(other.treatment.has(twin(bucket)))
+}
+
+spec fn is_split(before: [Pair], after: [Pair], treatment: [Bucket], first_new: Int) -> Bool {
+  after.size == before.size
+    and (every index, was in before {
+      if was is :barred or not has_pair(treatment, index) {
+        after[index] == was
+      } else {
+        after[index] is :held(class, lead) and class >= first_new and treatment.has(lead)
+      }
+    })
+    and every i, a in after {
+      every j, b in after {
+        if a is :held(class, ours)
+            and b is :held(same, theirs)
+            and class == same
+            and class >= first_new {
+          before[i].origin(ours) == before[j].origin(theirs)
+        }
+      }
+    }
+}
+
+// A booking treats the lead of every pair in a new class, and no other pair that's held.
+proof fn split_leans_alike(before: [Pair], after: [Pair], other: Booking, first_new: Int) {
+  require is_split(before, after, other.treatment, first_new)
+  require every index, pair in before { fits(pair, index, first_new) }
+  claim classes_lean_alike(after, other)
+
+  booking.has_no_repeats(other.treatment)
+  prove every pair in after {
+    if pair is :held(class, lead) { lean(other, lead) == Int(class >= first_new) }
+  }
 }

@@ -4,6 +4,8 @@
 // hold fall into classes, and the pairs of a class have been treated alike by every one of those
 // experiments. Taking two pairs of a class, and treating the lead of one and the other's twin,
 // touches all of their groups equally. Two such pairs are called a couple.
+part proofs/room
+
 import ./booking { Booking, Bucket, BucketCount, Group, Part, twin }
 
 // `lead` is the twin that was treated by the last booking to be added.
@@ -141,17 +143,38 @@ pub fn Room.size_for(self, needed: Int) -> Int? {
 // Chooses a treatment group, from free pairs as far as they go.
 pub fn Room.pick(self, size: Int) -> Group {
   require size >= 1 and @size_for(size) == size
+  claim never panics
   claim result.size == size
+  claim every bucket in result { bucket < 2 * @pairs.size }
+  claim every other: Booking {
+    if @allows_for(other) { suits(@parts, result, other) }
+  }
 
   from_couples = max(size - @tally.free_count, 0).round_up(2)
-  chosen = @free_buckets()[..size - from_couples] + @coupled_buckets()[..from_couples]
+  singles = @free_buckets()[..size - from_couples]
+  couples = @coupled_buckets()[..from_couples]
+  chosen = singles + couples
+  prove chosen.all_distinct(bucket => bucket / 2)
+  prove every other: Booking {
+    if @allows_for(other) { suits(@parts, chosen, other) }
+  } by {
+    choice_suits(self, singles, couples, other)
+  }
+
   chosen.sorted()
 }
 
 // The bucket to treat in each free pair.
 fn Room.free_buckets(self) -> List<Bucket> {
+  claim result.size == @tally.free_count and result.all_distinct(bucket => bucket / 2)
+  claim every bucket in result { @pairs.get(bucket / 2) is some(:free) }
+
   var buckets = List<Bucket>()
   for index, pair in @pairs {
+    invariant buckets.size == @pairs[..index].count(each => each is :free)
+    invariant every bucket in buckets { bucket / 2 < index and @pairs[bucket / 2] is :free }
+    invariant buckets.all_distinct(bucket => bucket / 2)
+
     if pair is :free { buckets.push(2 * index) }
   }
 
@@ -161,20 +184,64 @@ fn Room.free_buckets(self) -> List<Bucket> {
 // The two buckets to treat in each couple. The largest classes come first, so that a group splits
 // few of them and leaves more couples for later experiments.
 fn Room.coupled_buckets(self) -> List<Bucket> {
-  var leads_by_class = Map<Int, List<Bucket>>()
-  for pair in @pairs {
-    if pair is :held(class, lead) { leads_by_class.get_or_insert(class, []).push(lead) }
-  }
+  claim result.size == 2 * @tally.couple_count and result.all_distinct(bucket => bucket / 2)
+  claim are_couples(@pairs, result)
 
+  classes = @leads_by_class().sorted_by(leads => -leads.size)
   var buckets = List<Bucket>()
-  for leads in leads_by_class.values().sorted_by(leads => -leads.size) {
-    for second in 1..leads.size by 2 {
-      buckets.push(leads[second - 1])
-      buckets.push(twin(leads[second]))
+  for done, leads in classes {
+    invariant buckets.size == 2 * classes[..done].sum(each => each.size / 2)
+    invariant are_couples(@pairs, buckets) and buckets.all_distinct(bucket => bucket / 2)
+    invariant every bucket in buckets {
+      any earlier in classes[..done] { class_of(@pairs, earlier[0]) == class_of(@pairs, bucket) }
     }
+
+    buckets.append(pair_off(leads))
   }
 
   buckets
+}
+
+// The leads of each class that has any pairs.
+fn Room.leads_by_class(self) -> List<List<Bucket>> {
+  claim result.sum(leads => leads.size / 2) == @tally.couple_count
+  claim every leads in result {
+    leads.size >= 1 and are_leads_of(@pairs, leads, class_of(@pairs, leads[0]))
+  }
+
+  claim result.all_distinct(leads => class_of(@pairs, leads[0]))
+
+  var by_class = Map<Int, List<Bucket>>()
+  for index, pair in @pairs {
+    invariant every class, leads in by_class {
+      leads.size >= 1
+        and are_leads_of(@pairs, leads, class)
+        and every lead in leads { lead / 2 < index }
+    }
+
+    invariant every class: Int {
+      (by_class.get(class)?.size else 0) == @pairs[..index].count(each => is_in(each, class))
+    }
+
+    if pair is :held(class, lead) { by_class.get_or_insert(class, []).push(lead) }
+  }
+
+  proof sum_over_keys(by_class.entry_list(), @tally.class_sizes)
+  by_class.values()
+}
+
+// Makes a couple of every two leads in a class, by treating one and the other's twin.
+fn pair_off(leads: [Bucket]) -> List<Bucket> {
+  claim result.size == leads.size / 2 * 2
+  claim every index, bucket in result {
+    bucket == if index % 2 == 0 { leads[index] } else { twin(leads[index]) }
+  }
+
+  List.filled_by(leads.size / 2 * 2, index => if index % 2 == 0 {
+    leads[index]
+  } else {
+    twin(leads[index])
+  })
 }
 
 // The terms that the claims above are written in.
@@ -219,35 +286,11 @@ spec fn lean(other: Booking, bucket: Bucket) -> Int {
   Int(other.treatment.has(bucket)) - Int(other.treatment.has(twin(bucket)))
 }
 
-spec fn is_split(before: [Pair], after: [Pair], treatment: [Bucket], first_new: Int) -> Bool {
-  after.size == before.size
-    and (every index, was in before {
-      if was is :barred or not has_pair(treatment, index) {
-        after[index] == was
-      } else {
-        after[index] is :held(class, lead) and class >= first_new and treatment.has(lead)
-      }
-    })
-    and every i, a in after {
-      every j, b in after {
-        if a is :held(class, ours)
-            and b is :held(same, theirs)
-            and class == same
-            and class >= first_new {
-          before[i].origin(ours) == before[j].origin(theirs)
-        }
-      }
-    }
-}
-
-// A booking treats the lead of every pair in a new class, and no other pair that's held.
-proof fn split_leans_alike(before: [Pair], after: [Pair], other: Booking, first_new: Int) {
-  require is_split(before, after, other.treatment, first_new)
-  require every index, pair in before { fits(pair, index, first_new) }
-  claim classes_lean_alike(after, other)
-
-  booking.has_no_repeats(other.treatment)
-  prove every pair in after {
-    if pair is :held(class, lead) { lean(other, lead) == Int(class >= first_new) }
+// Whether a group for an experiment on `parts` may overlap `other`.
+pub spec fn suits(parts: [Part], group: [Bucket], other: Booking) -> Bool {
+  if booking.are_related(other.parts, parts) {
+    every bucket in group { not uses_pair(other, bucket / 2) }
+  } else {
+    group.sum(bucket => lean(other, bucket)) == 0
   }
 }

@@ -193,3 +193,18 @@ proof fn in_both_either_way(ours: [Bucket], theirs: [Bucket]) {
   pigeonhole(ours.filter(b => theirs.has(b)), b => b, theirs.filter(b => ours.has(b)))
   pigeonhole(theirs.filter(b => ours.has(b)), b => b, ours.filter(b => theirs.has(b)))
 }
+
+// These two say what the rules on sharing mean for the treatment groups alone.
+pub proof fn apart_by_twins(a: Booking, b: Booking) {
+  claim share_no_bucket(a, b) == every ours in a.treatment {
+    every theirs in b.treatment { ours / 2 != theirs / 2 }
+  }
+}
+
+pub proof fn equal_by_twins(a: Booking, b: Booking) {
+  claim touch_equally(a, b)
+    == (a.treatment.count(bucket => b.treatment.has(bucket))
+      == a.treatment.count(bucket => b.treatment.has(twin(bucket))))
+
+  twins_mirror(a.treatment, b.treatment)
+}

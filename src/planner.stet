@@ -1,6 +1,8 @@
 // Chooses an experiment's weeks and buckets, trading the size of its audience against its length.
-import ./booking { Booking, BucketCount, Part, RestWeeks, RunWeeks, Searches }
-import ./room { Room }
+import ./booking {
+  Booking, BucketCount, can_both_stand, end_of, rest_end_of, Part, RestWeeks, RunWeeks, Searches,
+}
+import ./room as rooms { Room }
 import ./weeks { Week }
 
 pub type SampleSize = Int where 1 <= it <= booking.max_weekly_searches * weeks.horizon
@@ -22,18 +24,30 @@ pub data Supply { buckets: BucketCount, forecast: Map<Week, Searches> }
 
 // Returns the booking that ends soonest, starts no sooner than `earliest` and suits `others`.
 pub fn plan(needs: Needs, earliest: Week, supply: Supply, others: [Booking]) -> Booking? {
-  claim if result is some(found) { found.start >= earliest and meets(found, needs, supply) }
+  claim if result is some(found) { is_valid_plan(found, needs, earliest, supply, others) }
 
   last_week = try supply.forecast.keys().max()
-  var latest_first = List.filled_by(others.size, index => index)
-  latest_first.sort_by_int(index => -others[index].rest_end())
-
+  latest_first = by_latest_rest_end(others)
   for final_week in earliest..=last_week {
     found = smallest_ending_at(final_week + 1, needs, earliest, supply, others, latest_first)
     if found is not none { return found }
   }
 
   none
+}
+
+fn by_latest_rest_end(others: [Booking]) -> List<Int> {
+  claim is_latest_first(result, others)
+
+  rest_ends = others.map(other => other.rest_end())
+  var order = List.filled_by(others.size, index => index)
+  order.sort_by_int(index => -rest_ends[index])
+  prove every index, other in others { rest_ends[index] == rest_end_of(other) }
+  prove every j in 0..order.size {
+    every i in 0..j { rest_ends[order[i]] >= rest_ends[order[j]] }
+  }
+
+  order
 }
 
 // Of the bookings that end at `end`, returns the one with the fewest buckets, and then weeks.
@@ -48,12 +62,16 @@ fn smallest_ending_at(
   others: [Booking],
   latest_first: [Int],
 ) -> Booking? {
-  claim if result is some(found) { found.start >= earliest and meets(found, needs, supply) }
+  proved require is_latest_first(latest_first, others)
+  claim if result is some(found) { is_valid_plan(found, needs, earliest, supply, others) }
 
   var room = Room(supply.buckets, needs.parts), met = 0, traffic = 0
   var best: Booking? = none
   for start in reverse max(earliest, end - needs.max_weeks)..end {
-    invariant traffic == total_traffic(supply, start, end)
+    invariant traffic == total_traffic(supply, start, end) and is_forecast(supply, start, end)
+    invariant room.parts == needs.parts and room.bucket_count() == supply.buckets
+    invariant has_met(room, others, latest_first, met, end + needs.rest_weeks)
+    invariant if best is some(found) { is_valid_plan(found, needs, earliest, supply, others) }
 
     traffic += supply.forecast.get(start) else break
     if end - start < needs.min_weeks or traffic == 0 { continue }
@@ -61,8 +79,11 @@ fn smallest_ending_at(
     largest = if best is some(found) { found.treatment.size - 1 } else { needs.max_buckets }
     if needed > largest { continue }
 
-    for index in latest_first[met..] {
-      other = others[index]
+    while met < latest_first.size {
+      invariant room.parts == needs.parts and room.bucket_count() == supply.buckets
+      invariant has_met(room, others, latest_first, met, end + needs.rest_weeks)
+
+      other = others[latest_first[met]]
       if other.rest_end() <= start { break }
       if other.start < end + needs.rest_weeks { room.add(other) }
       if room.capacity() == 0 { return best }
@@ -71,13 +92,22 @@ fn smallest_ending_at(
 
     size = room.size_for(needed) else continue
     if size > largest { continue }
-    best = Booking {
+    smaller = Booking {
       parts: needs.parts,
       treatment: room.pick(size),
       start,
       weeks: end - start,
       rest_weeks: needs.rest_weeks,
     }
+
+    prove every other in others { can_both_stand(smaller, other) } by {
+      if booking.share_a_week(smaller, other) {
+        prove room.allows_for(other)
+        rooms.suited_can_stand(smaller, other)
+      }
+    }
+
+    best = smaller
   }
 
   best
@@ -91,16 +121,53 @@ fn buckets_needed(searches: SampleSize, traffic: Int, buckets: BucketCount) -> I
   (searches * buckets).ceil_div(traffic)
 }
 
+// The terms that the claims above are written in.
+
+pub spec fn is_valid_plan(
+  found: Booking,
+  needs: Needs,
+  earliest: Week,
+  supply: Supply,
+  others: [Booking],
+) -> Bool {
+  found.start >= earliest
+    and meets(found, needs, supply)
+    and every other in others { can_both_stand(found, other) }
+}
+
 pub spec fn meets(found: Booking, needs: Needs, supply: Supply) -> Bool {
-  traffic = total_traffic(supply, found.start, found.start + found.weeks)
+  traffic = total_traffic(supply, found.start, end_of(found))
   found.treatment.size * traffic >= needs.searches * supply.buckets
+    and is_forecast(supply, found.start, end_of(found))
     and found.treatment.size <= needs.max_buckets
     and needs.min_weeks <= found.weeks <= needs.max_weeks
     and found.parts == needs.parts
     and found.rest_weeks == needs.rest_weeks
+    and every bucket in found.treatment { bucket < supply.buckets }
 }
 
-spec fn total_traffic(supply: Supply, start: Week, end: Week) -> Int {
+spec fn is_forecast(supply: Supply, start: Int, end: Int) -> Bool {
+  every week in start..end { supply.forecast.has(week) }
+}
+
+spec fn is_latest_first(order: [Int], others: [Booking]) -> Bool {
+  (every index in order { 0 <= index < others.size })
+    and (every index in 0..others.size { order.has(index) })
+    and every j in 0..order.size {
+      every i in 0..j {
+        rest_end_of(others[order[i]]) >= rest_end_of(others[order[j]])
+      }
+    }
+}
+
+// Whether the room allows for each of the first `met` in `order` that starts before `until`.
+spec fn has_met(room: Room, others: [Booking], order: [Int], met: Int, until: Int) -> Bool {
+  0 <= met <= order.size and every i in 0..met {
+    if others.get(order[i]) is some(other) and other.start < until { room.allows_for(other) }
+  }
+}
+
+spec fn total_traffic(supply: Supply, start: Int, end: Int) -> Int {
   if start >= end { return 0 }
   (supply.forecast.get(start) else 0) + total_traffic(supply, start + 1, end)
 }

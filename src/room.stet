@@ -22,6 +22,8 @@ type Tally { free_count: Int, class_sizes: List<Int> = [], couple_count: Int = 0
 
 // The room that an experiment which alters `parts` has on an empty calendar.
 pub fn Room.new(buckets: BucketCount, parts: [Part]) -> Room {
+  claim result.parts == parts and result.bucket_count() == buckets
+
   Room {
     parts,
     pairs: List.filled(buckets / 2, Pair.free),
@@ -34,7 +36,7 @@ pub fn Room.capacity(self) -> Int { @tally.free_count + 2 * @tally.couple_count 
 
 // Takes account of a booking that the new experiment would overlap.
 pub fn Room.add(edit self, other: Booking) {
-  claim @parts == old @parts and @pairs.size == old @pairs.size
+  claim @parts == old @parts and @bucket_count() == old @bucket_count()
   claim @allows_for(other)
   claim every earlier: Booking {
     if (old self).allows_for(earlier) { @allows_for(earlier) }
@@ -145,7 +147,7 @@ pub fn Room.pick(self, size: Int) -> Group {
   require size >= 1 and @size_for(size) == size
   claim never panics
   claim result.size == size
-  claim every bucket in result { bucket < 2 * @pairs.size }
+  claim every bucket in result { bucket < @bucket_count() }
   claim every other: Booking {
     if @allows_for(other) { suits(@parts, result, other) }
   }
@@ -245,6 +247,8 @@ fn pair_off(leads: [Bucket]) -> List<Bucket> {
 }
 
 // The terms that the claims above are written in.
+
+pub spec fn Room.bucket_count(self) -> Int { 2 * @pairs.size }
 
 spec fn is_in(pair: Pair, class: Int) -> Bool { pair is :held(own, _) and own == class }
 

@@ -106,3 +106,22 @@ proof fn sum_over_keys(entries: [MapEntry<Int, List<Bucket>>], sizes: [Int]) {
     sum_over_keys(entries[..entries.size - 1], sizes.with_item_at(last.key, 0))
   }
 }
+
+// The room's reasoning about buckets agrees with the spec's.
+pub proof fn suited_can_stand(new: Booking, other: Booking) {
+  require suits(new.parts, new.treatment, other)
+  claim booking.can_both_stand(new, other)
+
+  if booking.are_related(other.parts, new.parts) {
+    booking.apart_by_twins(new, other)
+  } else {
+    leans_add_up(new.treatment, other)
+    booking.equal_by_twins(new, other)
+  }
+}
+
+proof fn leans_add_up(group: [Bucket], other: Booking) {
+  claim group.sum(bucket => lean(other, bucket))
+    == group.count(bucket => other.treatment.has(bucket))
+      - group.count(bucket => other.treatment.has(twin(bucket)))
+}

@@ -25,10 +25,19 @@ pub data Supply { buckets: BucketCount, forecast: Map<Week, Searches> }
 // Returns the booking that ends soonest, starts no sooner than `earliest` and suits `others`.
 pub fn plan(needs: Needs, earliest: Week, supply: Supply, others: [Booking]) -> Booking? {
   claim if result is some(found) { is_valid_plan(found, needs, earliest, supply, others) }
+  claim every rival: Booking {
+    if is_unshared_plan(rival, needs, earliest, supply, others) {
+      result is some(found) and is_as_good(found, rival)
+    }
+  }
 
   last_week = try supply.forecast.keys().max()
   latest_first = by_latest_rest_end(others)
   for final_week in earliest..=last_week {
+    invariant every rival: Booking {
+      if is_unshared_plan(rival, needs, earliest, supply, others) { end_of(rival) > final_week }
+    }
+
     found = smallest_ending_at(final_week + 1, needs, earliest, supply, others, latest_first)
     if found is not none { return found }
   }
@@ -64,6 +73,12 @@ fn smallest_ending_at(
 ) -> Booking? {
   proved require is_latest_first(latest_first, others)
   claim if result is some(found) { is_valid_plan(found, needs, earliest, supply, others) }
+  claim if result is some(found) { end_of(found) == end }
+  claim every rival: Booking {
+    if is_unshared_plan(rival, needs, earliest, supply, others) and end_of(rival) == end {
+      result is some(found) and found.treatment.size <= rival.treatment.size
+    }
+  }
 
   var room = Room(supply.buckets, needs.parts), met = 0, traffic = 0
   var best: Booking? = none
@@ -71,7 +86,19 @@ fn smallest_ending_at(
     invariant traffic == total_traffic(supply, start, end) and is_forecast(supply, start, end)
     invariant room.parts == needs.parts and room.bucket_count() == supply.buckets
     invariant has_met(room, others, latest_first, met, end + needs.rest_weeks)
-    invariant if best is some(found) { is_valid_plan(found, needs, earliest, supply, others) }
+    invariant if best is some(found) {
+      is_valid_plan(found, needs, earliest, supply, others) and end_of(found) == end
+    }
+
+    invariant every rival: Booking {
+      if is_unshared_plan(rival, needs, earliest, supply, others) and end_of(rival) == end {
+        if rival.start < start {
+          room.has_free(rival.treatment)
+        } else {
+          best is some(found) and found.treatment.size <= rival.treatment.size
+        }
+      }
+    }
 
     traffic += supply.forecast.get(start) else break
     if end - start < needs.min_weeks or traffic == 0 { continue }
@@ -82,9 +109,22 @@ fn smallest_ending_at(
     while met < latest_first.size {
       invariant room.parts == needs.parts and room.bucket_count() == supply.buckets
       invariant has_met(room, others, latest_first, met, end + needs.rest_weeks)
+      invariant every rival: Booking {
+        if is_unshared_plan(rival, needs, earliest, supply, others)
+            and end_of(rival) == end
+            and rival.start <= start {
+          room.has_free(rival.treatment)
+        }
+      }
 
       other = others[latest_first[met]]
       if other.rest_end() <= start { break }
+      prove every rival: Booking {
+        if booking.share_no_bucket(rival, other) { rooms.keeps_off(rival.treatment, other) }
+      } by {
+        rooms.unshared_keeps_off(rival, other)
+      }
+
       if other.start < end + needs.rest_weeks { room.add(other) }
       if room.capacity() == 0 { return best }
       met += 1
@@ -133,6 +173,25 @@ pub spec fn is_valid_plan(
   found.start >= earliest
     and meets(found, needs, supply)
     and every other in others { can_both_stand(found, other) }
+}
+
+// A booking that would do, and that uses no bucket while another experiment holds it.
+pub spec fn is_unshared_plan(
+  rival: Booking,
+  needs: Needs,
+  earliest: Week,
+  supply: Supply,
+  others: [Booking],
+) -> Bool {
+  rival.start >= earliest and meets(rival, needs, supply) and every other in others {
+    if booking.share_a_week(rival, other) { booking.share_no_bucket(rival, other) }
+  }
+}
+
+// It ends sooner, or at the same time with no more buckets.
+pub spec fn is_as_good(found: Booking, rival: Booking) -> Bool {
+  end_of(found) < end_of(rival)
+    or (end_of(found) == end_of(rival) and found.treatment.size <= rival.treatment.size)
 }
 
 pub spec fn meets(found: Booking, needs: Needs, supply: Supply) -> Bool {

@@ -23,6 +23,9 @@ type Tally { free_count: Int, class_sizes: List<Int> = [], couple_count: Int = 0
 // The room that an experiment which alters `parts` has on an empty calendar.
 pub fn Room.new(buckets: BucketCount, parts: [Part]) -> Room {
   claim result.parts == parts and result.bucket_count() == buckets
+  claim every group: Group {
+    if every bucket in group { bucket < buckets } { result.has_free(group) }
+  }
 
   Room {
     parts,
@@ -32,7 +35,15 @@ pub fn Room.new(buckets: BucketCount, parts: [Part]) -> Room {
 }
 
 // The size of the largest group that `pick` can find. Adding a booking never raises it.
-pub fn Room.capacity(self) -> Int { @tally.free_count + 2 * @tally.couple_count }
+pub fn Room.capacity(self) -> Int {
+  claim every group: Group {
+    if @has_free(group) { result >= group.size }
+  } by {
+    free_group_is_counted(self, group)
+  }
+
+  @tally.free_count + 2 * @tally.couple_count
+}
 
 // Takes account of a booking that the new experiment would overlap.
 pub fn Room.add(edit self, other: Booking) {
@@ -42,8 +53,8 @@ pub fn Room.add(edit self, other: Booking) {
     if (old self).allows_for(earlier) { @allows_for(earlier) }
   }
 
-  claim every index, pair in old @pairs {
-    if not uses_pair(other, index) { @pairs[index] == pair }
+  claim every group: Group {
+    if (old self).has_free(group) and keeps_off(group, other) { @has_free(group) }
   }
 
   if other.alters_any(@parts) { return @bar(other.treatment) }
@@ -137,6 +148,12 @@ fn Tally.adjust(edit self, pair: Pair, step: Int) {
 
 // The size of the smallest group that `pick` can find with at least `needed` buckets.
 pub fn Room.size_for(self, needed: Int) -> Int? {
+  claim every group: Group {
+    if @has_free(group) and needed <= group.size { result == needed }
+  } by {
+    free_group_is_counted(self, group)
+  }
+
   // An odd size takes a free pair, since the others only come in couples.
   size = if @tally.free_count == 0 { needed.round_up(2) } else { needed }
   if size <= @capacity() { size } else { none }
@@ -250,6 +267,14 @@ fn pair_off(leads: [Bucket]) -> List<Bucket> {
 
 pub spec fn Room.bucket_count(self) -> Int { 2 * @pairs.size }
 
+pub spec fn Room.has_free(self, group: [Bucket]) -> Bool {
+  every bucket in group { @pairs.get(bucket / 2) is some(:free) }
+}
+
+pub spec fn keeps_off(group: [Bucket], other: Booking) -> Bool {
+  every bucket in group { not uses_pair(other, bucket / 2) }
+}
+
 spec fn is_in(pair: Pair, class: Int) -> Bool { pair is :held(own, _) and own == class }
 
 spec fn fits(pair: Pair, index: Int, class_count: Int) -> Bool {
@@ -293,7 +318,7 @@ spec fn lean(other: Booking, bucket: Bucket) -> Int {
 // Whether a group for an experiment on `parts` may overlap `other`.
 pub spec fn suits(parts: [Part], group: [Bucket], other: Booking) -> Bool {
   if booking.are_related(other.parts, parts) {
-    every bucket in group { not uses_pair(other, bucket / 2) }
+    keeps_off(group, other)
   } else {
     group.sum(bucket => lean(other, bucket)) == 0
   }

@@ -125,3 +125,21 @@ proof fn leans_add_up(group: [Bucket], other: Booking) {
     == group.count(bucket => other.treatment.has(bucket))
       - group.count(bucket => other.treatment.has(twin(bucket)))
 }
+
+proof fn free_group_is_counted(room: Room, group: Group) {
+  claim if room.has_free(group) { group.size <= room.tally.free_count }
+  claim room.tally.couple_count >= 0
+
+  if room.has_free(group) {
+    booking.has_no_repeats(group)
+    free = range_list(0, room.pairs.size).filter(index => room.pairs.get(index) is some(:free))
+    prove every bucket in group { free.has(bucket / 2) }
+    pigeonhole(group, bucket => bucket / 2, free)
+  }
+}
+
+pub proof fn unshared_keeps_off(new: Booking, other: Booking) {
+  claim booking.share_no_bucket(new, other) == keeps_off(new.treatment, other)
+
+  booking.apart_by_twins(new, other)
+}

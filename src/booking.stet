@@ -143,6 +143,11 @@ pub spec fn share_no_bucket(a: Booking, b: Booking) -> Bool {
     and are_apart(twins(a.treatment), twins(b.treatment))
 }
 
+// Whether they never hold a bucket in the same week.
+pub spec fn share_nothing(a: Booking, b: Booking) -> Bool {
+  not share_a_week(a, b) or share_no_bucket(a, b)
+}
+
 // Each group of one has the same number of buckets in each group of the other.
 spec fn touch_equally(a: Booking, b: Booking) -> Bool {
   both_treated = in_both(a.treatment, b.treatment)

@@ -183,9 +183,9 @@ pub spec fn is_unshared_plan(
   supply: Supply,
   others: [Booking],
 ) -> Bool {
-  rival.start >= earliest and meets(rival, needs, supply) and every other in others {
-    if booking.share_a_week(rival, other) { booking.share_no_bucket(rival, other) }
-  }
+  rival.start >= earliest
+    and meets(rival, needs, supply)
+    and every other in others { booking.share_nothing(rival, other) }
 }
 
 // It ends sooner, or at the same time with no more buckets.

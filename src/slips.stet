@@ -8,45 +8,90 @@ pub data Reservation { needs: Needs, booking: Booking }
 // Those that have to move choose their new places in the order that they're given.
 pub fn make_way(extended: Booking, others: [Reservation], supply: Supply) -> List<Booking?> {
   claim result.size == others.size
-  claim every index, other in others {
-    if are_compatible(extended, other.booking) {
-      result[index] == other.booking
-    } else {
-      is_fair_move(other, result[index], supply)
-    }
-  }
+  claim every index, other in others { is_fair_outcome(extended, other, result[index], supply) }
+  claim adds_no_clash(others, result)
+  claim every index in 0..others.size { misses_no_room(extended, others, result, index, supply) }
 
-  var calendar: List<Booking> = [extended]
-  for other in others {
-    if are_compatible(extended, other.booking) { calendar.push(other.booking) }
-  }
+  var outcomes = others.map(other => if are_compatible(extended, other.booking) {
+    some(other.booking)
+  } else {
+    none
+  })
 
-  var outcomes = List<Booking?>()
+  var calendar: List<Booking> = [extended] + outcomes.filter_map(outcome => outcome)
   for done, other in others {
-    invariant every index in 0..done {
-      if are_compatible(extended, others[index].booking) {
-        outcomes[index] == others[index].booking
-      } else {
-        is_fair_move(others[index], outcomes[index], supply)
-      }
+    invariant outcomes.size == others.size
+    invariant every index, each in others {
+      is_fair_outcome(extended, each, outcomes[index], supply)
     }
 
-    if are_compatible(extended, other.booking) {
-      outcomes.push(other.booking)
-      continue
+    invariant every index in done..others.size {
+      can_both_stand(extended, others[index].booking) or outcomes[index] is none
     }
 
-    moved = planner.plan(other.needs, other.booking.start, supply, calendar)
-    if moved is some(found) { calendar.push(found) }
-    outcomes.push(moved)
+    invariant calendar.has(extended) and every outcome in outcomes {
+      if outcome is some(placed) { calendar.has(placed) }
+    }
+
+    invariant every placed in calendar { placed == extended or outcomes.has(placed) }
+    invariant adds_no_clash(others, outcomes)
+    invariant every index in 0..done { misses_no_room(extended, others, outcomes, index, supply) }
+
+    if outcomes[done] is not none { continue }
+    moved = planner.plan(other.needs, other.booking.start, supply, calendar) else continue
+    calendar.push(moved)
+    outcomes[done] = moved
   }
 
   outcomes
 }
 
-spec fn is_fair_move(was: Reservation, moved: Booking?, supply: Supply) -> Bool {
-  found = moved else return true
-  found.start >= was.booking.start and planner.meets(found, was.needs, supply)
+// The terms that the claims above are written in.
+
+// One that isn't in the way stays. Any new place is out of the way, no earlier, and good enough.
+pub spec fn is_fair_outcome(
+  extended: Booking,
+  was: Reservation,
+  outcome: Booking?,
+  supply: Supply,
+) -> Bool {
+  if can_both_stand(extended, was.booking) { return outcome == was.booking }
+  moved = outcome else return true
+  can_both_stand(extended, moved)
+    and moved.start >= was.booking.start
+    and planner.meets(moved, was.needs, supply)
+}
+
+pub spec fn adds_no_clash(others: [Reservation], outcomes: [Booking?]) -> Bool {
+  outcomes.size == others.size and every i, one in outcomes {
+    every j, other in outcomes {
+      if i != j
+          and one is some(a)
+          and other is some(b)
+          and can_both_stand(others[i].booking, others[j].booking) {
+        can_both_stand(a, b)
+      }
+    }
+  }
+}
+
+// If one has to move, it gets a place at least as good as any that the rest leave unshared.
+pub spec fn misses_no_room(
+  extended: Booking,
+  others: [Reservation],
+  outcomes: [Booking?],
+  index: Int,
+  supply: Supply,
+) -> Bool {
+  was = others.get(index) else return true
+  can_both_stand(extended, was.booking) or every rival: Booking {
+    if planner.is_unshared_plan(rival, was.needs, was.booking.start, supply, [extended])
+        and every j, outcome in outcomes {
+          if j != index and outcome is some(placed) { booking.share_nothing(rival, placed) }
+        } {
+      outcomes.get(index) is some(some(moved)) and planner.is_as_good(moved, rival)
+    }
+  }
 }
 
 // So extending a test that hasn't ended can't disturb one that has started.

@@ -4,9 +4,9 @@ import json { Json }
 import server/http { Request, Response }
 import server/verbs { Verbs }
 import ./access { Engineer }
-import ./booking { Booking, Part, RunWeeks }
+import ./booking { Booking, can_both_stand, Part, RunWeeks }
 import ./planner { GroupSize, Needs, SampleSize }
-import ./state { database, Experiment, Name, State }
+import ./state as stored { database, Experiment, Name, State }
 import ./views { BookingView, ExperimentView }
 import ./weeks { Monday, Week }
 
@@ -51,11 +51,36 @@ fn find_booking(state: State, needs: Needs, not_before: Monday?, this_week: Week
   var earliest = this_week + 1
   if not_before is some(date) { earliest = max(earliest, weeks.containing(date)) }
 
-  others = state.holding_from(earliest).map(((_, experiment)) => experiment.booking)
-  planner.plan(needs, earliest, state.supply(this_week), others) else fail error.conflict(
+  best_booking(state, needs, earliest, this_week) else fail error.conflict(
     "no forecast weeks have room for it within its limits",
     code: "no_room",
   )
+}
+
+fn best_booking(state: State, needs: Needs, earliest: Week, this_week: Week) -> Booking? {
+  proved require earliest > this_week
+  claim if result is some(found) {
+    found.start >= earliest and state.meets(found, needs) and every id: Text {
+      if state.experiments.row(id) is some(other) { can_both_stand(found, other.booking) }
+    }
+  }
+
+  claim every rival: Booking {
+    if rival.start >= earliest
+        and state.meets(rival, needs)
+        and (every id: Text {
+          if state.experiments.row(id) is some(other) {
+            booking.share_nothing(rival, other.booking)
+          }
+        }) {
+      result is some(found) and planner.is_as_good(found, rival)
+    }
+  }
+
+  others = state.holding_from(earliest).map((_, experiment) => experiment.booking)
+  supply = state.supply(this_week)
+  proof stored.supply_agrees(state, supply, this_week)
+  planner.plan(needs, earliest, supply, others)
 }
 
 fn book(engineer: Engineer, request: Request, proposal: Proposal) -> Response {

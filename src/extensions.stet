@@ -57,7 +57,7 @@ fn work_out(state: State, id: Str, extra: RunWeeks, this_week: Week) -> Extensio
   extended = lengthened(state, error.found(state.experiments.get(id)), extra, this_week)
 
   // Those that were due first choose first, and ids are in the order of booking.
-  var others = state.holding_from(this_week + 1)
+  var others = state.holding_from(this_week + 1).map((other_id, other) => (other_id, other))
   others.retain(other => other.0 != id)
   others.sort_by(other => (other.1.booking.start, other.0[..]))
 

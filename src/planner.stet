@@ -226,7 +226,7 @@ spec fn has_met(room: Room, others: [Booking], order: [Int], met: Int, until: In
   }
 }
 
-spec fn total_traffic(supply: Supply, start: Int, end: Int) -> Int {
+pub spec fn total_traffic(supply: Supply, start: Int, end: Int) -> Int {
   if start >= end { return 0 }
   (supply.forecast.get(start) else 0) + total_traffic(supply, start + 1, end)
 }

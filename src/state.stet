@@ -1,9 +1,11 @@
 // The stored data, and the rules that every change to it has to pass.
+part proofs/state
+
 import json { Json }
 import server/saved_state { Tx }
 import server/store
 import ./access
-import ./booking { Booking, BucketCount, RestWeeks, Searches }
+import ./booking { Booking, BucketCount, can_both_stand, end_of, rest_end_of, RestWeeks, Searches }
 import ./planner { Needs, Supply }
 import ./weeks { Week }
 
@@ -41,13 +43,21 @@ pub State is store.Tables
 
 pub const database = saved_state.Database<State>.new()
 
-// The experiments that run or rest in `week` or later, with their ids.
-pub fn State.holding_from(self, week: Week) -> List<(Text, Experiment)> {
-  @experiments.all_by(it => it.rest_end).after(week).to_list()
+// The experiments that run or rest in `week` or later, by id.
+pub fn State.holding_from(self, week: Week) -> Map<Text, Experiment> {
+  claim every id: Text {
+    row = @experiments.row(id)
+    result.get(id)
+      == if row is some(held) and rest_end_of(held.booking) > week { row } else { none }
+  }
+
+  Map.of_pairs(@experiments.all_by(it => it.rest_end).after(week).to_list())
 }
 
 // The traffic that can still be booked.
 pub fn State.supply(self, this_week: Week) -> Supply {
+  claim @offers(result, this_week)
+
   Supply {
     buckets: @settings.buckets,
     forecast: Map.of_pairs(@forecast.all().after(this_week).to_list()),
@@ -56,8 +66,23 @@ pub fn State.supply(self, this_week: Week) -> Supply {
 
 // The searches that each of a booking's groups is forecast to see.
 pub fn State.expected_searches(self, booked: Booking) -> Int {
-  traffic = @forecast.all().from(booked.start).before(booked.end()).values().sum()
-  booked.treatment.size * traffic / @settings.buckets
+  claim result
+    == booked.treatment.size * @total_traffic(booked.start, end_of(booked)) / @settings.buckets
+
+  booked.treatment.size * @traffic_during(booked) / @settings.buckets
+}
+
+fn State.traffic_during(self, booked: Booking) -> Int {
+  claim result == @total_traffic(booked.start, end_of(booked))
+
+  var traffic = 0
+  for week in reverse booked.start..booked.end() {
+    invariant traffic == @total_traffic(week, end_of(booked))
+
+    traffic += @forecast.get(week) else 0
+  }
+
+  traffic
 }
 
 pub State is saved_state.Stored {
@@ -153,7 +178,7 @@ fn guard_calendar(before: State, after: State, edit tx: Tx) {
     tx.guard_rule(
       "related experiments stay apart, and others overlap evenly",
       nearby.all(
-        ((other_id, other)) => other_id == id or booking.are_compatible(booked, other.booking)
+        (other_id, other) => other_id == id or booking.are_compatible(booked, other.booking)
       ),
     )
   }
@@ -164,4 +189,38 @@ fn guard_calendar(before: State, after: State, edit tx: Tx) {
     unfinished <= max_unfinished,
     message: "There are too many unfinished experiments.",
   )
+}
+
+// The terms that the claims about stored data are written in.
+
+// Rule 4, by the stored forecast and settings.
+pub spec fn State.meets(self, booked: Booking, needs: Needs) -> Bool {
+  traffic = @total_traffic(booked.start, end_of(booked))
+  booked.treatment.size * traffic >= needs.searches * @settings.buckets
+    and @keeps_limits(booked, needs)
+}
+
+// The part of rule 4 that no later forecast can undo.
+pub spec fn State.keeps_limits(self, booked: Booking, needs: Needs) -> Bool {
+  booked.treatment.size <= needs.max_buckets
+    and needs.min_weeks <= booked.weeks <= needs.max_weeks
+    and booked.parts == needs.parts
+    and booked.rest_weeks == needs.rest_weeks
+    and (every bucket in booked.treatment { bucket < @settings.buckets })
+    and every week in booked.start..end_of(booked) { @forecast_for(week) is not none }
+}
+
+pub spec fn State.total_traffic(self, start: Int, end: Int) -> Int {
+  if start >= end { return 0 }
+  (@forecast_for(start) else 0) + @total_traffic(start + 1, end)
+}
+
+pub spec fn State.forecast_for(self, week: Int) -> Searches? {
+  if Int.min_value() <= week <= Int.max_value() { @forecast.row(week) } else { none }
+}
+
+pub spec fn State.offers(self, supply: Supply, this_week: Week) -> Bool {
+  supply.buckets == @settings.buckets and every week: Week {
+    supply.forecast.get(week) == if week > this_week { @forecast.row(week) } else { none }
+  }
 }

@@ -1,4 +1,6 @@
 // The routes by which a reviewer previews an extension, and makes it.
+part proofs/extensions
+
 import codec
 import error
 import json { Json }
@@ -6,9 +8,10 @@ import sha256
 import server/http { Request, Response }
 import server/verbs { Verbs }
 import ./access { Reviewer }
-import ./booking { Booking, RunWeeks }
+import ./booking { Booking, can_both_stand, end_of, rest_end_of, RunWeeks }
+import ./planner { Needs, Supply }
 import ./slips { Reservation }
-import ./state { database, Experiment, State }
+import ./state as stored { database, Experiment, State }
 import ./views { BookingView }
 import ./weeks { Week }
 
@@ -22,7 +25,7 @@ pub fn add_routes(edit router: http.Router<Text>) {
 
 // `to` is none if the experiment has no room left.
 data Move { id: Text, experiment: Experiment, to: Booking? }
-data Extension { extended: Experiment, moves: List<Move> }
+data Extension { id: Text, extended: Experiment, moves: List<Move> }
 
 fn lengthened(
   state: State,
@@ -30,6 +33,16 @@ fn lengthened(
   extra: RunWeeks,
   this_week: Week,
 ) -> Experiment {
+  spec was = old experiment
+  claim succeeds
+    == (end_of(was.booking) > this_week
+      and was.booking.weeks + extra <= weeks.horizon
+      and every week in end_of(was.booking)..end_of(was.booking) + extra {
+        state.forecast_for(week) is not none
+      })
+
+  claim if succeeds { is_longer(state, was, result, extra) }
+
   end = experiment.booking.end()
   if end <= this_week {
     fail error.conflict("it has already ended", code: "already_ended")
@@ -54,24 +67,55 @@ fn lengthened(
 }
 
 fn work_out(state: State, id: Str, extra: RunWeeks, this_week: Week) -> Extension {
-  extended = lengthened(state, error.found(state.experiments.get(id)), extra, this_week)
+  claim if succeeds {
+    result.id == id
+      and state.experiments.row(id) is some(was)
+      and end_of(was.booking) > this_week
+      and is_longer(state, was, result.extended, extra)
+  }
 
-  // Those that were due first choose first, and ids are in the order of booking.
+  claim if succeeds { result.moves_fairly(state, this_week) }
+  claim if succeeds and state.is_valid() { result.leaves_no_clash(state) }
+  claim if succeeds { result.misses_no_room(state, this_week) }
+
+  extended = lengthened(state, error.found(state.experiments.get(id)), extra, this_week)
+  others = others_in_turn(state, id, this_week)
+  supply = state.supply(this_week)
+  reservations =
+    others.map(((_, other)) => Reservation { needs: other.needs, booking: other.booking })
+  outcomes = slips.make_way(extended.booking, reservations, supply)
+
+  extension = Extension { id, extended, moves: moves_among(others, outcomes) }
+  proof outcomes_carry_over(
+    state, extension, others, reservations, outcomes, supply, this_week, extra,
+  )
+  extension
+}
+
+// Every other experiment that holds buckets after this week. Those that were due first choose
+// first, and ids are in the order of booking.
+fn others_in_turn(state: State, id: Str, this_week: Week) -> List<(Text, Experiment)> {
+  claim are_the_others(result, state, id, this_week)
+
   var others = state.holding_from(this_week + 1).map((other_id, other) => (other_id, other))
   others.retain(other => other.0 != id)
   others.sort_by(other => (other.1.booking.start, other.0[..]))
+  others
+}
 
-  reservations =
-    others.map(((_, other)) => Reservation { needs: other.needs, booking: other.booking })
-  outcomes = slips.make_way(extended.booking, reservations, state.supply(this_week))
+fn moves_among(others: [(Text, Experiment)], outcomes: [Booking?]) -> List<Move> {
+  proved require others.size == outcomes.size, others.all_distinct(other => other.0)
+  claim are_the_changes(result, others, outcomes)
 
   var moves = List<Move>()
   for index, (other_id, other) in others {
+    invariant are_the_changes(moves, others[..index], outcomes[..index])
+
     to = outcomes[index]
     if to != other.booking { moves.push(Move { id: other_id, experiment: other, to }) }
   }
 
-  Extension { extended, moves }
+  moves
 }
 
 data MoveView {
@@ -143,4 +187,75 @@ fn extend(reviewer: Reviewer, request: Request, id: Str, order: Order) -> Respon
 
     http.json_of(200, view)
   })
+}
+
+// The terms that the claims above are written in.
+
+// It runs for `extra` more weeks, and needs no less than it did. Nothing else about it changes.
+spec fn is_longer(state: State, was: Experiment, now: Experiment, extra: RunWeeks) -> Bool {
+  (needs, length) = (now.needs, now.booking.weeks)
+  length == was.booking.weeks + extra
+    and now == Experiment { ..was, needs, booking: Booking { ..was.booking, weeks: length } }
+    and needs == Needs {
+      ..was.needs,
+      searches: needs.searches,
+      min_weeks: length,
+      max_weeks: max(was.needs.max_weeks, length),
+    }
+    and needs.searches >= was.needs.searches
+    and every week in end_of(was.booking)..end_of(now.booking) {
+      state.forecast_for(week) is not none
+    }
+}
+
+// Each move is of a booking that's in the way, to a place that's no earlier and gives it its needs.
+spec fn Extension.moves_fairly(self, state: State, this_week: Week) -> Bool {
+  @moves.all_distinct(move => move.id) and every move in @moves {
+    from = move.experiment.booking
+    move.id != @id
+      and state.experiments.row(move.id) == move.experiment
+      and not can_both_stand(@extended.booking, from)
+      and if move.to is some(to) {
+        to.start >= from.start and to.start > this_week and state.meets(to, move.experiment.needs)
+      }
+  }
+}
+
+// What the experiment `id` would be afterward.
+spec fn Extension.row(self, state: State, id: Text) -> Experiment? {
+  if id == @id { return @extended }
+  move = @moves.first_where(each => each.id == id) else return state.experiments.row(id)
+  Experiment { ..move.experiment, booking: try move.to }
+}
+
+spec fn Extension.leaves_no_clash(self, state: State) -> Bool {
+  every id: Text {
+    every other_id: Text {
+      if id != other_id and @row(state, id) is some(one) and @row(state, other_id) is some(other) {
+        can_both_stand(one.booking, other.booking)
+      }
+    }
+  }
+}
+
+// Each that moves gets a place at least as good as any that the rest leave unshared.
+spec fn Extension.misses_no_room(self, state: State, this_week: Week) -> Bool {
+  every move in @moves {
+    every rival: Booking {
+      if rival.start >= move.experiment.booking.start
+          and rival.start > this_week
+          and state.meets(rival, move.experiment.needs)
+          and @leaves_unshared(state, move.id, rival) {
+        move.to is some(to) and planner.is_as_good(to, rival)
+      }
+    }
+  }
+}
+
+spec fn Extension.leaves_unshared(self, state: State, id: Text, rival: Booking) -> Bool {
+  every other_id: Text {
+    if other_id != id and @row(state, other_id) is some(other) {
+      booking.share_nothing(rival, other.booking)
+    }
+  }
 }

@@ -193,6 +193,19 @@ fn guard_calendar(before: State, after: State, edit tx: Tx) {
 
 // The terms that the claims about stored data are written in.
 
+// Rules 1 and 3 for the whole calendar, and what lasts of rule 4.
+pub spec fn State.is_valid(self) -> Bool {
+  every id: Text {
+    if @experiments.row(id) is some(one) {
+      @keeps_limits(one.booking, one.needs) and every other_id: Text {
+        if other_id != id and @experiments.row(other_id) is some(other) {
+          can_both_stand(one.booking, other.booking)
+        }
+      }
+    }
+  }
+}
+
 // Rule 4, by the stored forecast and settings.
 pub spec fn State.meets(self, booked: Booking, needs: Needs) -> Bool {
   traffic = @total_traffic(booked.start, end_of(booked))

@@ -1,0 +1,71 @@
+// Carries what `slips.make_way` claims of a list over to the stored experiments.
+part of extensions
+
+spec fn are_the_others(
+  others: [(Text, Experiment)],
+  state: State,
+  id: Str,
+  this_week: Week,
+) -> Bool {
+  others.all_distinct(other => other.0)
+    and (every other in others { other.0 != id and state.experiments.row(other.0) == other.1 })
+    and every other_id: Text {
+      if other_id != id
+          and state.experiments.row(other_id) is some(held)
+          and rest_end_of(held.booking) > this_week + 1 {
+        any other in others { other.0 == other_id }
+      }
+    }
+}
+
+spec fn are_the_changes(moves: [Move], others: [(Text, Experiment)], outcomes: [Booking?]) -> Bool {
+  outcomes.size == others.size
+    and moves.all_distinct(move => move.id)
+    and (every move in moves {
+      any index, other in others {
+        move.id == other.0
+          and move.experiment == other.1
+          and move.to == outcomes[index]
+          and move.to != other.1.booking
+      }
+    })
+    and every index, other in others {
+      outcomes[index] == other.1.booking or any move in moves { move.id == other.0 }
+    }
+}
+
+proof fn outcomes_carry_over(
+  state: State,
+  extension: Extension,
+  others: [(Text, Experiment)],
+  reservations: [Reservation],
+  outcomes: [Booking?],
+  supply: Supply,
+  this_week: Week,
+  extra: RunWeeks,
+) {
+  require state.offers(supply, this_week), are_the_others(others, state, extension.id, this_week)
+  require are_the_changes(extension.moves, others, outcomes), reservations.size == others.size
+  require every index, other in others {
+    reservations[index].needs == other.1.needs and reservations[index].booking == other.1.booking
+  }
+
+  require state.experiments.row(extension.id) is some(was)
+    and end_of(was.booking) > this_week
+    and is_longer(state, was, extension.extended, extra)
+  require every index, other in reservations {
+    slips.is_fair_outcome(extension.extended.booking, other, outcomes[index], supply)
+  }
+
+  require slips.adds_no_clash(reservations, outcomes)
+  require every index in 0..others.size {
+    slips.misses_no_room(extension.extended.booking, reservations, outcomes, index, supply)
+  }
+
+  claim extension.moves_fairly(state, this_week)
+  claim if state.is_valid() { extension.leaves_no_clash(state) }
+  claim extension.misses_no_room(state, this_week)
+
+  stored.supply_agrees(state, supply, this_week)
+  prove every index, other in others { extension.row(state, other.0)?.booking == outcomes[index] }
+}

@@ -179,14 +179,35 @@ fn extend(reviewer: Reviewer, request: Request, id: Str, order: Order) -> Respon
       fail error.conflict("it would no longer do what the preview showed", code: "stale_preview")
     }
 
-    state.experiments.put(id, extension.extended)
-    for move in extension.moves {
-      to = move.to else fail error.conflict("a later booking would have no room", code: "no_room")
-      state.experiments.put(move.id, Experiment { ..move.experiment, booking: to })
-    }
-
+    extension.save(edit state)
     http.json_of(200, view)
   })
+}
+
+fn Extension.save(self, edit state: State) {
+  proved require @moves.all_distinct(move => move.id), every move in @moves { move.id != @id }
+  claim succeeds == every move in @moves { move.to is not none }
+  claim if succeeds {
+    every id: Text { state.experiments.row(id) == @row(old state, id) }
+  }
+
+  claim identical(state, State { ..old state, experiments: state.experiments })
+
+  state.experiments.put(@id, @extended)
+  for done, move in @moves {
+    invariant every earlier in @moves[..done] { earlier.to is not none }
+    invariant every id: Text {
+      state.experiments.row(id)
+        == if @moves[done..].any(later => later.id == id) {
+          (old state).experiments.row(id)
+        } else {
+          @row(old state, id)
+        }
+    }
+
+    to = move.to else fail error.conflict("a later booking would have no room", code: "no_room")
+    state.experiments.put(move.id, Experiment { ..move.experiment, booking: to })
+  }
 }
 
 // The terms that the claims above are written in.

@@ -119,6 +119,11 @@ pub State is saved_state.Stored {
 
     guard_experiments(before, after, edit tx)
     guard_calendar(before, after, edit tx)
+
+    // No route needs the guards above to keep the calendar valid.
+    if not tx.skips_proof {
+      proved require if before.is_valid() { after.is_valid() }
+    }
   }
 }
 
@@ -156,9 +161,8 @@ fn keeps_the_past(was: Booking?, now: Booking?, this_week: Week) -> Bool {
 // The planner only proposes bookings. These rules decide whether they're saved.
 fn guard_calendar(before: State, after: State, edit tx: Tx) {
   tx.guard_rule(
-    "the buckets are fixed",
+    "the buckets are fixed once there are experiments",
     after.settings.buckets == before.settings.buckets or before.experiments.size() == 0,
-    message: "The number of buckets can't change once there are experiments.",
   )
 
   var changed = List<(Text, Booking)>()

@@ -21,6 +21,10 @@ fn show_settings(_: Engineer) -> Settings { database.state().settings }
 
 fn set_settings(admin: Admin, request: Request, new: Settings) -> Response {
   database.write(request, admin, (state, _) => {
+    if new.buckets != state.settings.buckets and state.experiments.size() > 0 {
+      fail error.conflict("The number of buckets can't change once there are experiments.")
+    }
+
     state.settings = new
     http.json_of(200, new)
   })

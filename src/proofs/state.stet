@@ -28,3 +28,5 @@ proof fn traffic_agrees(state: State, supply: Supply, this_week: Week, start: In
 
   if start < end { traffic_agrees(state, supply, this_week, start + 1, end) }
 }
+
+pub proof fn new_state_is_valid() { claim State {}.is_valid() }

@@ -146,6 +146,9 @@ fn guard_experiments(before: State, after: State, edit tx: Tx) {
   })
 
   tx.guard_rule("what has started can only be lengthened", keeps_past)
+  if not tx.skips_proof {
+    proved require if before.is_valid() { keeps_past }
+  }
 }
 
 fn keeps_the_past(was: Booking?, now: Booking?, this_week: Week) -> Bool {
@@ -165,34 +168,54 @@ fn guard_calendar(before: State, after: State, edit tx: Tx) {
     after.settings.buckets == before.settings.buckets or before.experiments.size() == 0,
   )
 
-  var changed = List<(Text, Booking)>()
-  _ = after.experiments.all_changes(before.experiments, (id, _, new) => {
-    if new is some(experiment) { changed.push((id, experiment.booking)) }
-    true
+  buckets_exist = after.experiments.all_changes(before.experiments, (_, _, now) => {
+    saved = now else return true
+    saved.booking.treatment.all(bucket => bucket < after.settings.buckets)
   })
 
-  first_start = changed.map(((_, booked)) => booked.start).min() else return
-  nearby = after.holding_from(first_start)
-  for (id, booked) in changed {
-    tx.guard_rule(
-      "a booking's buckets exist",
-      booked.treatment.all(bucket => bucket < after.settings.buckets),
-    )
+  tx.guard_rule("a booking's buckets exist", buckets_exist)
 
-    tx.guard_rule(
-      "related experiments stay apart, and others overlap evenly",
-      nearby.all(
-        (other_id, other) => other_id == id or booking.are_compatible(booked, other.booking)
-      ),
-    )
+  has_no_clash = after.experiments.all_changes(before.experiments, (id, _, now) => {
+    saved = now else return true
+    after.suits_the_others(id, saved.booking)
+  })
+
+  tx.guard_rule("related experiments stay apart, and others overlap evenly", has_no_clash)
+
+  if not tx.skips_proof {
+    proved require if before.is_valid() { buckets_exist and has_no_clash }
   }
 
+  if after.experiments.all_changes(before.experiments, (_, _, now) => now is none) { return }
   unfinished = after.experiments.all_by(it => it.rest_end).after(weeks.at(tx.now)).count()
   tx.guard_rule(
     "the experiments are within their quota",
     unfinished <= max_unfinished,
     message: "There are too many unfinished experiments.",
   )
+}
+
+// This finds the others by itself, so that it doesn't share a slip with the planner.
+fn State.suits_the_others(self, id: Str, booked: Booking) -> Bool {
+  claim result == every other_id: Text {
+    if other_id != id and @experiments.row(other_id) is some(other) {
+      can_both_stand(booked, other.booking)
+    }
+  }
+
+  for row in @experiments.all_by(it => it.rest_end).after(booked.start) {
+    invariant every other_id: Text {
+      if other_id != id
+          and @experiments.row(other_id) is some(other)
+          and not _rest.rows_left().has(other_id) {
+        can_both_stand(booked, other.booking)
+      }
+    }
+
+    if row.key() != id and not booking.are_compatible(booked, row.value().booking) { return false }
+  }
+
+  true
 }
 
 // The terms that the claims about stored data are written in.

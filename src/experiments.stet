@@ -32,6 +32,12 @@ data Proposal is Json {
 }
 
 fn Proposal.needs(self, state: State) -> Needs {
+  claim succeeds
+    == (@min_weeks <= @max_weeks and every part in @parts { state.parts.row(part) is not none })
+  claim if succeeds {
+    @asks_for(result) and result.rest_weeks == state.settings.rest_weeks
+  }
+
   error.check(@min_weeks <= @max_weeks, "min_weeks is more than max_weeks")
   for index, part in @parts {
     error.check(state.parts.has(part), "parts[{index}] isn't registered", code: "unknown_part")
@@ -47,49 +53,72 @@ fn Proposal.needs(self, state: State) -> Needs {
   }
 }
 
-fn find_booking(state: State, needs: Needs, not_before: Monday?, this_week: Week) -> Booking {
-  var earliest = this_week + 1
-  if not_before is some(date) { earliest = max(earliest, weeks.containing(date)) }
+// Books a proposal under a new id.
+fn Proposal.book(self, edit state: State, id: Str, owner: Str, this_week: Week) -> Experiment {
+  claim if succeeds {
+    state.experiments.row(id) == result
+      and state.experiments.differs_only_at(old state.experiments, id)
+  }
 
-  best_booking(state, needs, earliest, this_week) else fail error.conflict(
-    "no forecast weeks have room for it within its limits",
-    code: "no_room",
-  )
+  claim if succeeds {
+    @asks_for(result.needs)
+      and result.needs.rest_weeks == state.settings.rest_weeks
+      and result.booking.start >= @earliest(this_week)
+      and (old state).meets(result.booking, result.needs)
+  }
+
+  claim if @needs(old state) returns needs {
+    every rival: Booking {
+      if is_unshared(old state, rival, needs, @earliest(this_week)) {
+        succeeds and planner.is_as_good(result.booking, rival)
+      }
+    }
+  }
+
+  needs = @needs(state)
+  found = find_booking(state, needs, @earliest(this_week), this_week)
+  experiment = Experiment { name: @name, owner, needs, booking: found }
+  state.experiments.insert(id, experiment)
+  experiment
 }
 
-fn best_booking(state: State, needs: Needs, earliest: Week, this_week: Week) -> Booking? {
+fn Proposal.earliest(self, this_week: Week) -> Week {
+  claim result > this_week
+  claim every week: Week {
+    (week >= result)
+      == (week > this_week
+        and if @not_before is some(date) { weeks.first_day(week) >= date.day_number() })
+  }
+
+  date = @not_before else return this_week + 1
+  max(this_week + 1, weeks.containing(date))
+}
+
+fn find_booking(state: State, needs: Needs, earliest: Week, this_week: Week) -> Booking {
   proved require earliest > this_week
-  claim if result is some(found) {
-    found.start >= earliest and state.meets(found, needs) and every id: Text {
-      if state.experiments.row(id) is some(other) { can_both_stand(found, other.booking) }
+  claim if succeeds {
+    result.start >= earliest and state.meets(result, needs) and every id: Text {
+      if state.experiments.row(id) is some(other) { can_both_stand(result, other.booking) }
     }
   }
 
   claim every rival: Booking {
-    if rival.start >= earliest
-        and state.meets(rival, needs)
-        and (every id: Text {
-          if state.experiments.row(id) is some(other) {
-            booking.share_nothing(rival, other.booking)
-          }
-        }) {
-      result is some(found) and planner.is_as_good(found, rival)
-    }
+    if is_unshared(state, rival, needs, earliest) { succeeds and planner.is_as_good(result, rival) }
   }
 
   others = state.holding_from(earliest).map((_, experiment) => experiment.booking)
   supply = state.supply(this_week)
   proof stored.supply_agrees(state, supply, this_week)
-  planner.plan(needs, earliest, supply, others)
+  planner.plan(needs, earliest, supply, others) else fail error.conflict(
+    "no forecast weeks have room for it within its limits",
+    code: "no_room",
+  )
 }
 
 fn book(engineer: Engineer, request: Request, proposal: Proposal) -> Response {
   database.write(request, engineer.caller, (state, tx) => {
-    (needs, this_week) = (proposal.needs(state), weeks.at(tx.now))
-    found = find_booking(state, needs, proposal.not_before, this_week)
-    experiment = Experiment { name: proposal.name, owner: tx.user_id, needs, booking: found }
-    id = tx.new_id()
-    state.experiments.insert(id, experiment)
+    (id, this_week) = (tx.new_id(), weeks.at(tx.now))
+    experiment = proposal.book(edit state, id, tx.user_id, this_week)
     http.json_of(201, views.of_experiment(state, id, experiment, this_week))
   })
 }
@@ -98,7 +127,7 @@ fn book(engineer: Engineer, request: Request, proposal: Proposal) -> Response {
 fn quote(_: Engineer, request: Request, proposal: Proposal) -> BookingView {
   this_week = weeks.at(Clock.now())
   database.read(request, state => {
-    found = find_booking(state, proposal.needs(state), proposal.not_before, this_week)
+    found = find_booking(state, proposal.needs(state), proposal.earliest(this_week), this_week)
     views.of_booking(state, found)
   })
 }
@@ -158,4 +187,21 @@ fn show_week(_: Engineer, request: Request, monday: Monday) -> WeekView {
 
     WeekView { experiments }
   })
+}
+
+// The terms that the claims above are written in.
+
+spec fn Proposal.asks_for(self, needs: Needs) -> Bool {
+  needs.searches == @searches
+    and needs.max_buckets == @max_buckets
+    and needs.min_weeks == @min_weeks
+    and needs.max_weeks == @max_weeks
+    and every part: Part { needs.parts.has(part) == @parts.has(part) }
+}
+
+// A booking that would do, and that uses no bucket while a stored experiment holds it.
+spec fn is_unshared(state: State, rival: Booking, needs: Needs, earliest: Week) -> Bool {
+  rival.start >= earliest and state.meets(rival, needs) and every id: Text {
+    if state.experiments.row(id) is some(other) { booking.share_nothing(rival, other.booking) }
+  }
 }

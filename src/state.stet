@@ -119,6 +119,7 @@ pub State is saved_state.Stored {
 
     guard_experiments(before, after, edit tx)
     guard_calendar(before, after, edit tx)
+    guard_needs(before, after, edit tx)
 
     // No route needs the guards above to keep the calendar valid.
     if not tx.skips_proof {
@@ -216,6 +217,40 @@ fn State.suits_the_others(self, id: Str, booked: Booking) -> Bool {
   }
 
   true
+}
+
+// The part of rule 4 that depends on the forecast at the time. `is_valid` has the rest.
+fn guard_needs(before: State, after: State, edit tx: Tx) {
+  has_searches = after.experiments.all_changes(before.experiments, (_, was, now) => {
+    saved = now else return true
+    booked = saved.booking
+
+    // A new forecast may have left it short, and that mustn't stop it from being extended.
+    if was is some(edited) and (booked == edited.booking or is_lengthened(edited.booking, booked)) {
+      return true
+    }
+
+    booked.treatment.size * after.traffic_during(booked)
+      >= saved.needs.searches * after.settings.buckets
+  })
+
+  kept_searches = tx.keeps_rule("a new or moved booking is forecast its searches", has_searches)
+  proved require kept_searches
+
+  keeps_needs = after.experiments.all_changes(before.experiments, (_, was, now) => {
+    (some(edited), some(saved)) = (was, now) else return true
+    saved.needs.searches >= edited.needs.searches
+      and saved.needs.parts == edited.needs.parts
+      and saved.needs.max_buckets == edited.needs.max_buckets
+      and saved.needs.rest_weeks == edited.needs.rest_weeks
+  })
+
+  kept_needs = tx.keeps_rule("an experiment keeps what it asked for", keeps_needs)
+  proved require kept_needs
+}
+
+fn is_lengthened(was: Booking, now: Booking) -> Bool {
+  now.weeks > was.weeks and now == Booking { ..was, weeks: now.weeks }
 }
 
 // The terms that the claims about stored data are written in.

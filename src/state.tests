@@ -6,13 +6,23 @@ import ./samples
 
 fn experiment_of(owner: Str, part: Part, take treatment: Group, start: Week) -> Experiment {
   booked = Booking { parts: [part], treatment, start, weeks: 2, rest_weeks: 2 }
-  Experiment { name: "A test", owner, needs: samples.needing(part, 1), booking: booked }
+  Experiment { name: "A test", owner, needs: samples.needing(part, 100), booking: booked }
 }
 
 // Returns whether the rules allow an edit in week 0, when Ann has an experiment in each phase.
-fn is_allowed(user_id: Str, role: Role, make_edit: fn(edit State)) -> Bool {
+// Each bucket sees 100 searches a week, except in week 6, when it sees none.
+fn is_allowed(
+  user_id: Str,
+  role: Role,
+  last_forecast: Week = 30,
+  make_edit: fn(edit State),
+) -> Bool {
   var before = State { settings: Settings { buckets: 20, rest_weeks: 2 } }
   before.parts.put("links", PartRecord { added_by: "rita" })
+  for week in -2..=last_forecast {
+    before.forecast.put(week, if week == 6 { 0 } else { 2_000 })
+  }
+
   before.experiments.put("resting", experiment_of("ann", "links", [0, 2], -2))
   before.experiments.put("running", experiment_of("ann", "links", [4, 6], 0))
   before.experiments.put("booked", experiment_of("ann", "links", [4, 6], 5))
@@ -24,7 +34,7 @@ fn is_allowed(user_id: Str, role: Role, make_edit: fn(edit State)) -> Bool {
 }
 
 fn can_add(experiments: [Experiment]) -> Bool {
-  is_allowed("bo", :engineer, state => {
+  is_allowed("bo", :engineer, last_forecast: 30 + 4 * experiments.size, state => {
     for index, experiment in experiments { state.experiments.put("{index}", experiment) }
   })
 }
@@ -66,6 +76,35 @@ test "only a booking that hasn't started can be moved, shortened or canceled" {
   expect can_edit(:admin, id, booked => { booked.rest_weeks = 0 }) == is_open
   expect is_allowed("ann", :engineer, state => state.experiments.remove(id)) == is_open
   expect not is_allowed("bo", :engineer, state => state.experiments.remove(id))
+}
+
+fn can_revise(id: Str, change: fn(edit Experiment)) -> Bool {
+  is_allowed("rita", :reviewer, state => { _ = state.experiments.update(id, change) })
+}
+
+test "a new or moved booking has to be forecast its searches, but a longer one doesn't" {
+  (searches, is_enough) = each((200, true), (201, false))
+  var new = experiment_of("bo", "links", [8, 10], 5)
+  new.needs.searches = searches
+  expect can_add([new]) == is_enough
+
+  expect is_enough == can_revise("booked", moved => {
+    moved.needs.searches = searches
+    moved.booking.start = 6
+  })
+
+  expect can_revise("booked", longer => {
+    longer.needs.searches = 1_000
+    longer.booking.weeks = 3
+  })
+}
+
+test "an experiment's searches can only rise, and its parts, audience and rest stay" {
+  expect can_revise("booked", experiment => { experiment.needs.searches += 1 })
+  expect not can_revise("booked", experiment => { experiment.needs.searches -= 1 })
+  expect not can_revise("booked", experiment => { experiment.needs.parts = ["spelling"] })
+  expect not can_revise("booked", experiment => { experiment.needs.max_buckets += 1 })
+  expect not can_revise("booked", experiment => { experiment.needs.rest_weeks = 0 })
 }
 
 test "reviewers keep the parts and the forecast, and admins the settings" {

@@ -16,3 +16,6 @@ pub fn at(now: Moment) -> Week { containing(time.date(now)) }
 pub fn monday(week: Week) -> Date { Date.from_day_number(week * 7 - 3) }
 
 pub fn sunday_before(week: Week) -> Date { Date.from_day_number(week * 7 - 4) }
+
+// The day number of a week's Monday.
+pub spec fn first_day(week: Week) -> Int { week * 7 - 3 }

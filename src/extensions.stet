@@ -229,7 +229,8 @@ spec fn is_longer(state: State, was: Experiment, now: Experiment, extra: RunWeek
     }
 }
 
-// Each move is of a booking that's in the way, to a place that's no earlier and gives it its needs.
+// Each move is of a booking that's in the way, to a place that isn't, that's no earlier and that
+// gives it what it needs.
 spec fn Extension.moves_fairly(self, state: State, this_week: Week) -> Bool {
   @moves.all_distinct(move => move.id) and every move in @moves {
     from = move.experiment.booking
@@ -237,7 +238,10 @@ spec fn Extension.moves_fairly(self, state: State, this_week: Week) -> Bool {
       and state.experiments.row(move.id) == move.experiment
       and not can_both_stand(@extended.booking, from)
       and if move.to is some(to) {
-        to.start >= from.start and to.start > this_week and state.meets(to, move.experiment.needs)
+        can_both_stand(@extended.booking, to)
+          and to.start >= from.start
+          and to.start > this_week
+          and state.meets(to, move.experiment.needs)
       }
   }
 }

@@ -120,6 +120,7 @@ pub State is saved_state.Stored {
     guard_experiments(before, after, edit tx)
     guard_calendar(before, after, edit tx)
     guard_needs(before, after, edit tx)
+    guard_extensions(before, after, edit tx)
 
     // No route needs the guards above to keep the calendar valid.
     if not tx.skips_proof {
@@ -247,6 +248,27 @@ fn guard_needs(before: State, after: State, edit tx: Tx) {
 
   kept_needs = tx.keeps_rule("an experiment keeps what it asked for", keeps_needs)
   proved require kept_needs
+}
+
+// Rule 6, for any change that lengthens a booking.
+fn guard_extensions(before: State, after: State, edit tx: Tx) {
+  is_fair = after.experiments.all_changes(before.experiments, (id, was, now) => {
+    (some(original), some(extended)) = (was, now) else return true
+    if not is_lengthened(original.booking, extended.booking) { return true }
+
+    after.experiments.all_changes(before.experiments, (other_id, from, to) => {
+      other_id == id or is_fair_slip(extended.booking, from?.booking, to?.booking)
+    })
+  })
+
+  kept_fair = tx.keeps_rule("an extension only moves what's in its way, and never earlier", is_fair)
+  proved require kept_fair
+}
+
+fn is_fair_slip(extended: Booking, from: Booking?, to: Booking?) -> Bool {
+  was = from else return true
+  now = to else return false
+  now.start >= was.start and not booking.are_compatible(extended, was)
 }
 
 fn is_lengthened(was: Booking, now: Booking) -> Bool {

@@ -107,6 +107,25 @@ test "an experiment's searches can only rise, and its parts, audience and rest s
   expect not can_revise("booked", experiment => { experiment.needs.rest_weeks = 0 })
 }
 
+// Adds `extra` weeks to the running test, and moves the booked one to `start` or removes it.
+fn can_extend(extra: Int, start: Week?) -> Bool {
+  is_allowed("rita", :reviewer, state => {
+    _ = state.experiments.update("running", extended => { extended.booking.weeks += extra })
+    new_start = start else return state.experiments.remove("booked")
+    _ = state.experiments.update("booked", moved => {
+      moved.booking.start = new_start
+      moved.booking.treatment = [10]
+    })
+  })
+}
+
+test "an extension can't lose a booking, start it earlier, or move one that's out of its way" {
+  expect can_extend(2, 5) and can_extend(2, 9)
+  expect not can_extend(2, none)
+  expect not can_extend(2, 4)
+  expect not can_extend(1, 9)
+}
+
 test "reviewers keep the parts and the forecast, and admins the settings" {
   role = each(Role.all)
   reviews = role is :reviewer | :admin

@@ -23,6 +23,8 @@ pub type RunWeeks = Int where 1 <= it <= weeks.horizon
 pub type Bucket = Int where 0 <= it < max_buckets
 
 pub fn twin(bucket: Bucket) -> Bucket {
+  claim result != bucket and result / 2 == bucket / 2
+
   if bucket % 2 == 0 { bucket + 1 } else { bucket - 1 }
 }
 

@@ -34,13 +34,7 @@ fn lengthened(
   this_week: Week,
 ) -> Experiment {
   spec was = old experiment
-  claim succeeds
-    == (end_of(was.booking) > this_week
-      and was.booking.weeks + extra <= weeks.horizon
-      and every week in end_of(was.booking)..end_of(was.booking) + extra {
-        state.forecast_for(week) is not none
-      })
-
+  claim succeeds == can_lengthen(state, was.booking, extra, this_week)
   claim if succeeds { is_longer(state, was, result, extra) }
 
   end = experiment.booking.end()
@@ -67,6 +61,9 @@ fn lengthened(
 }
 
 fn work_out(state: State, id: Str, extra: RunWeeks, this_week: Week) -> Extension {
+  claim succeeds
+    == (state.experiments.row(id) is some(was)
+      and can_lengthen(state, was.booking, extra, this_week))
   claim if succeeds {
     result.id == id
       and state.experiments.row(id) is some(was)
@@ -74,8 +71,16 @@ fn work_out(state: State, id: Str, extra: RunWeeks, this_week: Week) -> Extensio
       and is_longer(state, was, result.extended, extra)
   }
 
+  // So nothing that has started is moved.
+  claim if succeeds and state.is_valid() {
+    every move in result.moves { move.experiment.booking.start > this_week }
+  }
+
   claim if succeeds { result.moves_fairly(state, this_week) }
-  claim if succeeds and state.is_valid() { result.leaves_no_clash(state) }
+  claim if succeeds and state.is_valid() {
+    result.leaves_no_clash(state) and result.keeps_limits(state)
+  }
+
   claim if succeeds { result.misses_no_room(state, this_week) }
 
   extended = lengthened(state, error.found(state.experiments.get(id)), extra, this_week)
@@ -173,15 +178,31 @@ data Order is Json { weeks: RunWeeks, digest: Text? = none }
 
 fn extend(reviewer: Reviewer, request: Request, id: Str, order: Order) -> Response {
   database.write(request, reviewer.caller, (state, tx) => {
-    extension = work_out(state, id, order.weeks, weeks.at(tx.now))
-    view = extension.view(state)
-    if order.digest is some(seen) and seen != view.digest {
-      fail error.conflict("it would no longer do what the preview showed", code: "stale_preview")
-    }
-
-    extension.save(edit state)
-    http.json_of(200, view)
+    http.json_of(200, order.carry_out(edit state, id, weeks.at(tx.now)))
   })
+}
+
+fn Order.carry_out(self, edit state: State, id: Str, this_week: Week) -> ExtensionView {
+  claim identical(state, State { ..old state, experiments: state.experiments })
+  claim if succeeds and (old state).is_valid() { state.is_valid() }
+  claim if succeeds {
+    (old state).experiments.row(id) is some(was)
+      and state.experiments.row(id) is some(now)
+      and end_of(was.booking) > this_week
+      and is_longer(old state, was, now, @weeks)
+      and every other_id: Text {
+        other_id == id or stays_or_slips(old state, state, other_id, now.booking, this_week)
+      }
+  }
+
+  extension = work_out(state, id, @weeks, this_week)
+  view = extension.view(state)
+  if @digest is some(seen) and seen != view.digest {
+    fail error.conflict("it would no longer do what the preview showed", code: "stale_preview")
+  }
+
+  extension.save(edit state)
+  view
 }
 
 fn Extension.save(self, edit state: State) {
@@ -212,6 +233,13 @@ fn Extension.save(self, edit state: State) {
 
 // The terms that the claims above are written in.
 
+spec fn can_lengthen(state: State, booked: Booking, extra: RunWeeks, this_week: Week) -> Bool {
+  end = end_of(booked)
+  end > this_week
+    and booked.weeks + extra <= weeks.horizon
+    and every week in end..end + extra { state.forecast_for(week) is not none }
+}
+
 // It runs for `extra` more weeks, and needs no less than it did. Nothing else about it changes.
 spec fn is_longer(state: State, was: Experiment, now: Experiment, extra: RunWeeks) -> Bool {
   (needs, length) = (now.needs, now.booking.weeks)
@@ -227,6 +255,25 @@ spec fn is_longer(state: State, was: Experiment, now: Experiment, extra: RunWeek
     and every week in end_of(was.booking)..end_of(now.booking) {
       state.forecast_for(week) is not none
     }
+}
+
+// Rule 6, for one of the other experiments. Only one that hasn't started can slip.
+spec fn stays_or_slips(
+  before: State,
+  after: State,
+  id: Text,
+  extended: Booking,
+  this_week: Week,
+) -> Bool {
+  if after.experiments.row(id) == before.experiments.row(id) { return true }
+  was = before.experiments.row(id) else return false
+  now = after.experiments.row(id) else return false
+  now == Experiment { ..was, booking: now.booking }
+    and not can_both_stand(extended, was.booking)
+    and can_both_stand(extended, now.booking)
+    and now.booking.start >= was.booking.start
+    and after.meets(now.booking, now.needs)
+    and if before.is_valid() { was.booking.start > this_week }
 }
 
 // Each move is of a booking that's in the way, to a place that isn't, that's no earlier and that
@@ -260,6 +307,12 @@ spec fn Extension.leaves_no_clash(self, state: State) -> Bool {
         can_both_stand(one.booking, other.booking)
       }
     }
+  }
+}
+
+spec fn Extension.keeps_limits(self, state: State) -> Bool {
+  every id: Text {
+    if @row(state, id) is some(one) { state.keeps_limits(one.booking, one.needs) }
   }
 }
 

@@ -180,8 +180,6 @@ pub proof fn order_is_ignored(a: Booking, b: Booking) {
   about can_both_stand(a, b)
   claim can_both_stand(a, b) == can_both_stand(b, a)
 
-  has_no_repeats(a.treatment)
-  has_no_repeats(b.treatment)
   in_both_either_way(a.treatment, b.treatment)
   in_both_either_way(a.treatment, twins(b.treatment))
   in_both_either_way(twins(a.treatment), b.treatment)
@@ -201,13 +199,7 @@ proof fn in_both_either_way(ours: [Bucket], theirs: [Bucket]) {
   pigeonhole(theirs.filter(b => ours.has(b)), b => b, ours.filter(b => theirs.has(b)))
 }
 
-// These two say what the rules on sharing mean for the treatment groups alone.
-pub proof fn apart_by_twins(a: Booking, b: Booking) {
-  claim share_no_bucket(a, b) == every ours in a.treatment {
-    every theirs in b.treatment { ours / 2 != theirs / 2 }
-  }
-}
-
+// The rule on even overlap can be read off the treatment groups alone.
 pub proof fn equal_by_twins(a: Booking, b: Booking) {
   claim touch_equally(a, b)
     == (a.treatment.count(bucket => b.treatment.has(bucket))

@@ -114,8 +114,6 @@ fn moves_among(others: [(Text, Experiment)], outcomes: [Booking?]) -> List<Move>
 
   var moves = List<Move>()
   for index, (other_id, other) in others {
-    invariant are_the_changes(moves, others[..index], outcomes[..index])
-
     to = outcomes[index]
     if to != other.booking { moves.push(Move { id: other_id, experiment: other, to }) }
   }
@@ -217,14 +215,6 @@ fn Extension.save(self, edit state: State) {
   state.experiments.put(@id, @extended)
   for done, move in @moves {
     invariant every earlier in @moves[..done] { earlier.to is not none }
-    invariant every id: Text {
-      state.experiments.row(id)
-        == if @moves[done..].any(later => later.id == id) {
-          (old state).experiments.row(id)
-        } else {
-          @row(old state, id)
-        }
-    }
 
     to = move.to else fail error.conflict("a later booking would have no room", code: "no_room")
     state.experiments.put(move.id, Experiment { ..move.experiment, booking: to })

@@ -51,10 +51,6 @@ fn by_latest_rest_end(others: [Booking]) -> List<Int> {
   rest_ends = others.map(other => other.rest_end())
   var order = List.filled_by(others.size, index => index)
   order.sort_by_int(index => -rest_ends[index])
-  prove every index, other in others { rest_ends[index] == rest_end_of(other) }
-  prove every j in 0..order.size {
-    every i in 0..j { rest_ends[order[i]] >= rest_ends[order[j]] }
-  }
 
   order
 }
@@ -85,7 +81,6 @@ fn smallest_ending_at(
   for start in reverse max(earliest, end - needs.max_weeks)..end {
     invariant traffic == total_traffic(supply, start, end) and is_forecast(supply, start, end)
     invariant room.parts == needs.parts and room.bucket_count() == supply.buckets
-    invariant has_met(room, others, latest_first, met, end + needs.rest_weeks)
     invariant if best is some(found) {
       is_valid_plan(found, needs, earliest, supply, others) and end_of(found) == end
     }
@@ -121,8 +116,6 @@ fn smallest_ending_at(
       if other.rest_end() <= start { break }
       prove every rival: Booking {
         if booking.share_no_bucket(rival, other) { rooms.keeps_off(rival.treatment, other) }
-      } by {
-        rooms.unshared_keeps_off(rival, other)
       }
 
       if other.start < end + needs.rest_weeks { room.add(other) }

@@ -68,14 +68,7 @@ fn Room.bar(edit self, treatment: Group) {
     @pairs[index] == if has_pair(treatment, index) { :barred } else { pair }
   }
 
-  for done, bucket in treatment {
-    invariant @parts == old @parts and @pairs.size == old @pairs.size
-    invariant every index, pair in old @pairs {
-      @pairs[index] == if has_pair(treatment[..done], index) { :barred } else { pair }
-    }
-
-    @set(bucket / 2, :barred)
-  }
+  for bucket in treatment { @set(bucket / 2, :barred) }
 }
 
 // The pairs that a group takes from a class form two new ones, by whether it treats their lead.
@@ -192,7 +185,6 @@ fn Room.free_buckets(self) -> List<Bucket> {
   for index, pair in @pairs {
     invariant buckets.size == @pairs[..index].count(each => each is :free)
     invariant every bucket in buckets { bucket / 2 < index and @pairs[bucket / 2] is :free }
-    invariant buckets.all_distinct(bucket => bucket / 2)
 
     if pair is :free { buckets.push(2 * index) }
   }

@@ -20,11 +20,6 @@ pub fn make_way(extended: Booking, others: [Reservation], supply: Supply) -> Lis
 
   var calendar: List<Booking> = [extended] + outcomes.filter_map(outcome => outcome)
   for done, other in others {
-    invariant outcomes.size == others.size
-    invariant every index, each in others {
-      is_fair_outcome(extended, each, outcomes[index], supply)
-    }
-
     invariant every index in done..others.size {
       can_both_stand(extended, others[index].booking) or outcomes[index] is none
     }

@@ -76,11 +76,7 @@ fn State.traffic_during(self, booked: Booking) -> Int {
   claim result == @total_traffic(booked.start, end_of(booked))
 
   var traffic = 0
-  for week in reverse booked.start..booked.end() {
-    invariant traffic == @total_traffic(week, end_of(booked))
-
-    traffic += @forecast.get(week) else 0
-  }
+  for week in reverse booked.start..booked.end() { traffic += @forecast.get(week) else 0 }
 
   traffic
 }

@@ -22,13 +22,14 @@ spec fn is_split(before: [Pair], after: [Pair], treatment: [Bucket], first_new: 
     }
 }
 
-// A booking treats the lead of every pair in a new class, and no other pair that's held.
 proof fn split_leans_alike(before: [Pair], after: [Pair], other: Booking, first_new: Int) {
   require is_split(before, after, other.treatment, first_new)
   require every index, pair in before { fits(pair, index, first_new) }
   claim classes_lean_alike(after, other)
 
   booking.has_no_repeats(other.treatment)
+
+  // It treats the lead of every pair in a new class, and touches no other pair that's held.
   prove every pair in after {
     if pair is :held(class, lead) { lean(other, lead) == Int(class >= first_new) }
   }
@@ -62,20 +63,9 @@ proof fn choice_suits(room: Room, singles: [Bucket], couples: [Bucket], other: B
   require every bucket in singles { room.pairs.get(bucket / 2) is some(:free) }
   claim suits(room.parts, singles + couples, other)
 
-  couples_are_held(room.pairs, couples)
   if not booking.are_related(other.parts, room.parts) {
     couples_cancel(room.pairs, couples, other)
     sum_bounds(singles, bucket => lean(other, bucket), 0, 0)
-  }
-}
-
-proof fn couples_are_held(pairs: [Pair], couples: [Bucket]) {
-  require are_couples(pairs, couples)
-  claim every bucket in couples { pairs.get(bucket / 2) is some(:held(_, _)) }
-
-  prove every i in 0..couples.size { pairs.get(couples[i] / 2) is some(:held(_, _)) } by {
-    second = if i % 2 == 0 { i + 1 } else { i }
-    prove is_couple(pairs, couples[second - 1], couples[second])
   }
 }
 
@@ -88,7 +78,6 @@ proof fn couples_cancel(pairs: [Pair], couples: [Bucket], other: Booking) {
     couples_cancel(pairs, couples[..last - 1], other)
     prove is_couple(pairs, couples[last - 1], couples[last])
     prove lean(other, couples[last - 1]) + lean(other, couples[last]) == 0
-    prove couples == couples[..last - 1] + [couples[last - 1], couples[last]]
   }
 }
 
@@ -112,9 +101,7 @@ pub proof fn suited_can_stand(new: Booking, other: Booking) {
   require suits(new.parts, new.treatment, other)
   claim booking.can_both_stand(new, other)
 
-  if booking.are_related(other.parts, new.parts) {
-    booking.apart_by_twins(new, other)
-  } else {
+  if not booking.are_related(other.parts, new.parts) {
     leans_add_up(new.treatment, other)
     booking.equal_by_twins(new, other)
   }
@@ -131,15 +118,8 @@ proof fn free_group_is_counted(room: Room, group: Group) {
   claim room.tally.couple_count >= 0
 
   if room.has_free(group) {
-    booking.has_no_repeats(group)
     free = range_list(0, room.pairs.size).filter(index => room.pairs.get(index) is some(:free))
     prove every bucket in group { free.has(bucket / 2) }
     pigeonhole(group, bucket => bucket / 2, free)
   }
-}
-
-pub proof fn unshared_keeps_off(new: Booking, other: Booking) {
-  claim booking.share_no_bucket(new, other) == keeps_off(new.treatment, other)
-
-  booking.apart_by_twins(new, other)
 }

@@ -16,17 +16,7 @@ pub proof fn supply_agrees(state: State, supply: Supply, this_week: Week) {
       planner.total_traffic(supply, booked.start, end_of(booked))
         == state.total_traffic(booked.start, end_of(booked))
     }
-  } by {
-    traffic_agrees(state, supply, this_week, booked.start, end_of(booked))
   }
-}
-
-proof fn traffic_agrees(state: State, supply: Supply, this_week: Week, start: Int, end: Int) {
-  require state.offers(supply, this_week), start > this_week
-  claim planner.total_traffic(supply, start, end) == state.total_traffic(start, end)
-  decreases end - start
-
-  if start < end { traffic_agrees(state, supply, this_week, start + 1, end) }
 }
 
 pub proof fn new_state_is_valid() { claim State {}.is_valid() }

@@ -193,6 +193,19 @@ fn Order.carry_out(self, edit state: State, id: Str, this_week: Week) -> Extensi
       }
   }
 
+  // `planned` and `shown` are what a preview of the same state works out and shows.
+  claim if work_out(old state, id, @weeks, this_week) returns planned
+      and planned.view(old state) returns shown {
+    succeeds
+        == ((@digest is none or @digest == shown.digest)
+          and every move in planned.moves { move.to is not none })
+      and if succeeds {
+        result == shown and every other_id: Text {
+          state.experiments.row(other_id) == planned.row(old state, other_id)
+        }
+      }
+  }
+
   extension = work_out(state, id, @weeks, this_week)
   view = extension.view(state)
   if @digest is some(seen) and seen != view.digest {

@@ -34,7 +34,8 @@ SPEC.md leaves these open. Each says what the service does until the owner decid
   one more than it needs.
 - The search doesn't try every even overlap that exists, so on a crowded calendar it can book later,
   or refuse, where some arrangement would fit. About nine experiments can share all the same buckets.
-- A new forecast moves no booking, but changes its `expected_searches`.
+- A new forecast moves no booking, but changes its `expected_searches`. One that it leaves short can
+  still be extended, even by too little to make that up.
 - A new rest length applies only to experiments that are booked afterward.
 - The number of buckets can't change while there's any experiment, and a part can't be removed.
 - Canceling deletes an experiment, and moves no other forward.

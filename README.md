@@ -74,28 +74,54 @@ An error is `{error, message}`. The calendar's own are `unknown_part` (400), and
 
 The numbers are those of the rules in [NOTES.md](NOTES.md).
 
-**Proved**
+**Proved of what's saved,** by every route, including any that's added later
+- Two experiments that run or rest in the same week share no bucket if they alter a common part, and
+  otherwise touch each other's groups equally. (1, 3)
 - A booking's two groups are the same size, and no bucket is in both or is listed twice. A booking
   has only one set of dates. (2)
-- The test of two bookings that run or rest in the same week passes exactly when they share no
-  bucket, if they alter a common part, or else when they touch each other's groups equally. (1, 3)
-- Any booking that the planner returns has enough searches by the forecast that it's given, keeps to
-  the limits on size and length, and starts no sooner than it's told. (4)
-- In working out an extension, a booking that isn't in the way stays as it is. One that gets a new
-  place starts no earlier and still has what it needs. Only a booking that was due to start after
-  the extended test's rest can be in the way. (6)
+- A booking keeps to its limits on size and length, on buckets that exist, in weeks that have a
+  forecast. When it's made or moved, it starts after the current week, and the stored forecast gives
+  each group its searches. No edit lowers those searches. A later forecast can leave it short. (4)
+- A test that has started can only be lengthened, and not once it has ended. (5)
+- A change that lengthens a booking removes no other, starts none earlier, and changes only those
+  that clash with the longer booking. (6)
+
+**Proved of booking and extending**
+- A proposal is saved with the parts, searches and limits that it asked for and the current rest
+  length, starts no sooner than its `not_before`, and changes no other experiment. (4)
+- If a valid proposal could be met with buckets that nobody else holds at the time, a booking is
+  found. It ends sooner than that one would, or in the same week with no more buckets. The same goes
+  for a booking that has to make way for an extension.
+- Extending a test adds exactly the weeks that were ordered, and saves exactly the moves that were
+  worked out. It's refused only if the test is unknown, has ended, would be too long or lacks a
+  forecast, if a move has no room, or if the digest is stale. (6)
+- The checks on each save for rules 1 to 6 never refuse what a route has worked out. A role or a
+  quota still can.
+
+**Where the proofs stop**
+- They show that a new calendar keeps the rules, and that each change goes on keeping them. Nothing
+  rechecks the rows that are already stored.
+- They take the store's word for its tables and its index, and the server's for the current week.
+- They say nothing of a request that panics or runs out of time, which saves nothing. Of the
+  planner, only picking the buckets is proved not to panic.
+- They begin after a request is read, and end before the reply is written.
 
 **Checked on every save,** which is refused if one is broken
-- Each new or changed booking passes that test against every other that it could overlap. The
-  planner's choice of buckets isn't proved to, and finding those others is only tested. (1, 3)
-- Nothing is booked into the past, and a test that has started can only be lengthened. (4, 5)
-- The change is one that its maker's role allows. (7)
+- The change is one that its maker's role allows. That isn't proved. (7)
+- The quotas, that no part is removed, and that the number of buckets stays fixed.
+- Most of what's proved above is checked again: clashes, buckets that exist, searches, the past, and
+  an extension's moves. The check for clashes is proved to miss none. (1, 3, 4, 5, 6)
 
 **Only tested**
-- That the planner finds room, and prefers the earliest finish and then the fewest buckets. It's
-  compared with a slow search that chooses buckets in the same way.
-- The routes: dates, what they give the planner, what they save and show, who may read, and that an
-  extension matches its preview and loses no booking.
+- That the planner finds room where buckets have to be shared, and prefers the earliest finish and
+  then the fewest buckets there too. It's compared with a slow search that tries buckets alone and
+  in twos.
+- The routes: turning weeks into dates, what they show, quotes, canceling, who may read, and that an
+  extension matches its preview. (6)
+- The order in which bookings make way, and that one which slips keeps its own extension.
+- Drawn histories of bookings, extensions, cancellations, restarts and changes to the forecast and
+  the rest length, as weeks pass. After each step, the served calendar is judged by rules 1 to 6,
+  with none of the server's code.
 - Races, crashes and retries, and a full calendar of 2,000 experiments on the built server.
 
 On a full calendar, a booking took 10 to 150 ms at worst. An extension that moved hundreds of

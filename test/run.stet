@@ -3,16 +3,11 @@
 import exec
 import json { Json }
 import random
-import settings
 import time { Date }
 import unix
 import web
+import ./built { searches_per_bucket }
 
-data Login is Json { name: Text, password: Text }
-data Joined is Json { token: Text }
-data Part is Json { name: Text }
-data WeekForecast { week: Date, searches: Int }
-data Forecast is Json { weeks: List<WeekForecast> }
 data Proposal is Json { name: Text, parts: List<Text>, searches: Int }
 
 data Booking {
@@ -30,40 +25,10 @@ data Extension is Json { moves: List<Move> }
 
 const quota = 2_000
 const part_count = 40
-const searches_per_bucket = 1_000_000_000
-
-// Starts the server, and waits until it says that it's ready.
-fn start() -> exec.Child {
-  program = settings.program("PROGRAM") else panic("PROGRAM isn't set")
-  admin: List<exec.EnvVar> = [
-    exec.EnvVar { name: "ADMIN_NAME", value: "ann" },
-    exec.EnvVar { name: "ADMIN_PASSWORD", value: "a long password" },
-  ]
-  options = exec.Start {
-    settings: admin,
-    output: :pipe,
-    error: :inherit,
-    overrides: exec.any_environment(),
-  }
-
-  :started(server) = exec.start(program, options) else panic("the server didn't start")
-  if Exec.stream(server, :output)?.next() is none { panic("the server didn't start") }
-  server
-}
 
 fn fill_calendar(api: web.Client) {
-  monday = time.date(Clock.now()).monday()
-  weeks = List.filled_by(156, index => WeekForecast {
-    week: monday.plus_days(7 * (index + 1)) else panic("it's a date"),
-    searches: 1_000 * searches_per_bucket,
-  })
-
-  forecast = json.encode(Forecast { weeks })
-  _ = api.request("/forecast", web.Request { method: "PATCH", body: :json(forecast) })
-
-  for index in 0..part_count {
-    _ = api.post_json<Part>("/parts", json.encode(Part { name: "part-{index}" }))
-  }
+  built.forecast_steadily(api)
+  for index in 0..part_count { built.register_part(api, "part-{index}") }
 
   // The first one takes every bucket, so that its extension is in the way of many.
   var rng = random.new(1)
@@ -119,11 +84,8 @@ fn check_overlap(one: Experiment, other: Experiment) {
 }
 
 fn main() {
-  url = settings.url("URL") else panic("URL isn't set")
-  var api = web.Client { site: web.site(url), timeout: 120s }, server = start()
-  login = Login { name: "ann", password: "a long password" }
-  token = api.post_json<Joined>("/login", json.encode(login)).token
-  api.auth = web.bearer_from_secret(copy token, url)
+  var server = built.start()
+  api = built.log_in()
 
   fill_calendar(api)
   first = all_experiments(api)[0].id
@@ -132,7 +94,7 @@ fn main() {
   saved = all_experiments(api)
 
   _ = exec.stop(server, :kill, 0s)
-  server = start()
+  server = built.start()
   if saved.size != quota or all_experiments(api) != saved { panic("a booking is lost") }
   check_rules(saved)
 

@@ -1,0 +1,87 @@
+// Makes an extension that's slow to plan on the built server, while someone else keeps writing.
+import exec
+import json { Json }
+import tasks
+import time { Date }
+import web
+import ./built { searches_per_bucket }
+
+data Proposal is Json {
+  name: Text = "A test",
+  parts: List<Text>,
+  searches: Int,
+  min_weeks: Int = 1,
+  not_before: Date? = none,
+}
+
+data Booked is Json { id: Text }
+data Extension is Json { moves: List<Booked> }
+
+const team_count = 100
+
+// The most parts that a proposal can name, with the longest names.
+fn parts_of(team: Int) -> List<Text> {
+  List.filled_by(20, index => "team-{team}-part-{index}".pad_start(64, '-'))
+}
+
+fn book(api: web.Client, proposal: Proposal) -> Text {
+  api.post_json<Booked>("/experiments", json.encode(proposal)).id
+}
+
+// Returns a test that half of the others are waiting for. Two buckets stay free throughout, so no
+// week can be ruled out for one of those without looking at the other half.
+fn fill_calendar(api: web.Client) -> Text {
+  no_rest = `{"buckets":1000,"rest_weeks":0}`
+  _ = api.request("/settings", web.Request { method: "PUT", body: :json(no_rest) })
+  built.forecast_steadily(api)
+  for team in 0..=team_count {
+    for part in parts_of(team) { built.register_part(api, part) }
+  }
+
+  core = parts_of(team_count)
+  holdout = book(api, Proposal { parts: core, searches: 1, min_weeks: 156 })
+  first = book(api, Proposal { parts: core, searches: 499 * searches_per_bucket })
+  for index in 0..999 {
+    var parts = parts_of(index % team_count)
+    _ = book(api, Proposal {
+      parts,
+      searches: 2 * searches_per_bucket,
+      not_before: built.monday_in(1 + index % 30),
+    })
+
+    parts[19] = core[index % 20]
+    _ = book(api, Proposal { parts, searches: 160 * searches_per_bucket })
+  }
+
+  _ = api.request("/experiments/{holdout}", web.Request { method: "DELETE" })
+  first
+}
+
+fn extend(api: web.Client, id: Str) -> Extension {
+  api.post_json<Extension>("/experiments/{id}/extension", `{"weeks":100}`) catch e {
+    panic("the extension wasn't made: {e}")
+  }
+}
+
+// A login saves a session, so it has to wait for any other change.
+fn log_in_until_canceled() {
+  while tasks.sleep(500ms) is :woke {
+    _ = built.log_in() catch e {
+      if tasks.is_canceled() { return }
+      panic("a login failed: {e}")
+    }
+  }
+}
+
+fn main() {
+  var server = built.start()
+  api = built.log_in()
+  first = fill_calendar(api)
+
+  (extension, _) = tasks.race(() => extend(api, first), log_in_until_canceled)
+  if extension.moves.size < 999 {
+    panic("the extension was meant to move half of the calendar")
+  }
+
+  _ = exec.stop(server, :term, 10s)
+}

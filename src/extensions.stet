@@ -10,7 +10,7 @@ import server/verbs { Verbs }
 import ./access { Reviewer }
 import ./booking { Booking, can_both_stand, end_of, rest_end_of, RunWeeks }
 import ./planner { Needs, Supply }
-import ./slips { Reservation }
+import ./slips { Plan, Reservation }
 import ./state as stored { database, Experiment, State }
 import ./views { BookingView }
 import ./weeks { Week }
@@ -60,8 +60,21 @@ fn lengthened(
   experiment
 }
 
-fn work_out(state: State, id: Str, extra: RunWeeks, this_week: Week) -> Extension {
-  claim succeeds
+// The slow part of an extension. It's none if the test can't be extended at all.
+fn plan_moves(state: State, id: Str, extra: RunWeeks, this_week: Week) -> Plan? {
+  extended = lengthened(state, try state.experiments.get(id), extra, this_week) catch _ {
+    return none
+  }
+
+  others = others_in_turn(state, id, this_week)
+  Plan(extended.booking, reservations_of(others), state.supply(this_week))
+}
+
+// The plan was made for a calendar that has since changed.
+data Outdated {}
+
+fn work_out(state: State, id: Str, extra: RunWeeks, this_week: Week, plan: Plan?) -> Extension {
+  claim (succeeds or fails Outdated)
     == (state.experiments.row(id) is some(was)
       and can_lengthen(state, was.booking, extra, this_week))
   claim if succeeds {
@@ -85,16 +98,27 @@ fn work_out(state: State, id: Str, extra: RunWeeks, this_week: Week) -> Extensio
 
   extended = lengthened(state, error.found(state.experiments.get(id)), extra, this_week)
   others = others_in_turn(state, id, this_week)
-  supply = state.supply(this_week)
-  reservations =
-    others.map(((_, other)) => Reservation { needs: other.needs, booking: other.booking })
-  outcomes = slips.make_way(extended.booking, reservations, supply)
+  current = plan else fail Outdated {}
+  if not current.is_for(extended.booking, reservations_of(others), state.supply(this_week)) {
+    fail Outdated {}
+  }
 
-  extension = Extension { id, extended, moves: moves_among(others, outcomes) }
+  extension = Extension { id, extended, moves: moves_among(others, current.outcomes) }
   proof outcomes_carry_over(
-    state, extension, others, reservations, outcomes, supply, this_week, extra,
+    state, extension, others, current.others, current.outcomes, current.supply, this_week, extra,
   )
   extension
+}
+
+fn reservations_of(others: [(Text, Experiment)]) -> List<Reservation> {
+  others.map(((_, other)) => Reservation { needs: other.needs, booking: other.booking })
+}
+
+// So an extension is only planned again if something has changed.
+pub proof fn new_plan_is_current(state: State, id: Str, extra: RunWeeks, this_week: Week) {
+  claim if plan_moves(state, id, extra, this_week) returns plan {
+    not (work_out(state, id, extra, this_week, plan) fails Outdated)
+  }
 }
 
 // Every other experiment that holds buckets after this week. Those that were due first choose
@@ -168,19 +192,47 @@ data Trial is http.Query { weeks: RunWeeks }
 
 fn preview(_: Reviewer, request: Request, id: Str, trial: Trial) -> ExtensionView {
   this_week = weeks.at(Clock.now())
-  database.read(request, state => work_out(state, id, trial.weeks, this_week).view(state))
+  database.read(request, state => {
+    plan = plan_moves(state, id, trial.weeks, this_week)
+    extension = work_out(state, id, trial.weeks, this_week, plan) catch Outdated(_) {
+      panic("the plan was made from this state")
+    }
+
+    extension.view(state)
+  })
 }
 
 // With a preview's `digest`, the extension is made only if it still does what that showed.
 data Order is Json { weeks: RunWeeks, digest: Text? = none }
 
+// Other writers go on while the moves are planned. If one of them changes the calendar, the moves
+// are planned again, until the route's time is up.
 fn extend(reviewer: Reviewer, request: Request, id: Str, order: Order) -> Response {
-  database.write(request, reviewer.caller, (state, tx) => {
-    http.json_of(200, order.carry_out(edit state, id, weeks.at(tx.now)))
-  })
+  loop {
+    // Only the write refuses, so that a repeat of a request still gets its first response.
+    this_week = weeks.at(Clock.now())
+    plan = database.read(request, state => plan_moves(state, id, order.weeks, this_week))
+
+    return database.write(request, reviewer.caller, (state, tx) => {
+      view = order.carry_out(edit state, id, weeks.at(tx.now), plan) catch Outdated(_) {
+        tx.rollback()  // This lets the request write again.
+        fail error.conflict(code: "outdated")
+      }
+
+      http.json_of(200, view)
+    }) catch error.Error { code: "outdated", .. } {
+      continue
+    }
+  }
 }
 
-fn Order.carry_out(self, edit state: State, id: Str, this_week: Week) -> ExtensionView {
+fn Order.carry_out(
+  self,
+  edit state: State,
+  id: Str,
+  this_week: Week,
+  plan: Plan?,
+) -> ExtensionView {
   claim identical(state, State { ..old state, experiments: state.experiments })
   claim if succeeds and (old state).is_valid() { state.is_valid() }
   claim if succeeds {
@@ -194,7 +246,7 @@ fn Order.carry_out(self, edit state: State, id: Str, this_week: Week) -> Extensi
   }
 
   // `planned` and `shown` are what a preview of the same state works out and shows.
-  claim if work_out(old state, id, @weeks, this_week) returns planned
+  claim if work_out(old state, id, @weeks, this_week, plan) returns planned
       and planned.view(old state) returns shown {
     succeeds
         == ((@digest is none or @digest == shown.digest)
@@ -206,7 +258,7 @@ fn Order.carry_out(self, edit state: State, id: Str, this_week: Week) -> Extensi
       }
   }
 
-  extension = work_out(state, id, @weeks, this_week)
+  extension = work_out(state, id, @weeks, this_week, plan)
   view = extension.view(state)
   if @digest is some(seen) and seen != view.digest {
     fail error.conflict("it would no longer do what the preview showed", code: "stale_preview")

@@ -256,6 +256,38 @@ test "a booking that's made after a preview isn't moved unseen" {
   })
 }
 
+test "extensions that are planned at the same time as other changes are all made" {
+  with_calendar(() => {
+    rita = hire("rita", "reviewer")
+    first = book(rita, "links", 400)
+    _ = book(rita, "links", 400)
+    replies = simulate(only: [], () => tasks.map_index(4, i => {
+      keyed = rita.with_header("idempotency-key", "key-{i}")
+      if i < 3 { extend(keyed, first, 1) } else { book(keyed, "links", 400) }
+    }))
+
+    expect replies.map(reply => reply.status()) == [200, 200, 200, 201]
+    expect replies[..3].map(reply => reply.int_at("booking.weeks")).sorted() == [2, 3, 4]
+
+    // These are the calendars that the four would leave if they came one at a time.
+    listed = rita.get("/experiments")
+    starts = List.filled_by(3, i => listed.text_at("experiments.{i}.booking.starts_on")).sorted()
+    expect starts == ["2027-03-08", "2027-04-12", "2027-04-26"]
+      or starts == ["2027-03-08", "2027-04-19", "2027-05-03"]
+  })
+}
+
+test "a retry gets its first reply, even if the test can't be extended again" {
+  with_calendar(() => {
+    rita = hire("rita", "reviewer")
+    booked = book(rita, "links", 400)
+    retrying = rita.with_header("idempotency-key", "once")
+    made = extend(retrying, booked, 11)
+    expect made.status() == 200 and extend(retrying, booked, 11).body == made.body
+    expect extend(rita, booked, 11).text_at("error") == "no_forecast"
+  })
+}
+
 test "an extension that would leave a booking without room changes nothing" {
   with_calendar(() => {
     rita = hire("rita", "reviewer")

@@ -4,13 +4,35 @@ import ./planner { Needs, Supply }
 
 pub data Reservation { needs: Needs, booking: Booking }
 
+// What `make_way` returned, along with all that it depended on. So it can be worked out ahead of a
+// change, which only has to check that it still applies.
+pub type Plan {
+  pub readonly extended: Booking,
+  pub readonly others: List<Reservation>,
+  pub readonly supply: Supply,
+  pub readonly outcomes: List<Booking?>,
+}
+  claim makes_way(@extended, @others, @supply, @outcomes)
+
+pub fn Plan.new(
+  take extended: Booking,
+  take others: List<Reservation>,
+  take supply: Supply,
+) -> Plan {
+  claim result.is_for(extended, others, supply)
+
+  outcomes = make_way(extended, others, supply)
+  Plan { extended, others, supply, outcomes }
+}
+
+pub fn Plan.is_for(self, extended: Booking, others: [Reservation], supply: Supply) -> Bool {
+  @extended == extended and @others == others and @supply == supply
+}
+
 // Returns the booking that each of `others` would have, or none for one that has no room left.
 // Those that have to move choose their new places in the order that they're given.
 pub fn make_way(extended: Booking, others: [Reservation], supply: Supply) -> List<Booking?> {
-  claim result.size == others.size
-  claim every index, other in others { is_fair_outcome(extended, other, result[index], supply) }
-  claim adds_no_clash(others, result)
-  claim every index in 0..others.size { misses_no_room(extended, others, result, index, supply) }
+  claim makes_way(extended, others, supply, result)
 
   var outcomes = others.map(other => if are_compatible(extended, other.booking) {
     some(other.booking)
@@ -42,6 +64,18 @@ pub fn make_way(extended: Booking, others: [Reservation], supply: Supply) -> Lis
 }
 
 // The terms that the claims above are written in.
+
+pub spec fn makes_way(
+  extended: Booking,
+  others: [Reservation],
+  supply: Supply,
+  outcomes: [Booking?],
+) -> Bool {
+  outcomes.size == others.size
+    and (every index, other in others { is_fair_outcome(extended, other, outcomes[index], supply) })
+    and adds_no_clash(others, outcomes)
+    and every index in 0..others.size { misses_no_room(extended, others, outcomes, index, supply) }
+}
 
 // One that isn't in the way stays. Any new place is out of the way, no earlier, and good enough.
 pub spec fn is_fair_outcome(

@@ -63,12 +63,12 @@ fn extend(api: web.Client, id: Str) -> Extension {
   }
 }
 
-// A login saves a session, so it has to wait for any other change.
-fn log_in_until_canceled() {
+fn write_until_canceled(api: web.Client) {
+  var count = 0
   while tasks.sleep(500ms) is :woke {
-    _ = built.log_in() catch e {
-      if tasks.is_canceled() { return }
-      panic("a login failed: {e}")
+    count += 1
+    built.register_part(api, "new-{count}") catch e {
+      if not tasks.is_canceled() { panic("another write failed: {e}") }
     }
   }
 }
@@ -78,7 +78,7 @@ fn main() {
   api = built.log_in()
   first = fill_calendar(api)
 
-  (extension, _) = tasks.race(() => extend(api, first), log_in_until_canceled)
+  (extension, _) = tasks.race(() => extend(api, first), () => write_until_canceled(api))
   if extension.moves.size < 999 {
     panic("the extension was meant to move half of the calendar")
   }

@@ -1,3 +1,4 @@
+import tasks
 import ./booking { Bucket, Group }
 import ./samples { needing, steady, supply_of }
 
@@ -136,4 +137,26 @@ test "each plan is the best that a slow search finds, and suits every other" (
     expect calendar.all(other => booking.are_compatible(new, other))
     calendar.push(new)
   }
+}
+
+fn long_parts(team: Int, count: Size) -> List<Part> {
+  List.filled_by(count, index => "team-{team}-part-{index}".pad_start(64, '-'))
+}
+
+// A test counts CPU time in steps, so the limit means the same on every machine.
+fn plan_quickly(take parts: List<Part>, others: [Booking]) -> Booking? {
+  // It needs every bucket, so each of the 52 weeks has to be tried against `others`.
+  needs = Needs { ..needing("links", 1_000), parts, max_weeks: 1, max_buckets: 500 }
+  supply = Supply { ..steady(52), buckets: 1_000 }
+  limits = tasks.Limits { cpu: :total(3ms) }
+  tasks.isolated(limits: limits, () => plan(needs, 1, supply, others))
+}
+
+fn all_year(take parts: List<Part>, pair: Int) -> Booking {
+  Booking { parts, treatment: [2 * pair], start: 1, weeks: 52, rest_weeks: 2 }
+}
+
+test "a proposal with twenty parts is quickly tried against others with twenty" {
+  others = List.filled_by(100, pair => all_year(long_parts(1, 20), pair))
+  expect plan_quickly(long_parts(0, 20), others) is none
 }

@@ -160,3 +160,28 @@ test "a proposal with twenty parts is quickly tried against others with twenty" 
   others = List.filled_by(100, pair => all_year(long_parts(1, 20), pair))
   expect plan_quickly(long_parts(0, 20), others) is none
 }
+
+type PartCount = Int where 0 <= it < 20
+data Neighbor { team: Few, fewer_parts: PartCount, wait: Few, rest: Few }
+
+// The limit leaves a few times what single parts need, and a team's parts all overlap.
+test "however many parts experiments name, a plan is the same as for one each, and as quick" (
+  fewer_parts: PartCount,
+  neighbors: [Neighbor; 100],
+) {
+  var many = List<Booking>(), single = List<Booking>()
+  for pair, neighbor in neighbors {
+    booked = Booking {
+      ..all_year(long_parts(3 - neighbor.team, 20 - neighbor.fewer_parts), pair),
+      start: 1 + neighbor.wait,
+      weeks: 45,
+      rest_weeks: neighbor.rest,
+    }
+
+    single.push(Booking { ..booked, parts: [booked.parts[0]] })
+    many.push(booked)
+  }
+
+  expect shape(plan_quickly(long_parts(0, 20 - fewer_parts), many))
+    == shape(plan_quickly(long_parts(0, 1), single))
+}

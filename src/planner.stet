@@ -33,12 +33,14 @@ pub fn plan(needs: Needs, earliest: Week, supply: Supply, others: [Booking]) -> 
 
   last_week = try supply.forecast.keys().max()
   latest_first = by_latest_rest_end(others)
+  related = find_related(needs.parts, others)
   for final_week in earliest..=last_week {
     invariant every rival: Booking {
       if is_unshared_plan(rival, needs, earliest, supply, others) { end_of(rival) > final_week }
     }
 
-    found = smallest_ending_at(final_week + 1, needs, earliest, supply, others, latest_first)
+    found =
+      smallest_ending_at(final_week + 1, needs, earliest, supply, others, latest_first, related)
     if found is not none { return found }
   }
 
@@ -55,6 +57,14 @@ fn by_latest_rest_end(others: [Booking]) -> List<Int> {
   order
 }
 
+// Whether each of `others` alters one of `parts`. It's too slow to work out again for every week.
+fn find_related(parts: [Part], others: [Booking]) -> List<Bool> {
+  claim marks_related(result, parts, others)
+
+  ours = Set.of(parts)
+  others.map(other => other.parts.any(part => ours.has(part)))
+}
+
 // Of the bookings that end at `end`, returns the one with the fewest buckets, and then weeks.
 //
 // Each week that the start moves back only adds to the bookings that are overlapped, so one Room
@@ -66,8 +76,9 @@ fn smallest_ending_at(
   supply: Supply,
   others: [Booking],
   latest_first: [Int],
+  related: [Bool],
 ) -> Booking? {
-  proved require is_latest_first(latest_first, others)
+  proved require is_latest_first(latest_first, others), marks_related(related, needs.parts, others)
   claim if result is some(found) { is_valid_plan(found, needs, earliest, supply, others) }
   claim if result is some(found) { end_of(found) == end }
   claim every rival: Booking {
@@ -118,7 +129,7 @@ fn smallest_ending_at(
         if booking.share_no_bucket(rival, other) { rooms.keeps_off(rival.treatment, other) }
       }
 
-      if other.start < end + needs.rest_weeks { room.add(other) }
+      if other.start < end + needs.rest_weeks { room.add(other, related[latest_first[met]]) }
       if room.capacity() == 0 { return best }
       met += 1
     }
@@ -210,6 +221,11 @@ spec fn is_latest_first(order: [Int], others: [Booking]) -> Bool {
         rest_end_of(others[order[i]]) >= rest_end_of(others[order[j]])
       }
     }
+}
+
+spec fn marks_related(marks: [Bool], parts: [Part], others: [Booking]) -> Bool {
+  marks.size == others.size
+    and every index, other in others { marks[index] == booking.are_related(other.parts, parts) }
 }
 
 // Whether the room allows for each of the first `met` in `order` that starts before `until`.

@@ -46,7 +46,8 @@ pub fn Room.capacity(self) -> Int {
 }
 
 // Takes account of a booking that the new experiment would overlap.
-pub fn Room.add(edit self, other: Booking) {
+pub fn Room.add(edit self, other: Booking, is_related: Bool) {
+  proved require is_related == booking.are_related(other.parts, @parts)
   claim @parts == old @parts and @bucket_count() == old @bucket_count()
   claim @allows_for(other)
   claim every earlier: Booking {
@@ -57,7 +58,7 @@ pub fn Room.add(edit self, other: Booking) {
     if (old self).has_free(group) and keeps_off(group, other) { @has_free(group) }
   }
 
-  if other.alters_any(@parts) { return @bar(other.treatment) }
+  if is_related { return @bar(other.treatment) }
   @split_classes(other.treatment)
   proof split_leans_alike(old @pairs, @pairs, other, old @tally.class_sizes.size)
 }

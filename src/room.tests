@@ -6,7 +6,7 @@ const own_parts: List<Part> = ["own"]
 
 fn room_among(buckets: BucketCount, others: [Booking]) -> Room {
   var room = Room(buckets, own_parts)
-  for other in others { room.add(other) }
+  for other in others { room.add(other, other.alters_any(own_parts)) }
   room
 }
 

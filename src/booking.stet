@@ -82,7 +82,9 @@ pub fn are_compatible(a: Booking, b: Booking) -> Bool {
   if not a.overlaps(b) { return true }
   (alike, opposite) = count_shared(a.treatment, b.treatment)
   proof none_in_both(a.treatment, b.treatment)
-  if a.alters_any(b.parts) { alike == 0 and opposite == 0 } else { alike == opposite }
+
+  // Parts are slow to compare, and most bookings share no bucket.
+  alike == opposite and (alike == 0 or not a.alters_any(b.parts))
 }
 
 // Returns how many of `ours` are among `theirs`, and how many have their twin there.

@@ -210,7 +210,8 @@ fn State.suits_the_others(self, id: Str, booked: Booking) -> Bool {
       }
     }
 
-    if row.key() != id and not booking.are_compatible(booked, row.value().booking) { return false }
+    suits = row.read(other => booking.are_compatible(booked, other.booking))
+    if not suits and row.key() != id { return false }
   }
 
   true

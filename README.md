@@ -37,8 +37,10 @@ In another shell, with curl and GNU date:
 ## The API
 
 Anyone can sign up, but is an `outsider`, who can see nothing, until an admin makes them an
-`engineer`, a `reviewer` or an `admin`. Each role includes the ones before it. A week is named by its
-Monday, in UTC. A write can be retried safely with an `Idempotency-Key` header.
+`engineer`, a `reviewer` or an `admin`. Each role includes the ones before it. A week is named by
+its Monday, in UTC. A write can be retried safely with an `Idempotency-Key` header. If its reply was
+over 1 MiB, as a very large extension's is, the retry gets 409 `already_done`, which means that it
+was saved.
 
 | Route | Who | What |
 |-|-|-|
@@ -81,7 +83,8 @@ The numbers are those of the rules in [NOTES.md](NOTES.md).
   has only one set of dates. (2)
 - A booking keeps to its limits on size and length, on buckets that exist, in weeks that have a
   forecast. When it's made or moved, it starts after the current week, and the stored forecast gives
-  each group its searches. No edit lowers those searches. A later forecast can leave it short. (4)
+  each group its searches. No edit lowers those searches. A later forecast can leave it short, and
+  an extension raises its limit on length. (4)
 - A test that has started can only be lengthened, and not once it has ended. (5)
 - A change that lengthens a booking removes no other, starts none earlier, and changes only those
   that clash with the longer booking. (6)
@@ -90,11 +93,14 @@ The numbers are those of the rules in [NOTES.md](NOTES.md).
 - A proposal is saved with the parts, searches and limits that it asked for and the current rest
   length, starts no sooner than its `not_before`, and changes no other experiment. (4)
 - If a valid proposal could be met with buckets that nobody else holds at the time, a booking is
-  found. It ends sooner than that one would, or in the same week with no more buckets. The same goes
-  for a booking that has to make way for an extension.
+  found. No such choice of buckets would end sooner, or in the same week with fewer. The same goes
+  for a booking that makes way for an extension, from its old start onward and given where the
+  others went. Moving them in another order might have left it more room.
 - Extending a test adds exactly the weeks that were ordered, and saves exactly the moves that were
   worked out. It's refused only if the test is unknown, has ended, would be too long or lacks a
   forecast, if a move has no room, or if the digest is stale. (6)
+- The moves are planned where they hold up no other write, and are saved only if they still suit the
+  calendar. Planning again when they don't is only tested.
 - The checks on each save for rules 1 to 6 never refuse what a route has worked out. A role or a
   quota still can.
 
@@ -122,7 +128,8 @@ The numbers are those of the rules in [NOTES.md](NOTES.md).
 - Drawn histories of bookings, extensions, cancellations, restarts and changes to the forecast and
   the rest length, as weeks pass. After each step, the served calendar is judged by rules 1 to 6,
   with none of the server's code.
-- Races, crashes and retries, and a full calendar of 2,000 experiments on the built server.
+- Races, crashes and retries, and full calendars of 2,000 experiments on the built server.
+- That experiments with many parts don't multiply the planner's work.
 
 On a full calendar, a booking took 10 to 150 ms at worst. An extension that moved hundreds of
-bookings took 1 to 9 seconds, during which other writes wait.
+bookings took 1 to 12 seconds, and other writes waited for under a second of that.

@@ -113,7 +113,6 @@ fn smallest_ending_at(
     if needed > largest { continue }
 
     while met < latest_first.size {
-      invariant room.parts == needs.parts and room.bucket_count() == supply.buckets
       invariant has_met(room, others, latest_first, met, end + needs.rest_weeks)
       invariant every rival: Booking {
         if is_unshared_plan(rival, needs, earliest, supply, others)

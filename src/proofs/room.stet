@@ -27,8 +27,6 @@ proof fn split_leans_alike(before: [Pair], after: [Pair], other: Booking, first_
   require every index, pair in before { fits(pair, index, first_new) }
   claim classes_lean_alike(after, other)
 
-  booking.has_no_repeats(other.treatment)
-
   // It treats the lead of every pair in a new class, and touches no other pair that's held.
   prove every pair in after {
     if pair is :held(class, lead) { lean(other, lead) == Int(class >= first_new) }

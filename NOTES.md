@@ -26,7 +26,7 @@ SPEC.md leaves these open. Each says what the service does until the owner decid
   later, or refuse, where some arrangement would fit. Three unrelated tests can each have all 1,000
   buckets in one week. A fourth would fit too, but gets fewer buckets for longer, or waits.
 - **How is an admin removed?** There's no way, since an admin can't change an admin's role. Nor can
-  anyone change a password, or look up the id that's needed to change a member's role.
+  anyone change a password, or list the members' ids, which a change of role needs.
 - **Will the number of buckets ever change?** It can't while there's any experiment, and finished
   ones are kept, so it's fixed for good once the first has started.
 

@@ -245,7 +245,7 @@ fn Order.carry_out(
       }
   }
 
-  // `planned` and `shown` are what a preview of the same state works out and shows.
+  // `planned` and `shown` are what a preview with the same state and plan works out and shows.
   claim if work_out(old state, id, @weeks, this_week, plan) returns planned
       and planned.view(old state) returns shown {
     succeeds

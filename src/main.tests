@@ -5,7 +5,7 @@ import server/access_test { Customer }
 import server/request_search
 import server/scenarios { Reply, TestClient, anonymous, as_user, day, kill, start, wait }
 import ./history
-import ./team { book, hire, log_in, path_of }
+import ./team { book, forecast, hire, log_in, monday, path_of }
 
 with scenarios
 
@@ -14,6 +14,15 @@ fn with_server(scene: fn()) { scenarios.run(main, settings: team.admin_settings,
 fn with_calendar(scene: fn()) {
   with_server(() => {
     team.open_calendar()
+    scene()
+  })
+}
+
+// Its 8 buckets each see 100,000 searches a week in weeks 1 to 20, and rest for two weeks.
+fn with_large_calendar(scene: fn()) {
+  with_calendar(() => {
+    expect log_in("root").put("/settings", `{"buckets":8,"rest_weeks":2}`).status() == 200
+    _ = forecast(1, 20, 800_000)
     scene()
   })
 }
@@ -218,6 +227,10 @@ fn extend(by: TestClient, booked: Reply, weeks: Int, digest: Text? = none) -> Re
   )
 }
 
+fn weeks_of(experiment: Reply) -> (Text, Int) {
+  (experiment.text_at("booking.starts_on"), experiment.int_at("booking.weeks"))
+}
+
 test "a reviewer sees who would slip, and extending a running test does just that" {
   with_calendar(() => {
     (ann, rita) = (hire("ann", "engineer"), hire("rita", "reviewer"))
@@ -342,6 +355,38 @@ test "a test that slips keeps its own extension" {
     expect slipped.text_at("booking.starts_on") == "2027-03-29"
     expect slipped.int_at("booking.weeks") == 2
       and slipped.int_at("booking.expected_searches") == 800
+  })
+}
+
+test "a small test that was extended still fits when it slips into quieter weeks" {
+  with_large_calendar(() => {
+    rita = hire("rita", "reviewer")
+    first = book(rita, "links", 400_000)
+    small = book(rita, "links", 10, [`"max_buckets":1`, `"max_weeks":1`])
+    expect small.text_at("booking.starts_on") == monday(4)
+    expect extend(rita, small, 1).status() == 200
+    expect rita.get(path_of(small)).int_at("searches") == 20
+
+    _ = forecast(6, 20, 799_200)
+    expect extend(rita, first, 1).status() == 200
+    slipped = rita.get(path_of(small))
+    expect weeks_of(slipped) == (monday(5), 2)
+    expect slipped.int_at("booking.expected_searches") == 199_900
+  })
+}
+
+test "an extension raises the searches with the length, rounded up, as far as the forecast" {
+  with_large_calendar(() => {
+    rita = hire("rita", "reviewer")
+    _ = forecast(2, 2, 400_000)
+    capped = book(rita, "links", 400_000)
+    expect extend(rita, capped, 1).status() == 200
+    expect rita.get(path_of(capped)).int_at("searches") == 600_000
+
+    rounded = book(rita, "links", 5, [`"min_weeks":2`])
+    expect weeks_of(rounded) == (monday(5), 2)
+    expect extend(rita, rounded, 1).status() == 200
+    expect rita.get(path_of(rounded)).int_at("searches") == 8
   })
 }
 

@@ -1,6 +1,7 @@
 // Helpers for the tests that run the real server on a simulated network, disk and clock. Each of
 // those begins on Monday 2027-03-01.
 import json
+import time
 import server/scenarios { Reply, TestClient, anonymous, as_user }
 import ./weeks
 
@@ -39,20 +40,34 @@ pub fn open_calendar() {
 
 // Forecasts 800 searches for each of the next `count` weeks.
 pub fn forecast_steadily(count: Size) {
-  next_week = weeks.at(Clock.now()) + 1
-  entries = List.filled_by(count, index => {
-    json.object().put("week", "{weeks.monday(next_week + index)}").put("searches", 800).finish()
+  next = weeks.at(Clock.now()) + 1 - week_zero()
+  _ = forecast(next, next + count - 1, 800)
+}
+
+// Sets each of the weeks from `first` through `last`.
+pub fn forecast(first: Int, last: Int, searches: Int) -> Reply {
+  entries = List.filled_by(last - first + 1, index => {
+    json.object().put("week", monday(first + index)).put("searches", searches).finish()
   })
 
-  expect log_in("root").patch("/forecast", "\{\"weeks\":[{entries.join(",")}]}").status() == 200
+  reply = log_in("root").patch("/forecast", "\{\"weeks\":[{entries.join(",")}]}")
+  expect reply.status() == 200
+  reply
 }
 
-pub fn proposal(part: Str, searches: Int) -> Text {
-  "\{\"name\":\"A test\",\"parts\":[\"{part}\"],\"searches\":{searches}}"
+// Tests count weeks from the one that they begin in.
+fn week_zero() -> Int { weeks.containing(time.Date { year: 2027, month: 3, day: 1 }) }
+
+pub fn monday(week: Int) -> Text { "{weeks.monday(week_zero() + week)}" }
+
+// `limits` are more fields, as in `"min_weeks":2`.
+pub fn proposal(part: Str, searches: Int, limits: [Str] = []) -> Text {
+  more = limits.map(limit => ",{limit}").join("")
+  "\{\"name\":\"A test\",\"parts\":[\"{part}\"],\"searches\":{searches}{more}}"
 }
 
-pub fn book(by: TestClient, part: Str, searches: Int) -> Reply {
-  by.post("/experiments", proposal(part, searches))
+pub fn book(by: TestClient, part: Str, searches: Int, limits: [Str] = []) -> Reply {
+  by.post("/experiments", proposal(part, searches, limits))
 }
 
 pub fn path_of(booked: Reply) -> Text { "/experiments/{booked.text_at("id")}" }

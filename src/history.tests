@@ -152,7 +152,11 @@ fn History.extend(edit self) {
   expect made.status() == 200 and made.body == seen.body
   @calendar = after.sorted_by(each => each.id)
   edit terms = @terms[extended.id]
-  terms.searches = max(terms.searches, extended.booking.expected_searches)
+  in_proportion = (terms.searches * extended.booking.weeks + was.weeks - 1) / was.weeks
+  if extended.booking.expected_searches > terms.searches {
+    terms.searches = min(in_proportion, extended.booking.expected_searches)
+  }
+
   terms.min_weeks = extended.booking.weeks
   terms.max_weeks = max(terms.max_weeks, extended.booking.weeks)
 }

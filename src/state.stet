@@ -245,6 +245,20 @@ fn guard_needs(before: State, after: State, edit tx: Tx) {
 
   kept_needs = tx.keeps_rule("an experiment keeps what it asked for", keeps_needs)
   proved require kept_needs
+
+  is_proportionate = after.experiments.all_changes(before.experiments, (_, was, now) => {
+    (some(edited), some(saved)) = (was, now) else return true
+
+    // One search is allowed for rounding up.
+    saved.needs.searches <= edited.needs.searches
+      or (is_lengthened(edited.booking, saved.booking)
+        and (saved.needs.searches - 1) * edited.booking.weeks
+          < edited.needs.searches * saved.booking.weeks)
+  })
+
+  kept_proportion =
+    tx.keeps_rule("searches only rise in proportion to an extension", is_proportionate)
+  proved require kept_proportion
 }
 
 // Rule 6, for any change that lengthens a booking.

@@ -88,19 +88,33 @@ test "a new or moved booking has to be forecast its searches, but a longer one d
   new.needs.searches = searches
   expect can_add([new]) == is_enough
 
-  expect is_enough == can_revise("booked", moved => {
-    moved.needs.searches = searches
-    moved.booking.start = 6
+  // It needs 100 searches, from two buckets of the twenty.
+  expect is_enough == is_allowed("rita", :reviewer, state => {
+    state.forecast.put(7, if is_enough { 1_000 } else { 999 })
+    _ = state.experiments.update("booked", moved => { moved.booking.start = 6 })
   })
 
-  expect can_revise("booked", longer => {
-    longer.needs.searches = 1_000
+  expect is_allowed("rita", :reviewer, state => {
+    for week in 5..8 { state.forecast.put(week, 0) }
+    _ = state.experiments.update("booked", longer => { longer.booking.weeks = 3 })
+  })
+}
+
+test "searches only rise with an extension, and by no more than the length did" {
+  expect not can_revise("booked", experiment => { experiment.needs.searches += 1 })
+  expect not can_revise("booked", moved => {
+    moved.needs.searches += 1
+    moved.booking = Booking { ..moved.booking, start: 7, weeks: 3 }
+  })
+
+  (searches, is_in_proportion) = each((100, true), (150, true), (151, false))
+  expect is_in_proportion == can_revise(each("booked", "running"), longer => {
+    longer.needs.searches = searches
     longer.booking.weeks = 3
   })
 }
 
-test "an experiment's searches can only rise, and its parts, audience and rest stay" {
-  expect can_revise("booked", experiment => { experiment.needs.searches += 1 })
+test "an experiment's searches never fall, and its parts, audience and rest stay" {
   expect not can_revise("booked", experiment => { experiment.needs.searches -= 1 })
   expect not can_revise("booked", experiment => { experiment.needs.parts = ["spelling"] })
   expect not can_revise("booked", experiment => { experiment.needs.max_buckets += 1 })

@@ -16,9 +16,6 @@ SPEC.md leaves these open. Each says what the service does until the owner decid
   second back by 57. Pushing them all back would cost each one week.
 - **Can a running test be stopped?** No, not even by an admin, and an extension can't be undone. So
   a few extra zeros in `searches`, if nobody cancels in time, can hold a part for three years.
-- **Should an extension raise a test's `searches`?** It does, to all that the longer test is forecast
-  to see, which may be far more than was asked for. If that test has to slip into quieter weeks and
-  has tight limits, it finds no room, and the extension that's moving it is refused.
 - **Should anyone be told when a new forecast leaves a test short?** Nobody is. It only shows as
   `expected_searches` below `searches`, and the test can be extended by too little to make that up.
 - **Should a longer rest apply to what's already booked?** It doesn't, even if that hasn't started.
@@ -41,6 +38,8 @@ SPEC.md leaves these open. Each says what the service does until the owner decid
 6. An extension never loses my booking or starts it earlier, and moves it only if it's in the way.
    The reviewer can see those moves first.
 7. Only a reviewer extends a test, and only I or a reviewer can cancel mine.
+8. An extension never lowers my `searches`, or raises them by more than my length grew, apart from
+   rounding up.
 
 ## Other rules
 - A booking starts next Monday at the soonest, and only runs in weeks that have a forecast. Its rest
@@ -53,8 +52,10 @@ SPEC.md leaves these open. Each says what the service does until the owner decid
 - A part can't be removed.
 - A quote ignores the limit on unfinished experiments, so at that limit its booking is refused.
 - Canceling deletes an experiment, and moves no other forward.
-- A test can be extended until its last week is over, and keeps its buckets. Its `searches` and its
-  limits on length rise to match, so it keeps the extension if it slips later.
+- A test can be extended until its last week is over, and keeps its buckets. Its limits on length
+  rise to match, so it keeps the extension if it slips later.
+- An extension multiplies `searches` by the new length over the old, and rounds up. That's capped at
+  the longer booking's `expected_searches`, but `searches` never falls.
 - An extension is planned again if the calendar changes before it's saved. If that goes on for two
   minutes, it gets 503 and saves nothing.
 - Bookings that have to move choose in the order that they were due to start. One may get other

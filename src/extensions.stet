@@ -50,13 +50,15 @@ fn lengthened(
 
   length = RunWeeks.of(experiment.booking.weeks + extra)
     else fail error.conflict("a test can run for {weeks.horizon} weeks at most", code: "too_long")
+  in_proportion = (experiment.needs.searches * length).ceil_div(experiment.booking.weeks)
   experiment.booking.weeks = length
 
   // Its needs grow too, or it would lose the extension if it later slipped.
   edit needs = experiment.needs
   needs.min_weeks = length
   needs.max_weeks = max(needs.max_weeks, length)
-  needs.searches = max(needs.searches, state.expected_searches(experiment.booking))
+  expected = state.expected_searches(experiment.booking)
+  needs.searches = max(needs.searches, min(in_proportion, expected))
   experiment
 }
 
@@ -295,7 +297,8 @@ spec fn can_lengthen(state: State, booked: Booking, extra: RunWeeks, this_week: 
     and every week in end..end + extra { state.forecast_for(week) is not none }
 }
 
-// It runs for `extra` more weeks, and needs no less than it did. Nothing else about it changes.
+// It runs for `extra` more weeks. It needs no less than it did, and no more for each week, apart
+// from rounding up. Nothing else about it changes.
 spec fn is_longer(state: State, was: Experiment, now: Experiment, extra: RunWeeks) -> Bool {
   (needs, length) = (now.needs, now.booking.weeks)
   length == was.booking.weeks + extra
@@ -307,6 +310,7 @@ spec fn is_longer(state: State, was: Experiment, now: Experiment, extra: RunWeek
       max_weeks: max(was.needs.max_weeks, length),
     }
     and needs.searches >= was.needs.searches
+    and (needs.searches - 1) * was.booking.weeks < was.needs.searches * length
     and every week in end_of(was.booking)..end_of(now.booking) {
       state.forecast_for(week) is not none
     }

@@ -9,7 +9,7 @@ import ./team
 const part_choices: List<List<Text>> = [["links"], ["spelling"], ["links", "spelling"]]
 
 data Listing is Json { experiments: List<Served> }
-data Move { id: Text, from: Slot, to: Slot? }
+data Move { id: Text, from: Slot, to: Slot?, start_delay_weeks: Int?, end_delay_weeks: Int? }
 data Preview is Json { is_possible: Bool, booking: Slot, moves: List<Move> }
 
 type History {
@@ -105,13 +105,16 @@ fn History.book(edit self) {
     .put("max_weeks", terms.max_weeks)
     .put("max_buckets", terms.max_buckets)
     .finish()
+  quote = @root.post("/quotes", proposal)
   reply = @root.post("/experiments", proposal)
   earliest = if terms.not_before > @today { terms.not_before } else { weeks_after(@today, 1) }
   if reply.status() != 201 {
+    expect_refusal(quote, "no_room")
     expect_refusal(reply, "no_room")
     return @expect_well_placed(none, terms, earliest, @calendar)
   }
 
+  expect quote.body == reply.json_at("booking")
   booked = json.decode<Served>(reply.body)
   @expect_well_placed(booked.booking, terms, earliest, @calendar)
   @terms[booked.id] = terms
@@ -173,6 +176,10 @@ fn History.calendar_after(self, extended: Served, moves: [Move]) -> List<Served>
   for index, move in moves {
     other = in_the_way[index]
     expect other.phase == "booked" and move.from == other.booking
+    expect move.start_delay_weeks.map(delay => weeks_after(move.from.starts_on, delay))
+      == move.to?.starts_on
+    expect move.end_delay_weeks.map(delay => weeks_after(move.from.ends_on, delay))
+      == move.to?.ends_on
     @expect_well_placed(move.to, @terms[move.id], move.from.starts_on, after)
     if move.to is some(slot) { after.push(Served { ..other, booking: slot }) }
   }

@@ -174,6 +174,17 @@ test "a quote is what a booking would get, and reserves nothing" {
   })
 }
 
+test "a quote starts no sooner than asked, as its booking does" {
+  with_large_calendar(() => {
+    ann = hire("ann", "engineer")
+    proposal = team.proposal("links", 400_000, ["\"not_before\":\"{monday(5)}\""])
+    quote = ann.post("/quotes", proposal)
+    expect quote.text_at("starts_on") == monday(5)
+    expect quote.int_at("treatment.size") == 4 and quote.int_at("comparison.size") == 4
+    expect ann.post("/experiments", proposal).json_at("booking") == quote.body
+  })
+}
+
 test "experiments are listed in pages, and by the weeks in which they run or rest" {
   with_calendar(() => {
     ann = hire("ann", "engineer")
@@ -250,6 +261,21 @@ test "a reviewer sees who would slip, and extending a running test does just tha
     expect extend(rita, first, 2, seen.text_at("digest")).body == seen.body
     expect ann.get(path_of(first)).json_at("booking") == seen.json_at("booking")
     expect ann.get(path_of(second)).json_at("booking") == seen.json_at("moves.0.to")
+  })
+}
+
+test "a booking that slips into quieter weeks has its end delayed by more than its start" {
+  with_large_calendar(() => {
+    rita = hire("rita", "reviewer")
+    (first, second) = (book(rita, "links", 400_000), book(rita, "links", 400_000))
+    expect weeks_of(second) == (monday(4), 1)
+    _ = forecast(5, 20, 400_000)
+
+    seen = preview(rita, first, 1)
+    expect seen.text_at("moves.0.to.starts_on") == monday(5)
+      and seen.int_at("moves.0.to.weeks") == 2
+    expect seen.int_at("moves.0.start_delay_weeks") == 1
+    expect seen.int_at("moves.0.end_delay_weeks") == 2
   })
 }
 

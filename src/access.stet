@@ -20,6 +20,6 @@ pub type Admin = http.Staff<Text>
 
 pub fn is_at_least(rank: Int, role: Role) -> Bool { rank >= role.rank }
 
-pub fn may_cancel(user_id: Str, rank: Int, owner: Str) -> Bool {
+pub fn may_cancel_or_stop(user_id: Str, rank: Int, owner: Str) -> Bool {
   is_at_least(rank, if user_id == owner { :engineer } else { :reviewer })
 }

@@ -1,10 +1,10 @@
-// The routes that book, show and cancel experiments.
+// The routes that book, show, cancel and stop experiments.
 import error
 import json { Json }
 import server/http { Request, Response }
 import server/verbs { Verbs }
 import ./access { Engineer }
-import ./booking { Booking, can_both_stand, Part, RunWeeks }
+import ./booking { Booking, can_both_stand, end_of, Part, RunWeeks }
 import ./planner { GroupSize, Needs, SampleSize }
 import ./state as stored { database, Experiment, Name, State }
 import ./views { BookingView, ExperimentView }
@@ -16,6 +16,7 @@ pub fn add_routes(edit router: http.Router<Text>) {
   router.read("GET /experiments", list)
   router.read("GET /experiments/:id", show)
   router.write("DELETE /experiments/:id", cancel)
+  router.write("POST /experiments/:id/stop", stop)
   router.read("GET /calendar/:monday", show_week)
 }
 
@@ -142,7 +143,7 @@ fn show(_: Engineer, request: Request, id: Str) -> ExperimentView {
 fn cancel(engineer: Engineer, request: Request, id: Str) -> Response {
   database.write(request, engineer.caller, (state, tx) => {
     experiment = error.found(state.experiments.get(id))
-    if not access.may_cancel(tx.user_id, tx.role, experiment.owner) {
+    if not access.may_cancel_or_stop(tx.user_id, tx.role, experiment.owner) {
       fail error.forbidden("only its owner or a reviewer can cancel an experiment")
     }
 
@@ -153,6 +154,37 @@ fn cancel(engineer: Engineer, request: Request, id: Str) -> Response {
     state.experiments.remove(id)
     http.empty(204)
   })
+}
+
+fn stop(engineer: Engineer, request: Request, id: Str) -> Response {
+  database.write(request, engineer.caller, (state, tx) => {
+    experiment = error.found(state.experiments.get(id))
+    if not access.may_cancel_or_stop(tx.user_id, tx.role, experiment.owner) {
+      fail error.forbidden("only its owner or a reviewer can stop an experiment")
+    }
+
+    this_week = weeks.at(tx.now)
+    stopped = stopped_in(experiment, this_week)
+    state.experiments.put(id, stopped)
+    http.json_of(200, views.of_experiment(state, id, stopped, this_week))
+  })
+}
+
+// Makes this week its last. Its rest is counted from its end, so that follows in full.
+fn stopped_in(experiment: Experiment, this_week: Week) -> Experiment {
+  claim succeeds == (experiment.booking.start <= this_week < end_of(experiment.booking))
+  claim if succeeds {
+    result.is_stopped and end_of(result.booking) == this_week + 1
+  }
+
+  match experiment.booking.phase(this_week) {
+    :booked => fail error.conflict("it hasn't started, so cancel it instead", code: "not_started")
+    :resting | :finished => fail error.conflict("it has already ended", code: "already_ended")
+    :running => {
+      shorter = Booking { ..experiment.booking, weeks: this_week + 1 - experiment.booking.start }
+      Experiment { ..experiment, booking: shorter, is_stopped: true }
+    }
+  }
 }
 
 type PageSize = Int where 1 <= it <= 200

@@ -34,12 +34,16 @@ fn lengthened(
   this_week: Week,
 ) -> Experiment {
   spec was = old experiment
-  claim succeeds == can_lengthen(state, was.booking, extra, this_week)
+  claim succeeds == can_lengthen(state, was, extra, this_week)
   claim if succeeds { is_longer(state, was, result, extra) }
 
   end = experiment.booking.end()
   if end <= this_week {
     fail error.conflict("it has already ended", code: "already_ended")
+  }
+
+  if experiment.is_stopped {
+    fail error.conflict("it has been stopped", code: "already_stopped")
   }
 
   for week in end..end + extra {
@@ -77,8 +81,7 @@ data Outdated {}
 
 fn work_out(state: State, id: Str, extra: RunWeeks, this_week: Week, plan: Plan?) -> Extension {
   claim (succeeds or fails Outdated)
-    == (state.experiments.row(id) is some(was)
-      and can_lengthen(state, was.booking, extra, this_week))
+    == (state.experiments.row(id) is some(was) and can_lengthen(state, was, extra, this_week))
   claim if succeeds {
     result.id == id
       and state.experiments.row(id) is some(was)
@@ -290,18 +293,20 @@ fn Extension.save(self, edit state: State) {
 
 // The terms that the claims above are written in.
 
-spec fn can_lengthen(state: State, booked: Booking, extra: RunWeeks, this_week: Week) -> Bool {
-  end = end_of(booked)
+spec fn can_lengthen(state: State, was: Experiment, extra: RunWeeks, this_week: Week) -> Bool {
+  end = end_of(was.booking)
   end > this_week
-    and booked.weeks + extra <= weeks.horizon
+    and not was.is_stopped
+    and was.booking.weeks + extra <= weeks.horizon
     and every week in end..end + extra { state.forecast_for(week) is not none }
 }
 
-// It runs for `extra` more weeks. It needs no less than it did, and no more for each week, apart
-// from rounding up. Nothing else about it changes.
+// It wasn't stopped, and runs for `extra` more weeks. It needs no less than it did, and no more for
+// each week, apart from rounding up. Nothing else about it changes.
 spec fn is_longer(state: State, was: Experiment, now: Experiment, extra: RunWeeks) -> Bool {
   (needs, length) = (now.needs, now.booking.weeks)
-  length == was.booking.weeks + extra
+  not was.is_stopped
+    and length == was.booking.weeks + extra
     and now == Experiment { ..was, needs, booking: Booking { ..was.booking, weeks: length } }
     and needs == Needs {
       ..was.needs,
@@ -371,7 +376,7 @@ spec fn Extension.leaves_no_clash(self, state: State) -> Bool {
 
 spec fn Extension.keeps_limits(self, state: State) -> Bool {
   every id: Text {
-    if @row(state, id) is some(one) { state.keeps_limits(one.booking, one.needs) }
+    if @row(state, id) is some(one) { state.keeps_limits(one.booking, one.needs, one.is_stopped) }
   }
 }
 

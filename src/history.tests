@@ -2,9 +2,9 @@
 import json { Json }
 import random
 import time { Date }
-import server/scenarios { Reply, TestClient, day, kill, start, wait }
+import server/scenarios { TestClient, day, kill, start, wait }
 import ./judge { Forecast, Served, Slot, Terms, weeks_after }
-import ./team
+import ./team { expect_refusal }
 
 const part_choices: List<List<Text>> = [["links"], ["spelling"], ["links", "spelling"]]
 
@@ -31,13 +31,14 @@ pub fn play(seed: u64, steps: Int) {
   for week in 1..=12 { history.forecast[weeks_after(today, week)] = 100 }
 
   for _ in 0..steps {
-    match history.rng.below(20) {
+    match history.rng.below(22) {
       0..=7 => history.book()
       8..=12 => history.extend()
       13 => history.cancel()
       14 | 15 => history.revise_forecast(history.rng.below(15))
       16 => history.change_rest()
       17 | 18 => history.pass_week()
+      19 | 20 => history.stop()
       else => {
         kill()
         start([])
@@ -121,10 +122,6 @@ fn History.book(edit self) {
   @calendar.push(booked)
 }
 
-fn expect_refusal(reply: Reply, code: Str) {
-  expect reply.status() == 409 and reply.text_at("error") == code
-}
-
 fn History.extend(edit self) {
   if @calendar.is_empty() { return }
   (index, extra) = (@rng.below(@calendar.size), 1 + @rng.below(3))
@@ -135,6 +132,7 @@ fn History.extend(edit self) {
   made = @root.post(path, "\{\"weeks\":{extra}}")
 
   if was.ends_on < @today { return expect_refusal(made, "already_ended") }
+  if extended.stopped { return expect_refusal(made, "already_stopped") }
   per_bucket = judge.searches_in(@forecast, was.starts_on, was.weeks + extra)
     else return expect_refusal(made, "no_forecast")
 
@@ -195,6 +193,26 @@ fn History.cancel(edit self) {
 
   expect reply.status() == 204
   _ = @calendar.remove(index)
+}
+
+fn History.stop(edit self) {
+  // Few tests are running at a time, so those are favored.
+  is_any = @rng.below(3) == 0
+  ids = @calendar.filter(each => is_any or each.phase == "running").map(each => each.id)
+  id = @rng.choice(ids) else return
+  reply = @root.post("/experiments/{id}/stop", "")
+
+  edit slot = (@calendar.first_where(each => each.id == id) else panic("it's listed")).booking
+  if @today < slot.starts_on { return expect_refusal(reply, "not_started") }
+  if slot.ends_on < @today { return expect_refusal(reply, "already_ended") }
+
+  expect reply.status() == 200
+  @terms[id].is_stopped = true
+  while slot.ends_on >= weeks_after(@today, 1) {
+    slot.weeks -= 1
+    slot.ends_on = weeks_after(slot.ends_on, -1)
+    slot.rests_through = weeks_after(slot.rests_through, -1)
+  }
 }
 
 // A week far enough ahead leaves a gap in the forecast.

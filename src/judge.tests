@@ -15,7 +15,14 @@ pub data Slot is Json {
   comparison: List<Int>,
 }
 
-pub data Served is Json { id: Text, parts: List<Text>, searches: Int, phase: Text, booking: Slot }
+pub data Served is Json {
+  id: Text,
+  parts: List<Text>,
+  searches: Int,
+  phase: Text,
+  stopped: Bool,
+  booking: Slot,
+}
 
 // What an experiment is owed.
 pub data Terms {
@@ -26,6 +33,7 @@ pub data Terms {
   max_weeks: Int,
   max_buckets: Int,
   rest_weeks: Int,
+  is_stopped: Bool = false,
 }
 
 // The searches that each bucket sees, by the week's Monday.
@@ -74,10 +82,10 @@ pub fn expect_sound(served: Served, terms: Terms, forecast: Forecast, today: Dat
   expect 1 <= slot.treatment.size <= terms.max_buckets
 
   expect slot.starts_on.weekday() == 1 and slot.starts_on >= terms.not_before
-  expect terms.min_weeks <= slot.weeks <= terms.max_weeks
+  expect (terms.is_stopped or terms.min_weeks <= slot.weeks) and slot.weeks <= terms.max_weeks
   expect slot.ends_on.plus_days(1) == weeks_after(slot.starts_on, slot.weeks)
   expect slot.rests_through == weeks_after(slot.ends_on, terms.rest_weeks)
-  expect served.phase == slot.phase_on(today)
+  expect served.phase == slot.phase_on(today) and served.stopped == terms.is_stopped
 
   expect served.parts == terms.parts and served.searches == terms.searches
   per_bucket = searches_in(forecast, slot.starts_on, slot.weeks)

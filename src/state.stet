@@ -20,7 +20,13 @@ pub Settings is Json
 pub type Name = Text
   where not it.is_blank() and it.size <= 200, "must be 1 to 200 bytes, and not blank"
 
-pub data Experiment { name: Name, owner: Text, needs: Needs, booking: Booking }
+pub data Experiment {
+  name: Name,
+  owner: Text,
+  needs: Needs,
+  booking: Booking,
+  is_stopped: Bool = false,
+}
 
 pub data ExperimentIndexes { rest_end: store.Index<Week> }
 
@@ -127,36 +133,56 @@ pub State is saved_state.Stored {
 
 // Who may change an experiment, and until when.
 fn guard_experiments(before: State, after: State, edit tx: Tx) {
+  this_week = weeks.at(tx.now)
   is_permitted = after.experiments.all_changes(before.experiments, (_, was, now) => {
     match (was, now) {
       (none, _) => access.is_at_least(tx.role, :engineer) and now?.owner == tx.user_id
-      (some(canceled), none) => access.may_cancel(tx.user_id, tx.role, canceled.owner)
+      (some(canceled), none) => access.may_cancel_or_stop(tx.user_id, tx.role, canceled.owner)
+      (some(edited), some(saved)) if is_stop(edited, saved, this_week) =>
+        access.may_cancel_or_stop(tx.user_id, tx.role, edited.owner)
       (some(edited), some(saved)) =>
         access.is_at_least(tx.role, :reviewer) and saved.owner == edited.owner
     }
   })
 
-  tx.guard_rule("owners book and cancel, and only a reviewer does more", is_permitted)
+  tx.guard_rule("owners book, cancel and stop, and only a reviewer does more", is_permitted)
 
-  this_week = weeks.at(tx.now)
   keeps_past = after.experiments.all_changes(before.experiments, (_, was, now) => {
-    keeps_the_past(was?.booking, now?.booking, this_week)
+    keeps_the_past(was, now, this_week)
   })
 
-  tx.guard_rule("what has started can only be lengthened", keeps_past)
+  tx.guard_rule("what has started can only be lengthened or stopped", keeps_past)
+
+  marks_stops = after.experiments.all_changes(before.experiments, (_, was, now) => {
+    saved = now else return true
+    edited = was else return not saved.is_stopped
+    saved.is_stopped == edited.is_stopped or is_stop(edited, saved, this_week)
+  })
+
+  tx.guard_rule("only a stop marks a test as stopped, and the mark stays", marks_stops)
   if not tx.skips_proof {
-    proved require if before.is_valid() { keeps_past }
+    proved require if before.is_valid() { keeps_past and marks_stops }
   }
 }
 
-fn keeps_the_past(was: Booking?, now: Booking?, this_week: Week) -> Bool {
-  if was is some(started) and started.start <= this_week {
+fn keeps_the_past(was: Experiment?, now: Experiment?, this_week: Week) -> Bool {
+  if was is some(started) and started.booking.start <= this_week {
     kept = now else return false
-    if started.end() <= this_week { return kept == started }
-    return kept.weeks >= started.weeks and kept == Booking { ..started, weeks: kept.weeks }
+    if kept.booking == started.booking or is_stop(started, kept, this_week) { return true }
+    return started.booking.end() > this_week
+      and not started.is_stopped
+      and is_lengthened(started.booking, kept.booking)
   }
 
-  if now is some(upcoming) { upcoming.start > this_week } else { true }
+  if now is some(upcoming) { upcoming.booking.start > this_week } else { true }
+}
+
+// It was running, and this week is now its last. It keeps all else, including its length of rest.
+fn is_stop(was: Experiment, now: Experiment, this_week: Week) -> Bool {
+  shorter = Booking { ..was.booking, weeks: now.booking.weeks }
+  was.booking.start <= this_week < was.booking.end()
+    and shorter.end() == this_week + 1
+    and now == Experiment { ..was, booking: shorter, is_stopped: true }
 }
 
 // The planner only proposes bookings. These rules decide whether they're saved.
@@ -219,6 +245,7 @@ fn State.suits_the_others(self, id: Str, booked: Booking) -> Bool {
 
 // The part of rule 4 that depends on the forecast at the time. `is_valid` has the rest.
 fn guard_needs(before: State, after: State, edit tx: Tx) {
+  this_week = weeks.at(tx.now)
   has_searches = after.experiments.all_changes(before.experiments, (_, was, now) => {
     saved = now else return true
     booked = saved.booking
@@ -227,6 +254,8 @@ fn guard_needs(before: State, after: State, edit tx: Tx) {
     if was is some(edited) and (booked == edited.booking or is_lengthened(edited.booking, booked)) {
       return true
     }
+
+    if was is some(edited) and is_stop(edited, saved, this_week) { return true }
 
     booked.treatment.size * after.traffic_during(booked)
       >= saved.needs.searches * after.settings.buckets
@@ -292,7 +321,7 @@ fn is_lengthened(was: Booking, now: Booking) -> Bool {
 pub spec fn State.is_valid(self) -> Bool {
   every id: Text {
     if @experiments.row(id) is some(one) {
-      @keeps_limits(one.booking, one.needs) and every other_id: Text {
+      @keeps_limits(one.booking, one.needs, one.is_stopped) and every other_id: Text {
         if other_id != id and @experiments.row(other_id) is some(other) {
           can_both_stand(one.booking, other.booking)
         }
@@ -305,13 +334,14 @@ pub spec fn State.is_valid(self) -> Bool {
 pub spec fn State.meets(self, booked: Booking, needs: Needs) -> Bool {
   traffic = @total_traffic(booked.start, end_of(booked))
   booked.treatment.size * traffic >= needs.searches * @settings.buckets
-    and @keeps_limits(booked, needs)
+    and @keeps_limits(booked, needs, is_stopped: false)
 }
 
 // The part of rule 4 that no later forecast can undo.
-pub spec fn State.keeps_limits(self, booked: Booking, needs: Needs) -> Bool {
+pub spec fn State.keeps_limits(self, booked: Booking, needs: Needs, is_stopped: Bool) -> Bool {
   booked.treatment.size <= needs.max_buckets
-    and needs.min_weeks <= booked.weeks <= needs.max_weeks
+    and (is_stopped or needs.min_weeks <= booked.weeks)
+    and booked.weeks <= needs.max_weeks
     and booked.parts == needs.parts
     and booked.rest_weeks == needs.rest_weeks
     and (every bucket in booked.treatment { bucket < @settings.buckets })

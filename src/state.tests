@@ -9,8 +9,8 @@ fn experiment_of(owner: Str, part: Part, take treatment: Group, start: Week) -> 
   Experiment { name: "A test", owner, needs: samples.needing(part, 100), booking: booked }
 }
 
-// Returns whether the rules allow an edit in week 0, when Ann has an experiment in each phase.
-// Each bucket sees 100 searches a week, except in week 6, when it sees none.
+// Returns whether the rules allow an edit in week 0, when Ann has an experiment in each phase, and
+// one that she has just stopped. Each bucket sees 100 searches a week, but none in week 6.
 fn is_allowed(
   user_id: Str,
   role: Role,
@@ -25,6 +25,8 @@ fn is_allowed(
 
   before.experiments.put("resting", experiment_of("ann", "links", [0, 2], -2))
   before.experiments.put("running", experiment_of("ann", "links", [4, 6], 0))
+  stopped = Experiment { ..experiment_of("ann", "links", [12], -1), is_stopped: true }
+  before.experiments.put("stopped", stopped)
   before.experiments.put("booked", experiment_of("ann", "links", [4, 6], 5))
 
   var after = copy before, tx = saved_state.fake_tx(user_id, Moment.epoch(), role: role.rank)
@@ -67,7 +69,7 @@ test "only a reviewer lengthens a booking, and not into another or after its end
   expect not can_edit(:reviewer, "resting", booked => { booked.weeks = 3 })
 }
 
-test "only a booking that hasn't started can be moved, shortened or canceled" {
+test "only a booking that hasn't started can be moved, canceled, or shortened without a stop" {
   id = each("booked", "running", "resting")
   is_open = id == "booked"
   expect can_edit(:admin, id, booked => { booked.start = 20 }) == is_open
@@ -80,6 +82,42 @@ test "only a booking that hasn't started can be moved, shortened or canceled" {
 
 fn can_revise(id: Str, change: fn(edit Experiment)) -> Bool {
   is_allowed("rita", :reviewer, state => { _ = state.experiments.update(id, change) })
+}
+
+// Has `user_id` stop one of Ann's after its first week, and then make one more change to it.
+fn can_stop(user_id: Str, role: Role, id: Str, change: fn(edit Experiment)) -> Bool {
+  is_allowed(user_id, role, state => {
+    _ = state.experiments.update(id, experiment => {
+      experiment.is_stopped = true
+      experiment.booking.weeks = 1
+      change(edit experiment)
+    })
+  })
+}
+
+test "only its owner or a reviewer stops a test, and only while it runs" {
+  role = each(Role.all)
+  expect can_stop("ann", role, "running", _ => {}) == (role is not :outsider)
+  expect can_stop("bo", role, "running", _ => {}) == (role is :reviewer | :admin)
+  expect not can_stop("ann", role, each("booked", "resting"), _ => {})
+
+  // Its second week is this one.
+  expect not can_stop("ann", role, "stopped", _ => {})
+}
+
+test "a stop ends a test this week, and changes nothing else" {
+  role: Role = each(:engineer, :admin)
+  expect not can_stop("ann", role, "running", stopped => { stopped.booking.weeks = 2 })
+  expect not can_stop("ann", role, "running", stopped => { stopped.booking.rest_weeks = 1 })
+  expect not can_stop("ann", role, "running", stopped => { stopped.booking.treatment = [10] })
+  expect not can_stop("ann", role, "running", stopped => { stopped.owner = "bo" })
+  expect not can_stop("ann", role, "running", stopped => { stopped.is_stopped = false })
+}
+
+test "a stopped test isn't lengthened or resumed, and a new one isn't stopped" {
+  expect not can_edit(:admin, "stopped", booked => { booked.weeks = 3 })
+  expect not can_revise("stopped", resumed => { resumed.is_stopped = false })
+  expect not can_add([Experiment { ..experiment_of("bo", "links", [19], 1), is_stopped: true }])
 }
 
 test "a new or moved booking has to be forecast its searches, but a longer one doesn't" {
@@ -153,7 +191,7 @@ test "reviewers keep the parts and the forecast, and admins the settings" {
 
 test "there are at most 10,000 parts and 2,000 unfinished experiments" {
   (extra, fits) = each((0, true), (1, false))
-  added = List.filled_by(1_997 + extra, index => experiment_of("bo", "links", [8], 1 + 4 * index))
+  added = List.filled_by(1_996 + extra, index => experiment_of("bo", "links", [8], 1 + 4 * index))
   expect can_add(added) == fits
   expect fits == is_allowed("bo", :reviewer, state => {
     for index in 0..9_999 + extra { state.parts.put("{index}", PartRecord { added_by: "bo" }) }

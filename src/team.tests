@@ -70,4 +70,8 @@ pub fn book(by: TestClient, part: Str, searches: Int, limits: [Str] = []) -> Rep
   by.post("/experiments", proposal(part, searches, limits))
 }
 
+pub fn expect_refusal(reply: Reply, code: Str) {
+  expect reply.status() == 409 and reply.text_at("error") == code
+}
+
 pub fn path_of(booked: Reply) -> Text { "/experiments/{booked.text_at("id")}" }

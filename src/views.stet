@@ -37,6 +37,7 @@ pub data ExperimentView {
   parts: List<Part>,
   searches: Int,
   phase: Phase,
+  stopped: Bool,
   booking: BookingView,
 }
 
@@ -50,6 +51,7 @@ pub fn of_experiment(state: State, id: Str, experiment: Experiment, week: Week) 
     parts: experiment.needs.parts,
     searches: experiment.needs.searches,
     phase: experiment.booking.phase(week),
+    stopped: experiment.is_stopped,
     booking: of_booking(state, experiment.booking),
   }
 }

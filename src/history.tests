@@ -219,8 +219,15 @@ fn History.stop(edit self) {
 fn History.revise_forecast(edit self, weeks_ahead: Int) {
   (monday, per_bucket) = (weeks_after(@today, weeks_ahead), 50 * @rng.below(5))
   week = json.object().put("week", "{monday}").put("searches", per_bucket * judge.bucket_count)
-  expect @root.patch("/forecast", "\{\"weeks\":[{week.finish()}]}").status() == 200
+  reply = @root.patch("/forecast", "\{\"weeks\":[{week.finish()}]}")
+  expect reply.status() == 200
   @forecast[monday] = per_bucket
+
+  short = @list("/experiments?limit=200").filter(each => {
+    each.phase is "booked" | "running" and each.shortfall > 0 and not each.stopped
+  })
+
+  expect reply.json_at("short") == json.encode(short.map(each => each.id))
 }
 
 fn History.change_rest(edit self) {

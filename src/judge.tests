@@ -19,6 +19,7 @@ pub data Served is Json {
   id: Text,
   parts: List<Text>,
   searches: Int,
+  shortfall: Int,
   phase: Text,
   stopped: Bool,
   booking: Slot,
@@ -90,6 +91,7 @@ pub fn expect_sound(served: Served, terms: Terms, forecast: Forecast, today: Dat
   expect served.parts == terms.parts and served.searches == terms.searches
   per_bucket = searches_in(forecast, slot.starts_on, slot.weeks)
   expect per_bucket.map(searches => searches * slot.treatment.size) == slot.expected_searches
+  expect served.shortfall == max(terms.searches - slot.expected_searches, 0)
 }
 
 // The soonest that an experiment could end, using only buckets that nobody else holds.

@@ -122,7 +122,8 @@ test "a booking has two equal groups for whole weeks, and then the buckets are f
 
     // A new forecast shows that it will fall short, and doesn't move it.
     expect forecast_week(root, "2027-03-15", 0) == 200
-    expect ann.get(path_of(booked)).body == booked.body.replace(":600", ":300")
+    expect ann.get(path_of(booked)).body
+      == booked.body.replace(":600", ":300").replace(`"shortfall":0`, `"shortfall":150`)
   })
 }
 
@@ -445,6 +446,37 @@ test "whatever fails, an extension is saved with its slips, and a retry doesn't 
   })
 }
 
+test "a lower forecast shows a shortfall, until an extension and a higher one make it up" {
+  with_large_calendar(() => {
+    rita = hire("rita", "reviewer")
+    booked = book(rita, "links", 400_000)
+    expect booked.int_at("shortfall") == 0 and booked.json_at("stopped") == "false"
+
+    expect forecast(1, 2, 200_000).json_at("short") == "[{booked.json_at("id")}]"
+    expect rita.get(path_of(booked)).int_at("shortfall") == 300_000
+
+    expect extend(rita, booked, 1).status() == 200
+    extended = rita.get(path_of(booked))
+    expect extended.int_at("searches") == 400_000 and extended.int_at("shortfall") == 200_000
+
+    expect forecast(2, 2, 800_000).json_at("short") == "[]"
+    expect rita.get(path_of(booked)).int_at("shortfall") == 0
+  })
+}
+
+test "short tests are listed in the order of booking, until they end" {
+  with_calendar(() => {
+    ann = hire("ann", "engineer")
+    later = book(ann, "links", 400, ["\"not_before\":\"{monday(5)}\""]).json_at("id")
+    sooner = book(ann, "links", 400).json_at("id")
+    expect forecast(1, 5, 799).json_at("short") == "[{later},{sooner}]"
+    wait(day * 7)
+    expect forecast(12, 12, 800).json_at("short") == "[{later},{sooner}]"
+    wait(day * 7)
+    expect forecast(12, 12, 800).json_at("short") == "[{later}]"
+  })
+}
+
 fn stop(by: TestClient, booked: Reply) -> Reply { by.post("{path_of(booked)}/stop", "") }
 
 test "its owner stops a running test, which rests in full and frees the weeks after that" {
@@ -463,6 +495,7 @@ test "its owner stops a running test, which rests in full and frees the weeks af
     expect stopped.text_at("booking.rests_through") == "2027-04-04"  // the end of week 4
     expect stopped.int_at("searches") == 4_000_000
     expect stopped.int_at("booking.expected_searches") == 800_000
+    expect stopped.int_at("shortfall") == 3_200_000
     new = book(ann, "links", 400_000)
     expect weeks_of(new) == (monday(5), 1)
 
@@ -478,6 +511,7 @@ test "its owner stops a running test, which rests in full and frees the weeks af
     expect_refusal(extend(rita, long, 1), "already_stopped")
     expect_refusal(stop(ann, next), "not_started")
     expect ann.post("/experiments/nothing/stop", "").status() == 404
+    expect forecast(20, 20, 800_000).json_at("short") == "[]"
 
     wait(day * 7)
     for refused in [stop(ann, long), preview(rita, long, 1), extend(rita, long, 1)] {

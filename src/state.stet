@@ -78,6 +78,11 @@ pub fn State.expected_searches(self, booked: Booking) -> Int {
   booked.treatment.size * @traffic_during(booked) / @settings.buckets
 }
 
+// How many of the searches that it needs each group is forecast to miss.
+pub fn State.shortfall(self, experiment: Experiment) -> Int {
+  max(experiment.needs.searches - @expected_searches(experiment.booking), 0)
+}
+
 fn State.traffic_during(self, booked: Booking) -> Int {
   claim result == @total_traffic(booked.start, end_of(booked))
 

@@ -4,7 +4,7 @@ import json { Json }
 import server/http { Request, Response }
 import server/verbs { Verbs }
 import ./access { Admin, Engineer, Reviewer }
-import ./booking { Searches }
+import ./booking { end_of, Searches }
 import ./state { database, Settings, State }
 import ./weeks { Monday, Week }
 
@@ -45,6 +45,26 @@ fn show_forecast(_: Engineer, request: Request) -> ForecastBody {
   database.read(request, state => forecast_from(state, this_week))
 }
 
+data RevisedForecast is Json { weeks: List<WeekForecast>, short: List<Text> }
+
+// The ids of the experiments that have a shortfall, and that an extension could still help.
+fn short_experiments(state: State, this_week: Week) -> List<Text> {
+  claim result.is_sorted() and every id: Text {
+    result.has(id)
+      == (state.experiments.row(id) is some(one)
+        and end_of(one.booking) > this_week
+        and not one.is_stopped
+        and state.expected_searches(one.booking) < one.needs.searches)
+  }
+
+  var short = state.holding_from(this_week)
+  short.retain((_, one) => {
+    one.booking.end() > this_week and not one.is_stopped and state.shortfall(one) > 0
+  })
+
+  short.keys().sorted()
+}
+
 // Sets the weeks that are sent, and keeps the others.
 fn revise_forecast(reviewer: Reviewer, request: Request, revised: ForecastBody) -> Response {
   distinct_weeks = Set.of(revised.weeks.map(entry => weeks.containing(entry.week)))
@@ -61,6 +81,7 @@ fn revise_forecast(reviewer: Reviewer, request: Request, revised: ForecastBody) 
       state.forecast.put(week, entry.searches)
     }
 
-    http.json_of(200, forecast_from(state, this_week))
+    short = short_experiments(state, this_week)
+    http.json_of(200, RevisedForecast { weeks: forecast_from(state, this_week).weeks, short })
   })
 }

@@ -36,6 +36,7 @@ pub data ExperimentView {
   owner: Text,
   parts: List<Part>,
   searches: Int,
+  shortfall: Int,
   phase: Phase,
   stopped: Bool,
   booking: BookingView,
@@ -50,6 +51,7 @@ pub fn of_experiment(state: State, id: Str, experiment: Experiment, week: Week) 
     owner: experiment.owner,
     parts: experiment.needs.parts,
     searches: experiment.needs.searches,
+    shortfall: state.shortfall(experiment),
     phase: experiment.booking.phase(week),
     stopped: experiment.is_stopped,
     booking: of_booking(state, experiment.booking),

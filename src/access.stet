@@ -13,6 +13,10 @@ pub table Role | rank: Int {
 
 pub Role is Json
 
+pub fn role_of(rank: Int) -> Role {
+  Role.all.first_where(role => role.rank == rank) else panic("an account stores a role's rank")
+}
+
 // A handler's first parameter is one of these.
 pub type Engineer = verbs.HasRole<Text, 1>
 pub type Reviewer = verbs.HasRole<Text, 2>

@@ -4,10 +4,12 @@ import server/http { Anyone, NoLimit, Request, Response, SignedIn }
 import server/members
 import server/verbs { Verbs }
 import ./access { Admin, Role }
+import ./paging { PageWanted }
 import ./state { database }
 
 pub fn add_routes(edit router: http.Router<Text>) {
   router.write("POST /logout", log_out)
+  router.read("GET /members", list)
   router.write("PUT /members/:id/role", set_role)
 
   // These hash a password, so they get a longer time limit.
@@ -28,6 +30,20 @@ fn log_in(_: Anyone<NoLimit>, request: Request) -> Response {
 
 fn log_out(caller: SignedIn<Text>, request: Request) -> Response {
   members.log_out(request, caller, database)
+}
+
+data MemberView { id: Text, name: Text, role: Role }
+data MemberPage { members: List<MemberView>, next: Text? }
+MemberPage is Json { writes_null = true }
+
+fn list(_: Admin, wanted: PageWanted) -> MemberPage {
+  page = database.members().list(wanted.from, wanted.limit)
+  MemberPage {
+    members: page.items.map(member => {
+      MemberView { id: member.id, name: member.name, role: access.role_of(member.role) }
+    }),
+    next: page.next,
+  }
 }
 
 data NewRole is Json { role: Role }

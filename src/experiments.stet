@@ -5,6 +5,7 @@ import server/http { Request, Response }
 import server/verbs { Verbs }
 import ./access { Engineer }
 import ./booking { Booking, can_both_stand, end_of, Part, RunWeeks }
+import ./paging { PageWanted }
 import ./planner { GroupSize, Needs, SampleSize }
 import ./state as stored { database, Experiment, Name, State }
 import ./views { BookingView, ExperimentView }
@@ -186,9 +187,6 @@ fn stopped_in(experiment: Experiment, this_week: Week) -> Experiment {
     }
   }
 }
-
-type PageSize = Int where 1 <= it <= 200
-data PageWanted is http.Query { from: Text = "", limit: PageSize = 50 }
 
 data ExperimentPage { experiments: List<ExperimentView>, next: Text? }
 ExperimentPage is Json { writes_null = true }

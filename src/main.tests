@@ -47,6 +47,33 @@ test "only an admin lets someone in, and can shut them out again" {
   })
 }
 
+fn member(id: Str, name: Str, role: Str) -> Text {
+  json.object().put("id", id).put("name", name).put("role", role).finish()
+}
+
+test "only an admin lists the members, with their ids and roles, in pages" {
+  with_server(() => {
+    (root, joined) = (log_in("root"), team.join("ann"))
+    (ann, id) = (as_user("ann").with_login(joined), joined.text_at("id"))
+    admin = member(root.get("/members").text_at("members.0.id"), "root", "admin")
+    for role in ["outsider", "engineer", "reviewer"] {
+      expect team.set_role(root, id, role).status() == 200
+      expect root.get("/members").body
+        == "\{\"members\":[{admin},{member(id, "ann", role)}],\"next\":null}"
+      expect ann.get("/members").status() == 403
+    }
+
+    first = root.get("/members?limit=1")
+    expect first.json_at("members") == "[{admin}]"
+    last = root.get("/members?limit=1&from={first.text_at("next")}")
+    expect last.json_at("members") == "[{member(id, "ann", "reviewer")}]"
+    expect last.json_at("next") == "null"
+
+    expect root.get("/members?limit=1&from=nonsense").body == first.body
+    for limit in [0, 201] { expect root.get("/members?limit={limit}").status() == 400 }
+  })
+}
+
 test "a part has one spelling, is registered once, and survives a crash" {
   with_server(() => {
     rita = hire("rita", "reviewer")
@@ -587,7 +614,7 @@ fn set_up_people(name: Str) -> Customer {
   Customer {
     people: [reviewer, engineer, outsider],
     staff: [log_in("root")],
-    staff_only: ["PUT /settings", "PUT /members/:id/role"],
+    staff_only: ["PUT /settings", "GET /members", "PUT /members/:id/role"],
     refused: [
       (outsider, "/* except /join /login /logout /healthz"),
       (engineer, "/experiments/:id/extension"),

@@ -74,6 +74,74 @@ test "only an admin lists the members, with their ids and roles, in pages" {
   })
 }
 
+fn change_password(by: TestClient, from: Str, to: Str) -> Reply {
+  by.post("/password", json.object().put("old_password", from).put("new_password", to).finish())
+}
+
+fn send_credentials(path: Str, name: Str, password: Str) -> Reply {
+  anonymous().post(path, json.object().put("name", name).put("password", password).finish())
+}
+
+test "a new password ends all of its member's sessions, and only it logs in, even after a restart" {
+  with_server(() => {
+    (first, second, root) = (hire("ann", "reviewer"), log_in("ann"), log_in("root"))
+    expect change_password(first, "not her password", "a better one").status() == 403
+    expect first.get("/parts").status() == 200 and second.get("/parts").status() == 200
+
+    changed = change_password(first, "ann password", "a better one")
+    expect changed.status() == 200
+    expect first.get("/parts").status() == 401 and second.get("/parts").status() == 401
+    expect as_user("ann").with_login(changed).get("/parts").status() == 200
+
+    // The admin's first password is still in the environment when the server starts again.
+    expect change_password(root, "root password", "a better one").status() == 200
+    kill()
+    start([])
+    for name in ["ann", "root"] {
+      expect send_credentials("/login", name, "{name} password").status() == 401
+      expect send_credentials("/login", name, "a better one").status() == 200
+    }
+  })
+}
+
+test "a new password that joining would refuse changes nothing" {
+  with_server(() => {
+    ann = hire("ann", "engineer")
+    for refused in ["", "7 chars", "password", "x".repeat(4_097)] {
+      expect send_credentials("/join", "bo", refused).status() == 400
+      expect change_password(ann, "ann password", refused).status() == 400
+    }
+
+    expect ann.post("/password", `{"new_password":"a better one"}`).status() == 400
+    expect ann.get("/parts").status() == 200 and log_in("ann").get("/parts").status() == 200
+  })
+}
+
+test "a member's name can't be their password, however it's capitalized" {
+  with_server(() => {
+    (name, refused) = each(("annabelle", "annabelle"), ("Annabelle", "aNNABELLE"))
+    expect send_credentials("/join", name, refused).status() == 400
+    joined = as_user("ann").with_login(send_credentials("/join", name, "her first one"))
+    expect change_password(joined, "her first one", refused).status() == 400
+    expect send_credentials("/login", name, "her first one").status() == 200
+  })
+}
+
+test "of two changes to a password at the same time, one is made" {
+  with_server(() => {
+    sessions = [hire("ann", "outsider"), log_in("ann")]
+    replies = simulate(only: [], () => tasks.map_index(2, i => {
+      change_password(sessions[i], "ann password", "her choice {i}")
+    }))
+
+    expect replies.count(reply => reply.status() == 200) == 1
+    for i, reply in replies {
+      logs_in = send_credentials("/login", "ann", "her choice {i}").status() == 200
+      expect logs_in == (reply.status() == 200)
+    }
+  })
+}
+
 test "a part has one spelling, is registered once, and survives a crash" {
   with_server(() => {
     rita = hire("rita", "reviewer")
@@ -602,7 +670,8 @@ test "whatever is booked, extended, stopped, canceled and revised as weeks pass,
 // Gives the next two tests someone in each role, and a request that works for each hard route.
 fn set_up_people(name: Str) -> Customer {
   (reviewer, engineer) = (hire("{name}-reviewer", "reviewer"), hire("{name}-engineer", "engineer"))
-  outsider = hire("{name}-outsider", "outsider")
+  (newcomer, password) = (hire("{name}-outsider", "outsider"), "{name}-outsider password")
+  outsider = as_user("{name}-outsider").with_login(change_password(newcomer, password, password))
   _ = engineer.post("/quotes", team.proposal("links", 200))
   first = book(engineer, "links", 300)
   _ = book(engineer, "links", 200)
@@ -616,7 +685,7 @@ fn set_up_people(name: Str) -> Customer {
     staff: [log_in("root")],
     staff_only: ["PUT /settings", "GET /members", "PUT /members/:id/role"],
     refused: [
-      (outsider, "/* except /join /login /logout /healthz"),
+      (outsider, "/* except /join /login /logout /password /healthz"),
       (engineer, "/experiments/:id/extension"),
       (engineer, "POST /parts"),
       (engineer, "PATCH /forecast"),

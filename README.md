@@ -4,7 +4,8 @@ An HTTP service that books buckets of search users for ranking experiments. An e
 parts of the ranking that a test alters and the searches that it needs. The service picks whole
 weeks, a treatment group and an equal comparison group from a traffic forecast. It keeps experiments
 on the same part apart until their buckets have rested, and lets the others overlap evenly. A
-reviewer can extend a test, and see first which later bookings would slip.
+reviewer can extend a test, and see first which later bookings would slip. A test that's running
+can be stopped early.
 
 ## Running it
 
@@ -40,16 +41,19 @@ Anyone can sign up, but is an `outsider`, who can see nothing, until an admin ma
 `engineer`, a `reviewer` or an `admin`. Each role includes the ones before it. A week is named by
 its Monday, in UTC. A write can be retried safely with an `Idempotency-Key` header. If its reply was
 over 1 MiB, as a very large extension's is, the retry gets 409 `already_done`, which means that it
-was saved.
+was saved. A change of password ends the session that sent it, so if its retry gets 401, log in with
+the new one.
 
 | Route | Who | What |
 |-|-|-|
 | `POST /join`, `POST /login` | anyone | `{name, password}`. Returns an `id` and a bearer `token` |
 | `POST /logout` | anyone signed in | Ends the session |
+| `POST /password` | anyone signed in | `{old_password, new_password}`. Ends all their sessions, and returns a new `token` |
+| `GET /members?limit=&from=` | admin | Lists each one's `id`, `name` and `role`, paged like experiments |
 | `PUT /members/:id/role` | admin | `{role}` |
 | `PUT /settings` | admin | `{buckets, rest_weeks}`, which start as 1000 and 2 |
 | `POST /parts` | reviewer | `{name}`, in lower-case letters, digits and hyphens |
-| `PATCH /forecast` | reviewer | `{weeks: [{week, searches}]}`, for all buckets together |
+| `PATCH /forecast` | reviewer | `{weeks: [{week, searches}]}`, for all buckets together. The reply adds `short` |
 | `GET /settings`, `/parts`, `/forecast` | engineer | Shows those |
 | `POST /experiments` | engineer | Books a proposal |
 | `POST /quotes` | engineer | Shows what a proposal would get, and books nothing |
@@ -57,6 +61,7 @@ was saved.
 | `GET /experiments/:id` | engineer | Shows one, with its phase: booked, running, resting or finished |
 | `GET /calendar/:monday` | engineer | Lists those that run or rest in a week |
 | `DELETE /experiments/:id` | owner, reviewer | Cancels one that hasn't started |
+| `POST /experiments/:id/stop` | owner, reviewer | Makes this week a running test's last. Its rest follows |
 | `GET /experiments/:id/extension?weeks=` | reviewer | Shows the `moves` that adding weeks would cause |
 | `POST /experiments/:id/extension` | reviewer | `{weeks, digest?}`. Adds the weeks and makes the moves |
 | `GET /healthz` | anyone | Says that the service is up |
@@ -65,12 +70,17 @@ A proposal has a `name`, its `parts` and the `searches` that each group needs. I
 finish that the service can find, with the fewest buckets. To trade audience against duration, add
 `max_buckets` (for each group), `min_weeks` or `max_weeks`. To start later, add `not_before`.
 
+Every experiment shows whether it was `stopped`, and its `shortfall`, which is how far its
+`expected_searches` are below its `searches`, or else 0. A new forecast's `short` has the ids of the
+booked or running tests that have a shortfall and aren't stopped.
+
 Each move has a booking `from` and `to`, and its delay in weeks. `to` is null if no room is left, and
 the extension is then refused. If you send a preview's `digest`, the extension is also refused unless
 it still does exactly what that preview showed.
 
 An error is `{error, message}`. The calendar's own are `unknown_part` (400), and `no_room`,
-`no_forecast`, `already_started`, `already_ended`, `too_long` and `stale_preview` (409).
+`no_forecast`, `not_started`, `already_started`, `already_stopped`, `already_ended`, `too_long` and
+`stale_preview` (409). A wrong `old_password` gets 403 `bad_password`.
 
 ## What's proved, checked and tested
 
@@ -83,13 +93,17 @@ The numbers are those of the rules in [NOTES.md](NOTES.md).
   has only one set of dates. (2)
 - A booking keeps to its limits on size and length, on buckets that exist, in weeks that have a
   forecast. When it's made or moved, it starts after the current week, and the stored forecast gives
-  each group its searches. No edit lowers those searches. A later forecast can leave it short, and
-  an extension raises its limit on length. (4)
-- A test that has started can only be lengthened, and not once it has ended. (5)
+  each group its searches. No edit lowers those searches. A later forecast can leave it short, an
+  extension raises its limit on length, and a stop can leave it below its least length and short. (4)
+- A test that has started keeps its buckets, its start and its length of rest. It can only be
+  lengthened or stopped, and neither once it has ended. A stop makes the current week its last and
+  marks it, and it's never lengthened after that. (1, 5)
+- A test's searches rise only when it's lengthened, and by no more than its length did, apart from
+  rounding up. (8)
 - A change that lengthens a booking removes no other, starts none earlier, and changes only those
   that clash with the longer booking. (6)
 
-**Proved of booking and extending**
+**Proved of booking, extending, stopping and forecasting**
 - A proposal is saved with the parts, searches and limits that it asked for and the current rest
   length, starts no sooner than its `not_before`, and changes no other experiment. (4)
 - If a valid proposal could be met with buckets that nobody else holds at the time, a booking is
@@ -97,12 +111,15 @@ The numbers are those of the rules in [NOTES.md](NOTES.md).
   for a booking that makes way for an extension, from its old start onward and given where the
   others went. Moving them in another order might have left it more room.
 - Extending a test adds exactly the weeks that were ordered, and saves exactly the moves that were
-  worked out. It's refused only if the test is unknown, has ended, would be too long or lacks a
-  forecast, if a move has no room, or if the digest is stale. (6)
+  worked out. It's refused only if the test is unknown, has ended, is stopped, would be too long or
+  lacks a forecast, if a move has no room, or if the digest is stale. (6)
 - The moves are planned where they hold up no other write, and are saved only if they still suit the
   calendar. Planning again when they don't is only tested.
-- The checks on each save for rules 1 to 6 never refuse what a route has worked out. A role or a
-  quota still can.
+- A stop is refused for its dates only if the test isn't running. (5)
+- `short` has exactly the booked or running tests that aren't stopped and are forecast fewer searches
+  than they need, sorted by id.
+- The checks on each save for rules 1 to 6 and 8 never refuse what a route has worked out. A role or
+  a quota still can.
 
 **Where the proofs stop**
 - They show that a new calendar keeps the rules, and that each change goes on keeping them. Nothing
@@ -113,10 +130,11 @@ The numbers are those of the rules in [NOTES.md](NOTES.md).
 - They begin after a request is read, and end before the reply is written.
 
 **Checked on every save,** which is refused if one is broken
-- The change is one that its maker's role allows. That isn't proved. (7)
+- The change is one that its maker's role allows, so only its owner or a reviewer stops a test. That
+  isn't proved. (5, 7)
 - The quotas, that no part is removed, and that the number of buckets stays fixed.
-- Most of what's proved above is checked again: clashes, buckets that exist, searches, the past, and
-  an extension's moves. The check for clashes is proved to miss none. (1, 3, 4, 5, 6)
+- Most of what's proved above is checked again: clashes, buckets that exist, searches, the past,
+  stops, and an extension's moves. The check for clashes is proved to miss none. (1, 3, 4, 5, 6, 8)
 
 **Only tested**
 - That the planner finds room where buckets have to be shared, and prefers the earliest finish and
@@ -124,10 +142,12 @@ The numbers are those of the rules in [NOTES.md](NOTES.md).
   in twos.
 - The routes: turning weeks into dates, what they show, quotes, canceling, who may read, and that an
   extension matches its preview. (6)
+- That an extension raises `searches` by exactly its formula, and that a stop moves no other booking.
+- Listing the members, and changing a password.
 - The order in which bookings make way, and that one which slips keeps its own extension.
-- Drawn histories of bookings, extensions, cancellations, restarts and changes to the forecast and
-  the rest length, as weeks pass. After each step, the served calendar is judged by rules 1 to 6,
-  with none of the server's code.
+- Drawn histories of bookings, extensions, stops, cancellations, restarts and changes to the forecast
+  and the rest length, as weeks pass. After each step, the served calendar is judged by rules 1 to 6
+  and 8, with none of the server's code.
 - Races, crashes and retries, and full calendars of 2,000 experiments on the built server.
 - That experiments with many parts don't multiply the planner's work.
 

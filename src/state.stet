@@ -260,6 +260,7 @@ fn guard_needs(before: State, after: State, edit tx: Tx) {
       return true
     }
 
+    // A stop is allowed however short it leaves the test.
     if was is some(edited) and is_stop(edited, saved, this_week) { return true }
 
     booked.treatment.size * after.traffic_during(booked)

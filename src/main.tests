@@ -3,7 +3,9 @@ import json
 import tasks
 import server/access_test { Customer }
 import server/request_search
-import server/scenarios { Reply, TestClient, anonymous, as_user, day, kill, start, wait }
+import server/scenarios {
+  Reply, TestClient, anonymous, as_user, day, kill, move_clock, start, wait,
+}
 import ./history
 import ./team { book, expect_refusal, forecast, hire, log_in, monday, path_of }
 
@@ -641,7 +643,7 @@ test "a test that's stopped and extended at the same time ends this week" {
   with_calendar(() => {
     (ann, rita) = (hire("ann", "engineer"), hire("rita", "reviewer"))
     (first, second) = (book(ann, "links", 800), book(ann, "links", 400))
-    wait(day * 7)
+    move_clock(day * 7)
     replies = simulate(only: [], () => tasks.map_index(3, i => {
       if i == 0 {
         extend(rita, first, 1)

@@ -1,9 +1,9 @@
 # Notes
 
 ## Open questions
-- **How does someone get back an account whose password is lost?** They can't. That includes one whose
-  leaked password a thief changed first. An admin can make it an outsider, unless it's an admin's,
-  and its owner joins again under another name.
+- **May someone behind me in line delay me through someone ahead of me?** For now, yes. One ahead of me
+  may choose its buckets so as to spare one behind me, and those may be the buckets that I needed. The
+  ticket asks for that choice, so rule 9 takes the new places of those ahead of me as given.
 
 ## Rules that must always hold
 1. An experiment that alters one of my parts never has one of my buckets, while mine runs or rests.
@@ -16,11 +16,14 @@
    only a stop takes me below `min_weeks`.
 5. Once my experiment has started, it keeps its buckets and its start. Only a stop, by me or a
    reviewer, cuts it short, and never before the current week is over.
-6. An extension never loses my booking or starts it earlier, and moves it only if it's in the way.
-   The reviewer can see those moves first.
-7. Only a reviewer extends a test, and only I or a reviewer can cancel or stop mine.
+6. An extension never loses my booking or starts it earlier. It moves mine only for the longer test,
+   or for one ahead of me in line, and the reviewer can see every move first.
+7. Only a reviewer extends a test, and only I or a reviewer can cancel or stop mine, or change its
+   deadline.
 8. An extension never lowers my `searches`, or raises them by more than my length grew, apart from
    rounding up.
+9. Unless the reviewer turns pushing off, nobody behind me in line makes my slip end later.
+10. My test is never booked to end after my deadline.
 
 ## Other rules
 The owner has settled these, which SPEC.md left open.
@@ -30,13 +33,18 @@ The owner has settled these, which SPEC.md left open.
 - A resting experiment counts as overlapping, so an unrelated one may use its buckets only evenly.
 - The searches that a test needs are for each group.
 - The earliest finish wins, and then the fewest buckets.
-- A booking that slips pushes nobody back. It takes the first room that's left, so it may lose its
-  place in line.
+- The line is the order of starts before an extension, with ties in the order of booking. One that
+  has to move gets the earliest finish that suits the longer test and everyone ahead of it, and may
+  push those behind it. If it can finish that soon without displacing anyone, it does. After that,
+  the fewest buckets win.
+- With pushing off, a booking that slips takes the first room that's left, so it may lose its place.
 - The search doesn't try every even overlap, so it can book later, or refuse, where some arrangement
   would fit. Three unrelated tests can each have all 1,000 buckets in one week, but not a fourth.
 - An admin can't change an admin's role, so can't be removed.
 - The number of buckets can't change while there's any experiment. Finished ones are kept, so it's
   fixed for good once the first has started.
+- An account whose password is lost can't be recovered, even if a thief changed it. An admin can make
+  it an outsider, unless it's an admin's, and its owner joins again under another name.
 
 And these are the rest.
 - A booking starts next Monday at the soonest, and only runs in weeks that have a forecast. Its rest
@@ -59,8 +67,14 @@ And these are the rest.
   the longer booking's `expected_searches`, but `searches` never falls.
 - An extension is planned again if the calendar changes before it's saved. If that goes on for two
   minutes, it gets 503 and saves nothing.
-- Bookings that have to move choose in the order that they were due to start. One may get other
-  buckets on the same dates, or another size and length within its limits, and so may even end sooner.
+- A booking that has to move may get other buckets on the same dates, or another size and length
+  within its limits, and so may even end sooner.
+- A slip tries to spare those who clash with neither the longer test nor a move that's settled before
+  its own. If it can't spare them all, it doesn't try to push the fewest, or to avoid those with
+  deadlines.
+- A move changes `slipped_by` if it changes either the start or the end.
+- A change of deadline that leaves out `finish_by` gets 400, and doesn't clear it. A stopped test's
+  deadline can be changed until its last week is over.
 - Members are listed in the order that they joined, outsiders included.
 - Anyone who's signed in can change their own password, which ends all of their sessions.
 - The limits are 1,000 buckets, 156 weeks of forecast ahead or of one test, 52 weeks of rest, 10^12

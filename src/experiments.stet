@@ -1,6 +1,7 @@
 // The routes that book, show, cancel and stop experiments.
 import error
 import json { Json }
+import time { Date }
 import server/http { Request, Response }
 import server/verbs { Verbs }
 import ./access { Engineer }
@@ -28,6 +29,7 @@ data Proposal is Json {
   parts: PartList,
   searches: SampleSize,
   not_before: Monday? = none,
+  finish_by: Date? = none,
   min_weeks: RunWeeks = 1,
   max_weeks: RunWeeks = weeks.horizon,
   max_buckets: GroupSize = booking.max_buckets / 2,
@@ -52,6 +54,7 @@ fn Proposal.needs(self, state: State) -> Needs {
     max_weeks: @max_weeks,
     max_buckets: @max_buckets,
     rest_weeks: state.settings.rest_weeks,
+    finish_by: @finish_by,
   }
 }
 
@@ -226,6 +229,7 @@ spec fn Proposal.asks_for(self, needs: Needs) -> Bool {
     and needs.max_buckets == @max_buckets
     and needs.min_weeks == @min_weeks
     and needs.max_weeks == @max_weeks
+    and needs.finish_by == @finish_by
     and every part: Part { needs.parts.has(part) == @parts.has(part) }
 }
 

@@ -54,6 +54,10 @@ fn lengthened(
 
   length = RunWeeks.of(experiment.booking.weeks + extra)
     else fail error.conflict("a test can run for {weeks.horizon} weeks at most", code: "too_long")
+  if not experiment.needs.allows_end(end + extra) {
+    fail error.conflict("it would end after its deadline", code: "past_deadline")
+  }
+
   in_proportion = (experiment.needs.searches * length).ceil_div(experiment.booking.weeks)
   experiment.booking.weeks = length
 
@@ -298,6 +302,7 @@ spec fn can_lengthen(state: State, was: Experiment, extra: RunWeeks, this_week: 
   end > this_week
     and not was.is_stopped
     and was.booking.weeks + extra <= weeks.horizon
+    and weeks.ends_by(end + extra, was.needs.finish_by)
     and every week in end..end + extra { state.forecast_for(week) is not none }
 }
 
@@ -314,6 +319,7 @@ spec fn is_longer(state: State, was: Experiment, now: Experiment, extra: RunWeek
       min_weeks: length,
       max_weeks: max(was.needs.max_weeks, length),
     }
+    and weeks.ends_by(end_of(now.booking), needs.finish_by)
     and needs.searches >= was.needs.searches
     and (needs.searches - 1) * was.booking.weeks < was.needs.searches * length
     and every week in end_of(was.booking)..end_of(now.booking) {

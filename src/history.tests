@@ -85,12 +85,18 @@ fn History.expect_well_placed(self, slot: Slot?, terms: Terms, earliest: Date, o
   }
 }
 
+// Any day of the week, from a little before today.
+fn History.draw_deadline(edit self) -> Date? {
+  if @rng.below(3) == 0 { @today.plus_days(@rng.below(80) - 3) } else { none }
+}
+
 fn History.book(edit self) {
   min_weeks = 1 + @rng.below(2)
   terms = Terms {
     parts: part_choices[@rng.below(3)],
     searches: 1 + @rng.below(700),
     not_before: weeks_after(@today, @rng.below(5) - 1),
+    finish_by: @draw_deadline(),
     min_weeks,
     max_weeks: min_weeks + @rng.below(4),
     max_buckets: 1 + @rng.below(5),
@@ -102,6 +108,7 @@ fn History.book(edit self) {
     .put("parts", terms.parts)
     .put("searches", terms.searches)
     .put("not_before", "{terms.not_before}")
+    .put("finish_by", terms.finish_by)
     .put("min_weeks", terms.min_weeks)
     .put("max_weeks", terms.max_weeks)
     .put("max_buckets", terms.max_buckets)
@@ -142,6 +149,11 @@ fn History.extend(edit self) {
     rests_through: weeks_after(was.rests_through, extra),
     weeks: was.weeks + extra,
     expected_searches: per_bucket * was.treatment.size,
+  }
+
+  if not @terms[extended.id].is_in_time(extended.booking.ends_on) {
+    expect_refusal(seen, "past_deadline")
+    return expect_refusal(made, "past_deadline")
   }
 
   preview = json.decode<Preview>(seen.body)

@@ -22,6 +22,7 @@ pub data Served is Json {
   shortfall: Int,
   phase: Text,
   stopped: Bool,
+  finish_by: Date?,
   booking: Slot,
 }
 
@@ -30,12 +31,16 @@ pub data Terms {
   parts: List<Text>,
   searches: Int,
   not_before: Date,
+  finish_by: Date?,
   min_weeks: Int,
   max_weeks: Int,
   max_buckets: Int,
   rest_weeks: Int,
   is_stopped: Bool = false,
 }
+
+// Rule 10.
+pub fn Terms.is_in_time(self, ends_on: Date) -> Bool { ends_on <= (@finish_by else ends_on) }
 
 // The searches that each bucket sees, by the week's Monday.
 pub type Forecast = Map<Date, Int>
@@ -86,6 +91,7 @@ pub fn expect_sound(served: Served, terms: Terms, forecast: Forecast, today: Dat
   expect (terms.is_stopped or terms.min_weeks <= slot.weeks) and slot.weeks <= terms.max_weeks
   expect slot.ends_on.plus_days(1) == weeks_after(slot.starts_on, slot.weeks)
   expect slot.rests_through == weeks_after(slot.ends_on, terms.rest_weeks)
+  expect served.finish_by == terms.finish_by and terms.is_in_time(slot.ends_on)
   expect served.phase == slot.phase_on(today) and served.stopped == terms.is_stopped
 
   expect served.parts == terms.parts and served.searches == terms.searches
@@ -114,7 +120,7 @@ pub fn soonest_unshared_end(
       }
 
       size = min((bucket_count - held.size) / 2, terms.max_buckets)
-      if size * per_bucket >= terms.searches { ends.push(end) }
+      if size * per_bucket >= terms.searches and terms.is_in_time(end) { ends.push(end) }
     }
   }
 

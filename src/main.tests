@@ -7,7 +7,7 @@ import server/scenarios {
   Reply, TestClient, anonymous, as_user, day, kill, move_clock, start, wait,
 }
 import ./history
-import ./team { book, expect_refusal, forecast, hire, log_in, monday, path_of }
+import ./team { book, expect_refusal, forecast, hire, log_in, monday, path_of, saturday, sunday }
 
 with scenarios
 
@@ -662,6 +662,55 @@ test "a test that's stopped and extended at the same time ends this week" {
   })
 }
 
+fn finish_by(date: Str) -> Text { "\"finish_by\":\"{date}\"" }
+
+test "a test is neither booked nor extended to end after its deadline, though it may rest then" {
+  with_large_calendar(() => {
+    rita = hire("rita", "reviewer")
+    expect book(rita, "links", 400_000).json_at("finish_by") == "null"
+    for date in [saturday(4), "1969-12-27", "0001-01-01"] {
+      too_soon = team.proposal("links", 400_000, [finish_by(date)])
+      expect_refusal(rita.post("/quotes", too_soon), "no_room")
+      expect_refusal(rita.post("/experiments", too_soon), "no_room")
+    }
+
+    b = book(rita, "links", 400_000, [finish_by(sunday(4))])
+    expect weeks_of(b) == (monday(4), 1) and b.text_at("finish_by") == sunday(4)
+    expect_refusal(preview(rita, b, 1), "past_deadline")
+    expect_refusal(extend(rita, b, 1), "past_deadline")
+
+    distant = book(rita, "links", 400_000, [finish_by("9999-12-31")])
+    expect weeks_of(distant) == (monday(7), 1) and extend(rita, distant, 1).status() == 200
+  })
+}
+
+test "an extension's other refusals come before its deadline" {
+  with_calendar(() => {
+    rita = hire("rita", "reviewer")
+    booked = book(rita, "links", 400, [finish_by(sunday(1))])
+    expect_refusal(extend(rita, booked, 12), "no_forecast")
+    move_clock(day * 7)
+    team.forecast_steadily(156)
+    expect_refusal(extend(rita, booked, 156), "too_long")
+    expect stop(rita, booked).status() == 200
+    expect_refusal(extend(rita, booked, 1), "already_stopped")
+    move_clock(day * 7)
+    expect_refusal(extend(rita, booked, 1), "already_ended")
+  })
+}
+
+test "a booking slips as far as its deadline, and no further" {
+  with_large_calendar(() => {
+    rita = hire("rita", "reviewer")
+    a = book(rita, "links", 400_000)
+    b = book(rita, "links", 400_000, [finish_by(saturday(6))])
+    expect preview(rita, a, 2).json_at("moves.0.to") == "null"
+    expect_refusal(extend(rita, a, 2), "no_room")
+    expect extend(rita, a, 1).status() == 200
+    expect weeks_of(rita.get(path_of(b))) == (monday(5), 1)
+  })
+}
+
 test "whatever is booked, extended, stopped, canceled and revised as weeks pass, the spec holds" (
   seed: u64,
 ) {
@@ -674,10 +723,10 @@ fn set_up_people(name: Str) -> Customer {
   (reviewer, engineer) = (hire("{name}-reviewer", "reviewer"), hire("{name}-engineer", "engineer"))
   (newcomer, password) = (hire("{name}-outsider", "outsider"), "{name}-outsider password")
   outsider = as_user("{name}-outsider").with_login(change_password(newcomer, password, password))
-  _ = engineer.post("/quotes", team.proposal("links", 200))
+  _ = engineer.post("/quotes", team.proposal("links", 200, [finish_by(sunday(12))]))
   first = book(engineer, "links", 300)
   _ = book(engineer, "links", 200)
-  _ = book(engineer, "spelling", 300)
+  _ = book(engineer, "spelling", 300, [finish_by(sunday(12))])
   _ = preview(reviewer, first, 1)
   _ = extend(reviewer, first, 1)
   _ = forecast_week(reviewer, "2027-05-31", 800)

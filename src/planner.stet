@@ -1,4 +1,5 @@
 // Chooses an experiment's weeks and buckets, trading the size of its audience against its length.
+import time { Date }
 import ./booking {
   Booking, BucketCount, can_both_stand, end_of, rest_end_of, Part, RestWeeks, RunWeeks, Searches,
 }
@@ -17,6 +18,15 @@ pub data Needs {
   max_weeks: RunWeeks,
   max_buckets: GroupSize,
   rest_weeks: RestWeeks,
+  finish_by: Date? = none,  // Its rest may go on after this.
+}
+
+// Whether a booking that ends at `end` meets the deadline.
+pub fn Needs.allows_end(self, end: Week) -> Bool {
+  claim result == weeks.ends_by(end, @finish_by)
+
+  deadline = @finish_by else return true
+  end <= weeks.first_unfinished(deadline)
 }
 
 // A week's searches are spread evenly over the buckets. A week with no forecast can't be booked.
@@ -39,6 +49,7 @@ pub fn plan(needs: Needs, earliest: Week, supply: Supply, others: [Booking]) -> 
       if is_unshared_plan(rival, needs, earliest, supply, others) { end_of(rival) > final_week }
     }
 
+    if not needs.allows_end(final_week + 1) { return none }
     found =
       smallest_ending_at(final_week + 1, needs, earliest, supply, others, latest_first, related)
     if found is not none { return found }
@@ -79,6 +90,7 @@ fn smallest_ending_at(
   related: [Bool],
 ) -> Booking? {
   proved require is_latest_first(latest_first, others), marks_related(related, needs.parts, others)
+  proved require weeks.ends_by(end, needs.finish_by)
   claim if result is some(found) { is_valid_plan(found, needs, earliest, supply, others) }
   claim if result is some(found) { end_of(found) == end }
   claim every rival: Booking {
@@ -203,6 +215,7 @@ pub spec fn meets(found: Booking, needs: Needs, supply: Supply) -> Bool {
     and is_forecast(supply, found.start, end_of(found))
     and found.treatment.size <= needs.max_buckets
     and needs.min_weeks <= found.weeks <= needs.max_weeks
+    and weeks.ends_by(end_of(found), needs.finish_by)
     and found.parts == needs.parts
     and found.rest_weeks == needs.rest_weeks
     and every bucket in found.treatment { bucket < supply.buckets }

@@ -323,7 +323,7 @@ fn is_lengthened(was: Booking, now: Booking) -> Bool {
 
 // The terms that the claims about stored data are written in.
 
-// Rules 1 and 3 for the whole calendar, and what lasts of rule 4.
+// Rules 1, 3 and 10 for the whole calendar, and what lasts of rule 4.
 pub spec fn State.is_valid(self) -> Bool {
   every id: Text {
     if @experiments.row(id) is some(one) {
@@ -343,11 +343,12 @@ pub spec fn State.meets(self, booked: Booking, needs: Needs) -> Bool {
     and @keeps_limits(booked, needs, is_stopped: false)
 }
 
-// The part of rule 4 that no later forecast can undo.
+// Rule 10, and the part of rule 4 that no later forecast can undo.
 pub spec fn State.keeps_limits(self, booked: Booking, needs: Needs, is_stopped: Bool) -> Bool {
   booked.treatment.size <= needs.max_buckets
     and (is_stopped or needs.min_weeks <= booked.weeks)
     and booked.weeks <= needs.max_weeks
+    and weeks.ends_by(end_of(booked), needs.finish_by)
     and booked.parts == needs.parts
     and booked.rest_weeks == needs.rest_weeks
     and (every bucket in booked.treatment { bucket < @settings.buckets })

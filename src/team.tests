@@ -58,7 +58,16 @@ pub fn forecast(first: Int, last: Int, searches: Int) -> Reply {
 // Tests count weeks from the one that they begin in.
 fn week_zero() -> Int { weeks.containing(time.Date { year: 2027, month: 3, day: 1 }) }
 
-pub fn monday(week: Int) -> Text { "{weeks.monday(week_zero() + week)}" }
+pub fn monday(week: Int) -> Text { day_of(week, 0) }
+
+pub fn saturday(week: Int) -> Text { day_of(week, 5) }
+
+pub fn sunday(week: Int) -> Text { day_of(week, 6) }
+
+fn day_of(week: Int, days_after_monday: Int) -> Text {
+  date = weeks.monday(week_zero() + week).plus_days(days_after_monday) else panic("it's a date")
+  "{date}"
+}
 
 // `limits` are more fields, as in `"min_weeks":2`.
 pub fn proposal(part: Str, searches: Int, limits: [Str] = []) -> Text {

@@ -39,10 +39,11 @@ pub data ExperimentView {
   shortfall: Int,
   phase: Phase,
   stopped: Bool,
+  finish_by: Date?,
   booking: BookingView,
 }
 
-pub ExperimentView is Json
+pub ExperimentView is Json { writes_null = true }
 
 pub fn of_experiment(state: State, id: Str, experiment: Experiment, week: Week) -> ExperimentView {
   ExperimentView {
@@ -54,6 +55,7 @@ pub fn of_experiment(state: State, id: Str, experiment: Experiment, week: Week) 
     shortfall: state.shortfall(experiment),
     phase: experiment.booking.phase(week),
     stopped: experiment.is_stopped,
+    finish_by: experiment.needs.finish_by,
     booking: of_booking(state, experiment.booking),
   }
 }

@@ -17,5 +17,17 @@ pub fn monday(week: Week) -> Date { Date.from_day_number(week * 7 - 3) }
 
 pub fn sunday_before(week: Week) -> Date { Date.from_day_number(week * 7 - 4) }
 
+// The first week that isn't over by the end of `date`.
+pub fn first_unfinished(date: Date) -> Week {
+  claim every end: Week { (end <= result) == ends_by(end, date) }
+
+  (date.day_number() + 4).floor_div(7)
+}
+
+// Whether the Sunday before the week `end` is no later than the deadline, if there is one.
+pub spec fn ends_by(end: Int, deadline: Date?) -> Bool {
+  if deadline is some(date) { first_day(end) - 1 <= date.day_number() }
+}
+
 // The day number of a week's Monday.
 pub spec fn first_day(week: Week) -> Int { week * 7 - 3 }

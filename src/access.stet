@@ -24,6 +24,7 @@ pub type Admin = http.Staff<Text>
 
 pub fn is_at_least(rank: Int, role: Role) -> Bool { rank >= role.rank }
 
-pub fn may_cancel_or_stop(user_id: Str, rank: Int, owner: Str) -> Bool {
+// Who may cancel an experiment, stop it or change its deadline.
+pub fn may_manage(user_id: Str, rank: Int, owner: Str) -> Bool {
   is_at_least(rank, if user_id == owner { :engineer } else { :reviewer })
 }

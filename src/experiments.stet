@@ -1,4 +1,4 @@
-// The routes that book, show, cancel and stop experiments.
+// The routes that book, show, cancel and stop experiments, and that set their deadlines.
 import error
 import json { Json }
 import time { Date }
@@ -19,6 +19,7 @@ pub fn add_routes(edit router: http.Router<Text>) {
   router.read("GET /experiments/:id", show)
   router.write("DELETE /experiments/:id", cancel)
   router.write("POST /experiments/:id/stop", stop)
+  router.write("PUT /experiments/:id/deadline", set_deadline)
   router.read("GET /calendar/:monday", show_week)
 }
 
@@ -147,7 +148,7 @@ fn show(_: Engineer, request: Request, id: Str) -> ExperimentView {
 fn cancel(engineer: Engineer, request: Request, id: Str) -> Response {
   database.write(request, engineer.caller, (state, tx) => {
     experiment = error.found(state.experiments.get(id))
-    if not access.may_cancel_or_stop(tx.user_id, tx.role, experiment.owner) {
+    if not access.may_manage(tx.user_id, tx.role, experiment.owner) {
       fail error.forbidden("only its owner or a reviewer can cancel an experiment")
     }
 
@@ -163,7 +164,7 @@ fn cancel(engineer: Engineer, request: Request, id: Str) -> Response {
 fn stop(engineer: Engineer, request: Request, id: Str) -> Response {
   database.write(request, engineer.caller, (state, tx) => {
     experiment = error.found(state.experiments.get(id))
-    if not access.may_cancel_or_stop(tx.user_id, tx.role, experiment.owner) {
+    if not access.may_manage(tx.user_id, tx.role, experiment.owner) {
       fail error.forbidden("only its owner or a reviewer can stop an experiment")
     }
 
@@ -189,6 +190,45 @@ fn stopped_in(experiment: Experiment, this_week: Week) -> Experiment {
       Experiment { ..experiment, booking: shorter, is_stopped: true }
     }
   }
+}
+
+// `finish_by` has to be sent, so that only a null clears it.
+data Deadline is Json { finish_by: Date?? }
+
+fn set_deadline(engineer: Engineer, request: Request, id: Str, deadline: Deadline) -> Response {
+  finish_by = error.check_field("finish_by", deadline.finish_by, "is needed")
+  database.write(request, engineer.caller, (state, tx) => {
+    experiment = error.found(state.experiments.get(id))
+    if not access.may_manage(tx.user_id, tx.role, experiment.owner) {
+      fail error.forbidden("only its owner or a reviewer can change an experiment's deadline")
+    }
+
+    this_week = weeks.at(tx.now)
+    changed = with_deadline(experiment, finish_by, this_week)
+    state.experiments.put(id, changed)
+    http.json_of(200, views.of_experiment(state, id, changed, this_week))
+  })
+}
+
+fn with_deadline(experiment: Experiment, finish_by: Date?, this_week: Week) -> Experiment {
+  claim succeeds
+    == (this_week < end_of(experiment.booking)
+      and weeks.ends_by(end_of(experiment.booking), finish_by))
+  claim if succeeds {
+    result == Experiment { ..experiment, needs: Needs { ..experiment.needs, finish_by } }
+  }
+
+  end = experiment.booking.end()
+  if end <= this_week {
+    fail error.conflict("it has already ended", code: "already_ended")
+  }
+
+  needs = Needs { ..experiment.needs, finish_by }
+  if not needs.allows_end(end) {
+    fail error.conflict("it's booked to end after that date", code: "past_deadline")
+  }
+
+  Experiment { ..experiment, needs }
 }
 
 data ExperimentPage { experiments: List<ExperimentView>, next: Text? }

@@ -31,7 +31,7 @@ pub fn play(seed: u64, steps: Int) {
   for week in 1..=12 { history.forecast[weeks_after(today, week)] = 100 }
 
   for _ in 0..steps {
-    match history.rng.below(22) {
+    match history.rng.below(24) {
       0..=7 => history.book()
       8..=12 => history.extend()
       13 => history.cancel()
@@ -39,6 +39,7 @@ pub fn play(seed: u64, steps: Int) {
       16 => history.change_rest()
       17 | 18 => history.pass_week()
       19 | 20 => history.stop()
+      21 | 22 => history.set_deadline()
       else => {
         kill()
         start([])
@@ -225,6 +226,19 @@ fn History.stop(edit self) {
     slot.ends_on = weeks_after(slot.ends_on, -1)
     slot.rests_through = weeks_after(slot.rests_through, -1)
   }
+}
+
+// Most deadlines are near the test's end, where they matter.
+fn History.set_deadline(edit self) {
+  chosen = @rng.choice(@calendar) else return
+  ends_on = chosen.booking.ends_on
+  date = if @rng.below(4) == 0 { none } else { ends_on.plus_days(@rng.below(24) - 3) }
+  reply = @root.put("/experiments/{chosen.id}/deadline", "\{\"finish_by\":{json.encode(date)}}")
+  if ends_on < @today { return expect_refusal(reply, "already_ended") }
+  if (date else ends_on) < ends_on { return expect_refusal(reply, "past_deadline") }
+
+  expect reply.status() == 200
+  @terms[chosen.id].finish_by = date
 }
 
 // A week far enough ahead leaves a gap in the forecast.

@@ -664,6 +664,10 @@ test "a test that's stopped and extended at the same time ends this week" {
 
 fn finish_by(date: Str) -> Text { "\"finish_by\":\"{date}\"" }
 
+fn set_deadline(by: TestClient, booked: Reply, date: Text?) -> Reply {
+  by.put("{path_of(booked)}/deadline", "\{\"finish_by\":{json.encode(date)}}")
+}
+
 test "a test is neither booked nor extended to end after its deadline, though it may rest then" {
   with_large_calendar(() => {
     rita = hire("rita", "reviewer")
@@ -678,9 +682,53 @@ test "a test is neither booked nor extended to end after its deadline, though it
     expect weeks_of(b) == (monday(4), 1) and b.text_at("finish_by") == sunday(4)
     expect_refusal(preview(rita, b, 1), "past_deadline")
     expect_refusal(extend(rita, b, 1), "past_deadline")
+    expect set_deadline(rita, b, none).json_at("finish_by") == "null"
+    expect extend(rita, b, 1).status() == 200
 
     distant = book(rita, "links", 400_000, [finish_by("9999-12-31")])
-    expect weeks_of(distant) == (monday(7), 1) and extend(rita, distant, 1).status() == 200
+    expect weeks_of(distant) == (monday(8), 1) and extend(rita, distant, 1).status() == 200
+  })
+}
+
+test "its owner or a reviewer sets a deadline that a test meets, until it has ended" {
+  with_large_calendar(() => {
+    (ann, bo, rita) = (hire("ann", "engineer"), hire("bo", "engineer"), hire("rita", "reviewer"))
+    a = book(ann, "links", 400_000)
+    expect set_deadline(bo, a, sunday(1)).status() == 403
+    expect_refusal(set_deadline(ann, a, saturday(1)), "past_deadline")
+    expect ann.put("/experiments/nothing/deadline", `{"finish_by":null}`).status() == 404
+
+    set = set_deadline(ann, a, sunday(1))
+    expect set.status() == 200
+    expect set.body == a.body.replace(`"finish_by":null`, finish_by(sunday(1)))
+    for body in [`{}`, `{"finish_by":"2027-02-30"}`] {
+      expect ann.put("{path_of(a)}/deadline", body).status() == 400
+    }
+
+    kill()
+    start([])
+    expect ann.get(path_of(a)).body == set.body
+
+    move_clock(day * 7)
+    expect set_deadline(rita, a, saturday(2)).text_at("finish_by") == saturday(2)
+    move_clock(day * 7)
+    expect set_deadline(bo, a, none).status() == 403
+    for date in [some(sunday(9)), some(saturday(1)), none] {
+      expect_refusal(set_deadline(ann, a, date), "already_ended")
+    }
+  })
+}
+
+test "of a deadline and an extension that would break it, at the same time, one is made" {
+  with_large_calendar(() => {
+    (ann, rita) = (hire("ann", "engineer"), hire("rita", "reviewer"))
+    (a, b) = (book(ann, "links", 400_000), book(ann, "links", 400_000))
+    replies = simulate(only: [], () => tasks.map_index(2, i => {
+      if i == 0 { extend(rita, a, 1) } else { set_deadline(ann, b, sunday(4)) }
+    }))
+
+    outcome = (replies[0].status(), replies[1].status(), weeks_of(ann.get(path_of(b))).0)
+    expect outcome == (200, 409, monday(5)) or outcome == (409, 200, monday(4))
   })
 }
 
@@ -727,6 +775,7 @@ fn set_up_people(name: Str) -> Customer {
   first = book(engineer, "links", 300)
   _ = book(engineer, "links", 200)
   _ = book(engineer, "spelling", 300, [finish_by(sunday(12))])
+  _ = set_deadline(engineer, first, sunday(12))
   _ = preview(reviewer, first, 1)
   _ = extend(reviewer, first, 1)
   _ = forecast_week(reviewer, "2027-05-31", 800)

@@ -142,15 +142,19 @@ fn guard_experiments(before: State, after: State, edit tx: Tx) {
   is_permitted = after.experiments.all_changes(before.experiments, (_, was, now) => {
     match (was, now) {
       (none, _) => access.is_at_least(tx.role, :engineer) and now?.owner == tx.user_id
-      (some(canceled), none) => access.may_cancel_or_stop(tx.user_id, tx.role, canceled.owner)
-      (some(edited), some(saved)) if is_stop(edited, saved, this_week) =>
-        access.may_cancel_or_stop(tx.user_id, tx.role, edited.owner)
+      (some(canceled), none) => access.may_manage(tx.user_id, tx.role, canceled.owner)
+      (some(edited), some(saved))
+        if is_stop(edited, saved, this_week) or is_new_deadline(edited, saved, this_week) =>
+          access.may_manage(tx.user_id, tx.role, edited.owner)
       (some(edited), some(saved)) =>
         access.is_at_least(tx.role, :reviewer) and saved.owner == edited.owner
     }
   })
 
-  tx.guard_rule("owners book, cancel and stop, and only a reviewer does more", is_permitted)
+  tx.guard_rule(
+    "owners book, cancel, stop and set deadlines, and only a reviewer does more",
+    is_permitted,
+  )
 
   keeps_past = after.experiments.all_changes(before.experiments, (_, was, now) => {
     keeps_the_past(was, now, this_week)
@@ -188,6 +192,12 @@ fn is_stop(was: Experiment, now: Experiment, this_week: Week) -> Bool {
   was.booking.start <= this_week < was.booking.end()
     and shorter.end() == this_week + 1
     and now == Experiment { ..was, booking: shorter, is_stopped: true }
+}
+
+// It hasn't ended, and only its deadline changes.
+fn is_new_deadline(was: Experiment, now: Experiment, this_week: Week) -> Bool {
+  this_week < was.booking.end()
+    and now == Experiment { ..was, needs: Needs { ..was.needs, finish_by: now.needs.finish_by } }
 }
 
 // The planner only proposes bookings. These rules decide whether they're saved.

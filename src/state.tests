@@ -1,5 +1,6 @@
 // These tests break each rule in `State.rules` on purpose. The routes never do, so nothing else
 // would notice if a rule were weakened or removed.
+import time
 import ./access { Role }
 import ./booking { Group, Part }
 import ./samples
@@ -118,6 +119,24 @@ test "a stopped test isn't lengthened or resumed, and a new one isn't stopped" {
   expect not can_edit(:admin, "stopped", booked => { booked.weeks = 3 })
   expect not can_revise("stopped", resumed => { resumed.is_stopped = false })
   expect not can_add([Experiment { ..experiment_of("bo", "links", [19], 1), is_stopped: true }])
+}
+
+fn can_set_deadline(user_id: Str, role: Role, id: Str, change: fn(edit Experiment)) -> Bool {
+  is_allowed(user_id, role, state => {
+    _ = state.experiments.update(id, experiment => {
+      experiment.needs.finish_by = time.Date { year: 1971, month: 1, day: 1 }
+      change(edit experiment)
+    })
+  })
+}
+
+test "only its owner or a reviewer sets a deadline, and its owner changes nothing else with it" {
+  (role, id) = (each(Role.all), each("booked", "running", "stopped"))
+  expect can_set_deadline("ann", role, id, _ => {}) == (role is not :outsider)
+  expect can_set_deadline("bo", role, id, _ => {}) == (role is :reviewer | :admin)
+  expect not can_set_deadline("ann", :engineer, "resting", _ => {})
+  expect not can_set_deadline("ann", :engineer, id, edited => { edited.booking.weeks = 3 })
+  expect not can_set_deadline("ann", :engineer, id, edited => { edited.needs.max_weeks = 9 })
 }
 
 test "a new or moved booking has to be forecast its searches, but a longer one doesn't" {

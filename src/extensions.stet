@@ -23,8 +23,8 @@ pub fn add_routes(edit router: http.Router<Text>) {
   })
 }
 
-// `to` is none if the experiment has no room left.
-data Move { id: Text, experiment: Experiment, to: Booking? }
+// `to` is what the experiment would become, or none if it has no room left.
+data Move { id: Text, experiment: Experiment, to: Experiment? }
 data Extension { id: Text, extended: Experiment, moves: List<Move> }
 
 fn lengthened(
@@ -112,7 +112,7 @@ fn work_out(state: State, id: Str, extra: RunWeeks, this_week: Week, plan: Plan?
     fail Outdated {}
   }
 
-  extension = Extension { id, extended, moves: moves_among(others, current.outcomes) }
+  extension = Extension { id, extended, moves: moves_among(others, current.outcomes, id) }
   proof outcomes_carry_over(
     state, extension, others, current.others, current.outcomes, current.supply, this_week, extra,
   )
@@ -141,17 +141,31 @@ fn others_in_turn(state: State, id: Str, this_week: Week) -> List<(Text, Experim
   others
 }
 
-fn moves_among(others: [(Text, Experiment)], outcomes: [Booking?]) -> List<Move> {
+fn moves_among(others: [(Text, Experiment)], outcomes: [Booking?], id: Str) -> List<Move> {
   proved require others.size == outcomes.size, others.all_distinct(other => other.0)
-  claim are_the_changes(result, others, outcomes)
+  claim are_the_changes(result, others, outcomes, id)
 
   var moves = List<Move>()
   for index, (other_id, other) in others {
-    to = outcomes[index]
-    if to != other.booking { moves.push(Move { id: other_id, experiment: other, to }) }
+    if outcomes[index] == other.booking { continue }
+    to = outcomes[index].map(place => moved(other, place, id))
+    moves.push(Move { id: other_id, experiment: other, to })
   }
 
   moves
+}
+
+// Gives it a new place, for an extension of the test `by`.
+fn moved(was: Experiment, place: Booking, by: Str) -> Experiment {
+  claim result.booking == place and is_moved(was, result, by)
+
+  keeps_dates = place.start == was.booking.start and place.weeks == was.booking.weeks
+  Experiment {
+    ..was,
+    booking: place,
+    slipped_weeks: was.slipped_weeks + place.end() - was.booking.end(),
+    slipped_by: if keeps_dates { was.slipped_by } else { by },
+  }
 }
 
 data MoveView {
@@ -172,10 +186,10 @@ fn Move.view(self, state: State) -> MoveView {
     id: @id,
     name: @experiment.name,
     owner: @experiment.owner,
-    start_delay_weeks: @to.map(to => to.start - from.start),
-    end_delay_weeks: @to.map(to => to.end() - from.end()),
+    start_delay_weeks: @to.map(to => to.booking.start - from.start),
+    end_delay_weeks: @to.map(to => to.booking.end() - from.end()),
     from: views.of_booking(state, from),
-    to: @to.map(to => views.of_booking(state, to)),
+    to: @to.map(to => views.of_booking(state, to.booking)),
   }
 }
 
@@ -183,14 +197,20 @@ data ExtensionView is Json {
   is_possible: Bool,
   booking: BookingView,
   moves: List<MoveView>,
+  delayed: Int,
+  worst_delay_weeks: Int,
   digest: Text = "",  // a hash of the other fields
 }
 
 fn Extension.view(self, state: State) -> ExtensionView {
+  moves = @moves.map(move => move.view(state))
+  delays = moves.filter_map(move => move.end_delay_weeks).filter(delay => delay > 0)
   var view = ExtensionView {
     is_possible: @moves.all(move => move.to is not none),
     booking: views.of_booking(state, @extended.booking),
-    moves: @moves.map(move => move.view(state)),
+    moves,
+    delayed: delays.size,
+    worst_delay_weeks: delays.max() else 0,
   }
 
   view.digest = codec.hex(sha256.sha256(json.encode(view)))
@@ -250,7 +270,7 @@ fn Order.carry_out(
       and end_of(was.booking) > this_week
       and is_longer(old state, was, now, @weeks)
       and every other_id: Text {
-        other_id == id or stays_or_slips(old state, state, other_id, now.booking, this_week)
+        other_id == id or stays_or_slips(old state, state, other_id, id, now.booking, this_week)
       }
   }
 
@@ -291,7 +311,7 @@ fn Extension.save(self, edit state: State) {
     invariant every earlier in @moves[..done] { earlier.to is not none }
 
     to = move.to else fail error.conflict("a later booking would have no room", code: "no_room")
-    state.experiments.put(move.id, Experiment { ..move.experiment, booking: to })
+    state.experiments.put(move.id, to)
   }
 }
 
@@ -327,18 +347,36 @@ spec fn is_longer(state: State, was: Experiment, now: Experiment, extra: RunWeek
     }
 }
 
+// Only its booking has changed, and that's recorded as a slip for the test `by`.
+spec fn is_moved(was: Experiment, now: Experiment, by: Str) -> Bool {
+  delay = end_of(now.booking) - end_of(was.booking)
+  now == Experiment {
+    ..was,
+    booking: now.booking,
+    slipped_weeks: now.slipped_weeks,
+    slipped_by: now.slipped_by,
+  }
+    and now.slipped_weeks == was.slipped_weeks + delay
+    and if delay == 0 and now.booking.start == was.booking.start {
+      now.slipped_by == was.slipped_by
+    } else {
+      now.slipped_by is some(last) and last == by
+    }
+}
+
 // Rule 6, for one of the other experiments. Only one that hasn't started can slip.
 spec fn stays_or_slips(
   before: State,
   after: State,
   id: Text,
+  extended_id: Str,
   extended: Booking,
   this_week: Week,
 ) -> Bool {
   if after.experiments.row(id) == before.experiments.row(id) { return true }
   was = before.experiments.row(id) else return false
   now = after.experiments.row(id) else return false
-  now == Experiment { ..was, booking: now.booking }
+  is_moved(was, now, extended_id)
     and not can_both_stand(extended, was.booking)
     and can_both_stand(extended, now.booking)
     and now.booking.start >= was.booking.start
@@ -355,10 +393,11 @@ spec fn Extension.moves_fairly(self, state: State, this_week: Week) -> Bool {
       and state.experiments.row(move.id) == move.experiment
       and not can_both_stand(@extended.booking, from)
       and if move.to is some(to) {
-        can_both_stand(@extended.booking, to)
-          and to.start >= from.start
-          and to.start > this_week
-          and state.meets(to, move.experiment.needs)
+        is_moved(move.experiment, to, @id)
+          and can_both_stand(@extended.booking, to.booking)
+          and to.booking.start >= from.start
+          and to.booking.start > this_week
+          and state.meets(to.booking, move.experiment.needs)
       }
   }
 }
@@ -367,7 +406,7 @@ spec fn Extension.moves_fairly(self, state: State, this_week: Week) -> Bool {
 spec fn Extension.row(self, state: State, id: Text) -> Experiment? {
   if id == @id { return @extended }
   move = @moves.first_where(each => each.id == id) else return state.experiments.row(id)
-  Experiment { ..move.experiment, booking: try move.to }
+  move.to
 }
 
 spec fn Extension.leaves_no_clash(self, state: State) -> Bool {
@@ -394,7 +433,7 @@ spec fn Extension.misses_no_room(self, state: State, this_week: Week) -> Bool {
           and rival.start > this_week
           and state.meets(rival, move.experiment.needs)
           and @leaves_unshared(state, move.id, rival) {
-        move.to is some(to) and planner.is_as_good(to, rival)
+        move.to is some(to) and planner.is_as_good(to.booking, rival)
       }
     }
   }

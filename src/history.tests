@@ -10,7 +10,14 @@ const part_choices: List<List<Text>> = [["links"], ["spelling"], ["links", "spel
 
 data Listing is Json { experiments: List<Served> }
 data Move { id: Text, from: Slot, to: Slot?, start_delay_weeks: Int?, end_delay_weeks: Int? }
-data Preview is Json { is_possible: Bool, booking: Slot, moves: List<Move> }
+
+data Preview is Json {
+  is_possible: Bool,
+  booking: Slot,
+  moves: List<Move>,
+  delayed: Int,
+  worst_delay_weeks: Int,
+}
 
 type History {
   rng: random.Rng,
@@ -64,6 +71,8 @@ fn History.check_calendar(edit self) {
   expect served.map(each => each.id) == @calendar.map(each => each.id)
   for index, experiment in served {
     expect is_same_place(experiment.booking, @calendar[index].booking)
+    expect experiment.slipped_weeks == @calendar[index].slipped_weeks
+    expect experiment.slipped_by == @calendar[index].slipped_by
     judge.expect_sound(experiment, @terms[experiment.id], @forecast, @today)
     expect not served[..index].any(other => judge.clash(experiment, other))
     expect not served[..index].any(other => judge.clash(other, experiment))
@@ -160,6 +169,9 @@ fn History.extend(edit self) {
   preview = json.decode<Preview>(seen.body)
   expect preview.booking == extended.booking
   after = @calendar_after(extended, preview.moves)
+  late = preview.moves.filter(move => move.to is some(to) and to.ends_on > move.from.ends_on)
+  expect preview.delayed == late.size
+  expect preview.worst_delay_weeks == (late.filter_map(move => move.end_delay_weeks).max() else 0)
   expect preview.is_possible == (after.size == @calendar.size)
   if not preview.is_possible { return expect_refusal(made, "no_room") }
 
@@ -192,10 +204,17 @@ fn History.calendar_after(self, extended: Served, moves: [Move]) -> List<Served>
     expect move.end_delay_weeks.map(delay => weeks_after(move.from.ends_on, delay))
       == move.to?.ends_on
     @expect_well_placed(move.to, @terms[move.id], move.from.starts_on, after)
-    if move.to is some(slot) { after.push(Served { ..other, booking: slot }) }
+    if move.to is some(slot) { after.push(slipped(other, slot, extended.id)) }
   }
 
   after
+}
+
+fn slipped(take served: Served, to: Slot, by: Str) -> Served {
+  from = replace(edit served.booking, to)
+  served.slipped_weeks += (to.ends_on.day_number() - from.ends_on.day_number()) / 7
+  if (to.starts_on, to.ends_on) != (from.starts_on, from.ends_on) { served.slipped_by = by }
+  served
 }
 
 fn History.cancel(edit self) {

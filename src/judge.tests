@@ -23,6 +23,8 @@ pub data Served is Json {
   phase: Text,
   stopped: Bool,
   finish_by: Date?,
+  slipped_weeks: Int,
+  slipped_by: Text?,
   booking: Slot,
 }
 

@@ -340,6 +340,17 @@ fn weeks_of(experiment: Reply) -> (Text, Int) {
   (experiment.text_at("booking.starts_on"), experiment.int_at("booking.weeks"))
 }
 
+fn delays_of(extension: Reply) -> (Int, Int) {
+  (extension.int_at("delayed"), extension.int_at("worst_delay_weeks"))
+}
+
+// Whether an experiment now shows that it has slipped this far, and last for the test `by`.
+fn has_slipped(booked: Reply, weeks: Int, by: Reply?) -> Bool {
+  shown = log_in("root").get(path_of(booked))
+  shown.int_at("slipped_weeks") == weeks
+    and shown.json_at("slipped_by") == (by.map(cause => cause.json_at("id")) else "null")
+}
+
 test "a reviewer sees who would slip, and extending a running test does just that" {
   with_calendar(() => {
     (ann, rita) = (hire("ann", "engineer"), hire("rita", "reviewer"))
@@ -522,6 +533,22 @@ test "a booking that's in the way keeps its dates if other buckets are free" {
     expect made.int_at("moves.size") == 1 and made.int_at("moves.0.end_delay_weeks") == 0
     expect made.json_at("moves.0.from.treatment") == "[0,2]"
     expect made.json_at("moves.0.to.treatment") == "[4,6]"
+    expect delays_of(made) == (0, 0) and has_slipped(booked[2], 0, none)
+  })
+}
+
+test "a slip that ends sooner counts as negative, and its cause is kept once that's canceled" {
+  with_large_calendar(() => {
+    rita = hire("rita", "reviewer")
+    (a, b) = (book(rita, "links", 400_000), book(rita, "links", 1_200_000))
+    expect weeks_of(b) == (monday(4), 3) and has_slipped(b, 0, none)
+    _ = forecast(5, 5, 2_400_000)
+    expect delays_of(extend(rita, a, 1)) == (0, 0)
+    expect has_slipped(a, 0, none) and has_slipped(b, -1, a)
+
+    expect rita.delete(path_of(a)).status() == 204 and extend(rita, b, 2).status() == 200
+    move_clock(day * 35)
+    expect stop(log_in("rita"), b).status() == 200 and has_slipped(b, -1, a)
   })
 }
 

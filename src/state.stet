@@ -26,6 +26,8 @@ pub data Experiment {
   needs: Needs,
   booking: Booking,
   is_stopped: Bool = false,
+  slipped_weeks: Int = 0,    // how far its moves have put off its end, which may be negative
+  slipped_by: Text? = none,  // the test whose extension last moved its dates, which may be canceled
 }
 
 pub data ExperimentIndexes { rest_end: store.Index<Week> }

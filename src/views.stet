@@ -40,6 +40,8 @@ pub data ExperimentView {
   phase: Phase,
   stopped: Bool,
   finish_by: Date?,
+  slipped_weeks: Int,
+  slipped_by: Text?,
   booking: BookingView,
 }
 
@@ -56,6 +58,8 @@ pub fn of_experiment(state: State, id: Str, experiment: Experiment, week: Week) 
     phase: experiment.booking.phase(week),
     stopped: experiment.is_stopped,
     finish_by: experiment.needs.finish_by,
+    slipped_weeks: experiment.slipped_weeks,
+    slipped_by: experiment.slipped_by,
     booking: of_booking(state, experiment.booking),
   }
 }

@@ -18,15 +18,21 @@ spec fn are_the_others(
     }
 }
 
-spec fn are_the_changes(moves: [Move], others: [(Text, Experiment)], outcomes: [Booking?]) -> Bool {
+spec fn are_the_changes(
+  moves: [Move],
+  others: [(Text, Experiment)],
+  outcomes: [Booking?],
+  id: Str,
+) -> Bool {
   outcomes.size == others.size
     and moves.all_distinct(move => move.id)
     and (every move in moves {
       any index, other in others {
         move.id == other.0
           and move.experiment == other.1
-          and move.to == outcomes[index]
-          and move.to != other.1.booking
+          and move.to?.booking == outcomes[index]
+          and outcomes[index] != other.1.booking
+          and if move.to is some(to) { is_moved(other.1, to, id) }
       }
     })
     and every index, other in others {
@@ -45,7 +51,8 @@ proof fn outcomes_carry_over(
   extra: RunWeeks,
 ) {
   require state.offers(supply, this_week), are_the_others(others, state, extension.id, this_week)
-  require are_the_changes(extension.moves, others, outcomes), reservations.size == others.size
+  require are_the_changes(extension.moves, others, outcomes, extension.id),
+    reservations.size == others.size
   require every index, other in others {
     reservations[index].needs == other.1.needs and reservations[index].booking == other.1.booking
   }

@@ -58,6 +58,39 @@ pub fn plan(needs: Needs, earliest: Week, supply: Supply, others: [Booking]) -> 
   none
 }
 
+// Returns a booking that ends as soon as `plan`'s does. If it can, it also suits `everyone`, which
+// is `others` along with those that it may displace.
+pub fn plan_sparing(
+  needs: Needs,
+  earliest: Week,
+  supply: Supply,
+  others: [Booking],
+  everyone: [Booking],
+) -> Booking? {
+  proved require every other in others { everyone.has(other) }
+  claim if result is some(found) { is_valid_plan(found, needs, earliest, supply, others) }
+  claim every rival: Booking {
+    if is_unshared_plan(rival, needs, earliest, supply, others) {
+      result is some(found) and is_preferred(found, rival, everyone)
+    }
+  }
+
+  // So those that it may displace have no say in when it ends.
+  claim if plan(needs, earliest, supply, others) returns alone {
+    if alone is some(first) {
+      result is some(found) and end_of(found) == end_of(first)
+    } else {
+      result is none
+    }
+  }
+
+  soonest = try plan(needs, earliest, supply, others)
+  latest_first = by_latest_rest_end(everyone)
+  related = find_related(needs.parts, everyone)
+  smallest_ending_at(soonest.end(), needs, earliest, supply, everyone, latest_first, related)
+    else soonest
+}
+
 fn by_latest_rest_end(others: [Booking]) -> List<Int> {
   claim is_latest_first(result, others)
 
@@ -207,6 +240,15 @@ pub spec fn is_unshared_plan(
 pub spec fn is_as_good(found: Booking, rival: Booking) -> Bool {
   end_of(found) < end_of(rival)
     or (end_of(found) == end_of(rival) and found.treatment.size <= rival.treatment.size)
+}
+
+// An earlier end wins, then sparing everyone, and then fewer buckets.
+spec fn is_preferred(found: Booking, rival: Booking, everyone: [Booking]) -> Bool {
+  if end_of(found) != end_of(rival) { return end_of(found) < end_of(rival) }
+  spares = every other in everyone { can_both_stand(found, other) }
+  rival_spares = every other in everyone { booking.share_nothing(rival, other) }
+  is_as_small = found.treatment.size <= rival.treatment.size
+  if rival_spares { spares and is_as_small } else { spares or is_as_small }
 }
 
 pub spec fn meets(found: Booking, needs: Needs, supply: Supply) -> Bool {

@@ -115,6 +115,17 @@ data Wish {
   wait: Few,
 }
 
+fn Wish.needs(self) -> Needs {
+  Needs {
+    parts: ["part-{@parts.0}", "part-{@parts.1}"],
+    searches: @hundreds * 100,
+    min_weeks: 1 + @weeks.0,
+    max_weeks: 1 + @weeks.0 + @weeks.1,
+    max_buckets: 13 - @cap,
+    rest_weeks: @rest,
+  }
+}
+
 test "each plan is the best that a slow search finds, and suits every other" (
   wishes: [Wish; 12],
   levels: [Few; 10],
@@ -122,21 +133,52 @@ test "each plan is the best that a slow search finds, and suits every other" (
   traffic: List<Searches> = levels.map(level => (3 - level) * 900)
   var calendar = List<Booking>()
   for wish in wishes {
-    needs = Needs {
-      parts: ["part-{wish.parts.0}", "part-{wish.parts.1}"],
-      searches: wish.hundreds * 100,
-      min_weeks: 1 + wish.weeks.0,
-      max_weeks: 1 + wish.weeks.0 + wish.weeks.1,
-      max_buckets: 13 - wish.cap,
-      rest_weeks: wish.rest,
-    }
-
+    needs = wish.needs()
     found = plan(needs, 1 + wish.wait, supply_of(traffic), calendar)
     expect shape(found) == slow_plan(needs, 1 + wish.wait, traffic, calendar)
     new = found else continue
     expect calendar.all(other => booking.are_compatible(new, other))
     calendar.push(new)
   }
+}
+
+test "a plan spares those that it may displace, if a slow search can without ending later" (
+  wishes: [Wish; 10],
+  levels: [Few; 10],
+  fixed: Few,
+) {
+  traffic: List<Searches> = levels.map(level => (3 - level) * 900)
+  var calendar = List<Booking>()
+  for wish in wishes {
+    (needs, earliest, others) = (wish.needs(), 1 + wish.wait, calendar.first_items(fixed))
+    found = plan_sparing(needs, earliest, supply_of(traffic), others, calendar)
+    soonest = slow_plan(needs, earliest, traffic, others)
+    sparing = slow_plan(needs, earliest, traffic, calendar)
+    can_spare = sparing.map(each => each.0 + each.1) == soonest.map(each => each.0 + each.1)
+    expect shape(found) == if can_spare { sparing } else { soonest }
+
+    new = found else continue
+    expect others.all(other => booking.are_compatible(new, other))
+    if can_spare {
+      expect calendar.all(other => booking.are_compatible(new, other))
+    }
+
+    calendar.retain(other => booking.are_compatible(new, other))
+    calendar.push(new)
+  }
+}
+
+test "a plan takes more buckets to spare another, but no more time" {
+  held = Booking {
+    parts: ["links"],
+    treatment: [0, 2, 4, 6, 8, 10, 12, 14, 16, 18],
+    start: 1,
+    weeks: 1,
+    rest_weeks: 2,
+  }
+
+  expect shape(plan_sparing(needing("spelling", 100), 1, steady(9), [], [held])) == (1, 1, 2)
+  expect shape(plan_sparing(needing("links", 100), 1, steady(9), [], [held])) == (1, 1, 1)
 }
 
 fn long_parts(team: Int, count: Size) -> List<Part> {

@@ -71,19 +71,26 @@ fn lengthened(
 }
 
 // The slow part of an extension. It's none if the test can't be extended at all.
-fn plan_moves(state: State, id: Str, extra: RunWeeks, this_week: Week) -> Plan? {
+fn plan_moves(state: State, id: Str, extra: RunWeeks, may_push: Bool, this_week: Week) -> Plan? {
   extended = lengthened(state, try state.experiments.get(id), extra, this_week) catch _ {
     return none
   }
 
   others = others_in_turn(state, id, this_week)
-  Plan(extended.booking, reservations_of(others), state.supply(this_week))
+  Plan(extended.booking, reservations_of(others), state.supply(this_week), may_push)
 }
 
 // The plan was made for a calendar that has since changed.
 data Outdated {}
 
-fn work_out(state: State, id: Str, extra: RunWeeks, this_week: Week, plan: Plan?) -> Extension {
+fn work_out(
+  state: State,
+  id: Str,
+  extra: RunWeeks,
+  may_push: Bool,
+  this_week: Week,
+  plan: Plan?,
+) -> Extension {
   claim (succeeds or fails Outdated)
     == (state.experiments.row(id) is some(was) and can_lengthen(state, was, extra, this_week))
   claim if succeeds {
@@ -98,23 +105,30 @@ fn work_out(state: State, id: Str, extra: RunWeeks, this_week: Week, plan: Plan?
     every move in result.moves { move.experiment.booking.start > this_week }
   }
 
-  claim if succeeds { result.moves_fairly(state, this_week) }
+  claim if succeeds { result.moves_fairly(state, may_push, this_week) }
   claim if succeeds and state.is_valid() {
     result.leaves_no_clash(state) and result.keeps_limits(state)
   }
 
-  claim if succeeds { result.misses_no_room(state, this_week) }
+  claim if succeeds and may_push { result.keeps_line(state, this_week) }
+  claim if succeeds and not may_push { result.misses_no_room(state, this_week) }
 
   extended = lengthened(state, error.found(state.experiments.get(id)), extra, this_week)
   others = others_in_turn(state, id, this_week)
   current = plan else fail Outdated {}
-  if not current.is_for(extended.booking, reservations_of(others), state.supply(this_week)) {
+  if not current.is_for(
+    extended.booking,
+    reservations_of(others),
+    state.supply(this_week),
+    may_push,
+  ) {
     fail Outdated {}
   }
 
   extension = Extension { id, extended, moves: moves_among(others, current.outcomes, id) }
   proof outcomes_carry_over(
-    state, extension, others, current.others, current.outcomes, current.supply, this_week, extra,
+    state, extension, others, current.others, current.outcomes, current.supply, may_push, this_week,
+    extra,
   )
   extension
 }
@@ -124,14 +138,20 @@ fn reservations_of(others: [(Text, Experiment)]) -> List<Reservation> {
 }
 
 // So an extension is only planned again if something has changed.
-pub proof fn new_plan_is_current(state: State, id: Str, extra: RunWeeks, this_week: Week) {
-  claim if plan_moves(state, id, extra, this_week) returns plan {
-    not (work_out(state, id, extra, this_week, plan) fails Outdated)
+pub proof fn new_plan_is_current(
+  state: State,
+  id: Str,
+  extra: RunWeeks,
+  may_push: Bool,
+  this_week: Week,
+) {
+  claim if plan_moves(state, id, extra, may_push, this_week) returns plan {
+    not (work_out(state, id, extra, may_push, this_week, plan) fails Outdated)
   }
 }
 
-// Every other experiment that holds buckets after this week. Those that were due first choose
-// first, and ids are in the order of booking.
+// The line, which has every other experiment that holds buckets after this week. Ties go by id,
+// since ids are in the order of booking.
 fn others_in_turn(state: State, id: Str, this_week: Week) -> List<(Text, Experiment)> {
   claim are_the_others(result, state, id, this_week)
 
@@ -217,13 +237,13 @@ fn Extension.view(self, state: State) -> ExtensionView {
   view
 }
 
-data Trial is http.Query { weeks: RunWeeks }
+data Trial is http.Query { weeks: RunWeeks, push: Bool = true }
 
 fn preview(_: Reviewer, request: Request, id: Str, trial: Trial) -> ExtensionView {
   this_week = weeks.at(Clock.now())
   database.read(request, state => {
-    plan = plan_moves(state, id, trial.weeks, this_week)
-    extension = work_out(state, id, trial.weeks, this_week, plan) catch Outdated(_) {
+    plan = plan_moves(state, id, trial.weeks, trial.push, this_week)
+    extension = work_out(state, id, trial.weeks, trial.push, this_week, plan) catch Outdated(_) {
       panic("the plan was made from this state")
     }
 
@@ -232,7 +252,7 @@ fn preview(_: Reviewer, request: Request, id: Str, trial: Trial) -> ExtensionVie
 }
 
 // With a preview's `digest`, the extension is made only if it still does what that showed.
-data Order is Json { weeks: RunWeeks, digest: Text? = none }
+data Order is Json { weeks: RunWeeks, push: Bool = true, digest: Text? = none }
 
 // Other writers go on while the moves are planned. If one of them changes the calendar, the moves
 // are planned again, until the route's time is up.
@@ -240,7 +260,8 @@ fn extend(reviewer: Reviewer, request: Request, id: Str, order: Order) -> Respon
   loop {
     // Only the write refuses, so that a repeat of a request still gets its first response.
     this_week = weeks.at(Clock.now())
-    plan = database.read(request, state => plan_moves(state, id, order.weeks, this_week))
+    plan =
+      database.read(request, state => plan_moves(state, id, order.weeks, order.push, this_week))
 
     return database.write(request, reviewer.caller, (state, tx) => {
       view = order.carry_out(edit state, id, weeks.at(tx.now), plan) catch Outdated(_) {
@@ -270,12 +291,13 @@ fn Order.carry_out(
       and end_of(was.booking) > this_week
       and is_longer(old state, was, now, @weeks)
       and every other_id: Text {
-        other_id == id or stays_or_slips(old state, state, other_id, id, now.booking, this_week)
+        other_id == id
+          or stays_or_slips(old state, state, other_id, id, now.booking, @push, this_week)
       }
   }
 
   // `planned` and `shown` are what a preview with the same state and plan works out and shows.
-  claim if work_out(old state, id, @weeks, this_week, plan) returns planned
+  claim if work_out(old state, id, @weeks, @push, this_week, plan) returns planned
       and planned.view(old state) returns shown {
     succeeds
         == ((@digest is none or @digest == shown.digest)
@@ -287,7 +309,7 @@ fn Order.carry_out(
       }
   }
 
-  extension = work_out(state, id, @weeks, this_week, plan)
+  extension = work_out(state, id, @weeks, @push, this_week, plan)
   view = extension.view(state)
   if @digest is some(seen) and seen != view.digest {
     fail error.conflict("it would no longer do what the preview showed", code: "stale_preview")
@@ -371,27 +393,30 @@ spec fn stays_or_slips(
   id: Text,
   extended_id: Str,
   extended: Booking,
+  may_push: Bool,
   this_week: Week,
 ) -> Bool {
   if after.experiments.row(id) == before.experiments.row(id) { return true }
   was = before.experiments.row(id) else return false
   now = after.experiments.row(id) else return false
   is_moved(was, now, extended_id)
-    and not can_both_stand(extended, was.booking)
+    and (not can_both_stand(extended, was.booking)
+      or (may_push and stored.has_pusher(before, after, id, was.booking)))
     and can_both_stand(extended, now.booking)
     and now.booking.start >= was.booking.start
     and after.meets(now.booking, now.needs)
     and if before.is_valid() { was.booking.start > this_week }
 }
 
-// Each move is of a booking that's in the way, to a place that isn't, that's no earlier and that
-// gives it what it needs.
-spec fn Extension.moves_fairly(self, state: State, this_week: Week) -> Bool {
+// Each move is of a booking that's in the way or is pushed. Its new place is out of the way, is no
+// earlier and gives it what it needs.
+spec fn Extension.moves_fairly(self, state: State, may_push: Bool, this_week: Week) -> Bool {
   @moves.all_distinct(move => move.id) and every move in @moves {
     from = move.experiment.booking
     move.id != @id
       and state.experiments.row(move.id) == move.experiment
-      and not can_both_stand(@extended.booking, from)
+      and (not can_both_stand(@extended.booking, from)
+        or (may_push and any other in @moves { other.pushes(move) }))
       and if move.to is some(to) {
         is_moved(move.experiment, to, @id)
           and can_both_stand(@extended.booking, to.booking)
@@ -400,6 +425,12 @@ spec fn Extension.moves_fairly(self, state: State, this_week: Week) -> Bool {
           and state.meets(to.booking, move.experiment.needs)
       }
   }
+}
+
+spec fn Move.pushes(self, other: Move) -> Bool {
+  stored.is_ahead(@id, @experiment.booking, other.id, other.experiment.booking)
+    and @to is some(to)
+    and not can_both_stand(to.booking, other.experiment.booking)
 }
 
 // What the experiment `id` would be afterward.
@@ -422,6 +453,31 @@ spec fn Extension.leaves_no_clash(self, state: State) -> Bool {
 spec fn Extension.keeps_limits(self, state: State) -> Bool {
   every id: Text {
     if @row(state, id) is some(one) { state.keeps_limits(one.booking, one.needs, one.is_stopped) }
+  }
+}
+
+// Rule 9. Each that moves ends as soon as it could on any buckets that the longer test and those
+// ahead of it leave unshared, whoever is behind it.
+spec fn Extension.keeps_line(self, state: State, this_week: Week) -> Bool {
+  every move in @moves {
+    every rival: Booking {
+      if rival.start >= move.experiment.booking.start
+          and rival.start > this_week
+          and state.meets(rival, move.experiment.needs)
+          and @leaves_unshared_ahead(state, move, rival) {
+        move.to is some(to) and end_of(to.booking) <= end_of(rival)
+      }
+    }
+  }
+}
+
+spec fn Extension.leaves_unshared_ahead(self, state: State, move: Move, rival: Booking) -> Bool {
+  booking.share_nothing(rival, @extended.booking) and every id: Text {
+    if state.experiments.row(id) is some(was)
+        and stored.is_ahead(id, was.booking, move.id, move.experiment.booking)
+        and @row(state, id) is some(now) {
+      booking.share_nothing(rival, now.booking)
+    }
   }
 }
 

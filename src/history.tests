@@ -145,8 +145,9 @@ fn History.extend(edit self) {
   var extended = copy @calendar[index]
   was = copy extended.booking
   path = "/experiments/{extended.id}/extension"
-  seen = @root.get("{path}?weeks={extra}")
-  made = @root.post(path, "\{\"weeks\":{extra}}")
+  may_push = @rng.below(3) > 0
+  seen = @root.get("{path}?weeks={extra}&push={may_push}")
+  made = @root.post(path, json.object().put("weeks", extra).put("push", may_push).finish())
 
   if was.ends_on < @today { return expect_refusal(made, "already_ended") }
   if extended.stopped { return expect_refusal(made, "already_stopped") }
@@ -168,7 +169,7 @@ fn History.extend(edit self) {
 
   preview = json.decode<Preview>(seen.body)
   expect preview.booking == extended.booking
-  after = @calendar_after(extended, preview.moves)
+  after = @calendar_after(extended, preview.moves, may_push)
   late = preview.moves.filter(move => move.to is some(to) and to.ends_on > move.from.ends_on)
   expect preview.delayed == late.size
   expect preview.worst_delay_weeks == (late.filter_map(move => move.end_delay_weeks).max() else 0)
@@ -187,27 +188,41 @@ fn History.extend(edit self) {
   terms.max_weeks = max(terms.max_weeks, extended.booking.weeks)
 }
 
-// Checks a preview's moves by rules 5 and 6, and returns the experiments that would have a place.
-fn History.calendar_after(self, extended: Served, moves: [Move]) -> List<Served> {
-  others = @calendar.filter(other => other.id != extended.id)
-  in_the_way =
-    others.filter(other => judge.clash(extended, other)).sorted_by(other => other.booking.starts_on)
-  expect moves.map(move => move.id) == in_the_way.map(other => other.id)
+// Checks a preview's moves by rules 5, 6 and 9, and returns the experiments that would have a
+// place.
+fn History.calendar_after(self, extended: Served, moves: [Move], may_push: Bool) -> List<Served> {
+  line =
+    @calendar.filter(other => other.id != extended.id).sorted_by(other => other.booking.starts_on)
+  var settled: List<Served> = [extended], new_places: List<Served> = [extended], move_count = 0
+  for turn, other in line {
+    if not judge.clashes_with_any(other, new_places) {
+      settled.push(other)
+      continue
+    }
 
-  var after = others.filter(other => not judge.clash(extended, other))
-  after.push(extended)
-  for index, move in moves {
-    other = in_the_way[index]
-    expect other.phase == "booked" and move.from == other.booking
+    move = moves[move_count]
+    move_count += 1
+    expect move.id == other.id and other.phase == "booked" and move.from == other.booking
     expect move.start_delay_weeks.map(delay => weeks_after(move.from.starts_on, delay))
       == move.to?.starts_on
     expect move.end_delay_weeks.map(delay => weeks_after(move.from.ends_on, delay))
       == move.to?.ends_on
-    @expect_well_placed(move.to, @terms[move.id], move.from.starts_on, after)
-    if move.to is some(slot) { after.push(slipped(other, slot, extended.id)) }
+
+    (terms, earliest) = (@terms[move.id], move.from.starts_on)
+    could_stay = line[turn + 1..].filter(behind => not judge.clashes_with_any(behind, new_places))
+    everyone = settled + could_stay
+    @expect_well_placed(move.to, terms, earliest, if may_push { settled } else { everyone })
+
+    moved = slipped(other, move.to else continue, extended.id)
+    can_spare =
+      judge.soonest_unshared_end(terms, earliest, @forecast, everyone) == moved.booking.ends_on
+    if can_spare or not may_push { expect not judge.clashes_with_any(moved, could_stay) }
+    settled.push(moved)
+    new_places.push(moved)
   }
 
-  after
+  expect move_count == moves.size
+  settled
 }
 
 fn slipped(take served: Served, to: Slot, by: Str) -> Served {

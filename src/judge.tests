@@ -81,6 +81,10 @@ pub fn clash(one: Served, other: Served) -> Bool {
   })
 }
 
+pub fn clashes_with_any(one: Served, others: [Served]) -> Bool {
+  others.any(other => clash(other, one))
+}
+
 // What's true of an experiment for as long as it's on the calendar, which includes rule 2.
 pub fn expect_sound(served: Served, terms: Terms, forecast: Forecast, today: Date) {
   slot = served.booking

@@ -20,7 +20,7 @@ import ./traffic
 
 // Finding room for hundreds of bookings can take many seconds, and every other writer waits for a
 // change. So no route or job does that inside one.
-claim before slips.make_way(_, _, _) inside saved_state.Database.read { true }
+claim before slips.make_way(_, _, _, _) inside saved_state.Database.read { true }
 
 fn add_routes(edit router: http.Router<Text>) {
   accounts.add_routes(edit router)

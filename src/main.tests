@@ -373,6 +373,155 @@ test "a reviewer sees who would slip, and extending a running test does just tha
   })
 }
 
+// Books four that each need every bucket, and so get weeks 1, 4, 7 and 10.
+fn book_four(by: TestClient, third_limits: [Str] = []) -> (Reply, Reply, Reply, Reply) {
+  (a, b) = (book(by, "links", 400_000), book(by, "links", 400_000))
+  (a, b, book(by, "links", 400_000, third_limits), book(by, "links", 400_000))
+}
+
+fn not_before(week: Int) -> Text { "\"not_before\":\"{monday(week)}\"" }
+
+// Each of `moves` is an experiment, and the week that it goes to.
+fn expect_moves(extension: Reply, moves: [(Reply, Int?)]) {
+  expect extension.int_at("moves.size") == moves.size
+  for index, (booked, week) in moves {
+    expect extension.text_at("moves.{index}.id") == booked.text_at("id")
+    if week is some(first) {
+      expect extension.text_at("moves.{index}.to.starts_on") == monday(first)
+    } else {
+      expect extension.json_at("moves.{index}.to") == "null"
+    }
+  }
+}
+
+test "a queue keeps its order as it slips, and its slips add up and survive a restart" {
+  with_large_calendar(() => {
+    rita = hire("rita", "reviewer")
+    (a, b, c, d) = book_four(rita)
+    move_clock(day * 7)
+    seen = preview(rita, a, 1)
+    expect_moves(seen, [(b, 5), (c, 8), (d, 11)])
+    expect delays_of(seen) == (3, 1)
+    expect extend(rita, a, 1, seen.text_at("digest")).body == seen.body
+    expect has_slipped(a, 0, none) and [b, c, d].all(booked => has_slipped(booked, 1, a))
+
+    expect_moves(extend(rita, b, 2), [(c, 10), (d, 13)])
+    expect has_slipped(b, 1, a) and has_slipped(c, 3, b) and has_slipped(d, 3, b)
+
+    listed = rita.get("/experiments").body
+    kill()
+    start([])
+    expect rita.get("/experiments").body == listed
+  })
+}
+
+fn preview_without_pushing(by: TestClient, booked: Reply, weeks: Int) -> Reply {
+  by.get("{path_of(booked)}/extension?weeks={weeks}&push=false")
+}
+
+test "with pushing off, a slip goes to the back, and that preview is stale with pushing on" {
+  with_large_calendar(() => {
+    rita = hire("rita", "reviewer")
+    (a, b, _, _) = book_four(rita)
+    seen = preview_without_pushing(rita, a, 1)
+    expect_moves(seen, [(b, 13)])
+    expect delays_of(seen) == (1, 9)
+
+    digest = seen.text_at("digest")
+    expect_refusal(extend(rita, a, 1, digest), "stale_preview")
+    order = json.object().put("weeks", 1).put("digest", digest).put("push", false).finish()
+    made = rita.post("{path_of(a)}/extension", order)
+    expect made.status() == 200 and made.body == seen.body
+  })
+}
+
+test "the line is in the order of starts, and a slip only pushes those that it reaches" {
+  with_large_calendar(() => {
+    rita = hire("rita", "reviewer")
+    (a, c) = (book(rita, "links", 400_000), book(rita, "links", 400_000, [not_before(8)]))
+    b = book(rita, "links", 400_000)
+    expect_moves(preview(rita, a, 1), [(b, 5)])
+    expect_moves(preview(rita, a, 2), [(b, 6), (c, 9)])
+  })
+}
+
+test "a slip displaces nobody if it can finish as soon without" {
+  with_large_calendar(() => {
+    rita = hire("rita", "reviewer")
+    (a, c) = (book(rita, "links", 400_000), book(rita, "links", 200_000, [not_before(5)]))
+    b = book(rita, "links", 200_000)
+    made = extend(rita, a, 1)
+    expect_moves(made, [(b, 5)])
+    expect made.json_at("moves.0.to.treatment") == "[4,6]"
+    expect rita.get(path_of(c)).body == c.body
+  })
+}
+
+test "a slip takes no extra buckets to spare one that has to move anyway" {
+  with_large_calendar(() => {
+    rita = hire("rita", "reviewer")
+    a = book(rita, "links", 200_000)
+    u = book(rita, "spelling", 100_000, [not_before(4)])
+    b = book(rita, "links", 300_000, [not_before(4)])
+    made = extend(rita, a, 1)
+    expect_moves(made, [(u, 4), (b, 5)])
+    expect made.int_at("moves.0.to.treatment.size") == 1
+  })
+}
+
+test "of two that were to start together, the one that was booked first chooses first" {
+  with_large_calendar(() => {
+    rita = hire("rita", "reviewer")
+    a = book(rita, "links", 400_000)
+    (b, c) = (book(rita, "links", 200_000), book(rita, "links", 200_000))
+    _ = forecast(5, 5, 400_000)
+    made = extend(rita, a, 1)
+    expect_moves(made, [(b, 5), (c, 8)])
+    expect made.int_at("moves.0.to.treatment.size") == 4 and delays_of(made) == (2, 4)
+  })
+}
+
+test "an uneven overlap is pushed too, onto more buckets if it may have them" {
+  with_large_calendar(() => {
+    rita = hire("rita", "reviewer")
+    (a, b) = (book(rita, "links", 400_000), book(rita, "links", 400_000))
+    (max_buckets, week, size) = each((500, 7, 2), (1, 8, 1))
+    u = book(rita, "spelling", 100_000, [not_before(7), "\"max_buckets\":{max_buckets}"])
+    expect u.int_at("booking.treatment.size") == 1
+
+    made = extend(rita, a, 1)
+    expect_moves(made, [(b, 5), (u, week)])
+    expect made.int_at("moves.1.to.treatment.size") == size
+    if week == 7 {
+      expect delays_of(made) == (1, 1) and has_slipped(u, 0, none)
+    } else {
+      expect delays_of(made) == (2, 1) and has_slipped(u, 1, a)
+    }
+  })
+}
+
+test "a deadline stops an extension that would push its test past it, until it's put back" {
+  with_large_calendar(() => {
+    (ann, bo, rita) = (hire("ann", "engineer"), hire("bo", "engineer"), hire("rita", "reviewer"))
+    (a, b, c, d) = book_four(ann, [finish_by(sunday(7))])
+    before = ann.get("/experiments").body
+    seen = preview(rita, a, 1)
+    expect_moves(seen, [(b, 5), (c, none)])
+    expect delays_of(seen) == (1, 1) and seen.json_at("is_possible") == "false"
+    expect_refusal(extend(rita, a, 1), "no_room")
+    expect ann.get("/experiments").body == before
+
+    unpushed = preview_without_pushing(rita, a, 1)
+    expect unpushed.json_at("is_possible") == "true"
+    expect_moves(unpushed, [(b, 13)])
+
+    expect set_deadline(bo, c, sunday(8)).status() == 403
+    expect_refusal(set_deadline(ann, c, saturday(7)), "past_deadline")
+    expect set_deadline(ann, c, sunday(8)).status() == 200
+    expect_moves(extend(rita, a, 1), [(b, 5), (c, 8), (d, 11)])
+  })
+}
+
 test "a booking that slips into quieter weeks has its end delayed by more than its start" {
   with_large_calendar(() => {
     rita = hire("rita", "reviewer")
@@ -805,6 +954,7 @@ fn set_up_people(name: Str) -> Customer {
   _ = set_deadline(engineer, first, sunday(12))
   _ = preview(reviewer, first, 1)
   _ = extend(reviewer, first, 1)
+  _ = reviewer.post("{path_of(first)}/extension", `{"weeks":1,"push":false}`)
   _ = forecast_week(reviewer, "2027-05-31", 800)
 
   Customer {

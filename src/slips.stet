@@ -1,5 +1,5 @@
 // What becomes of the other bookings when one is extended.
-import ./booking { are_compatible, Booking, can_both_stand, RunWeeks }
+import ./booking { are_compatible, Booking, can_both_stand, end_of, RunWeeks }
 import ./planner { Needs, Supply }
 
 pub data Reservation { needs: Needs, booking: Booking }
@@ -10,29 +10,81 @@ pub type Plan {
   pub readonly extended: Booking,
   pub readonly others: List<Reservation>,
   pub readonly supply: Supply,
+  pub readonly may_push: Bool,
   pub readonly outcomes: List<Booking?>,
 }
-  claim makes_way(@extended, @others, @supply, @outcomes)
+  claim makes_way(@extended, @others, @supply, @may_push, @outcomes)
 
 pub fn Plan.new(
   take extended: Booking,
   take others: List<Reservation>,
   take supply: Supply,
+  may_push: Bool,
 ) -> Plan {
-  claim result.is_for(extended, others, supply)
+  claim result.is_for(extended, others, supply, may_push)
 
-  outcomes = make_way(extended, others, supply)
-  Plan { extended, others, supply, outcomes }
+  outcomes = make_way(extended, others, supply, may_push)
+  Plan { extended, others, supply, may_push, outcomes }
 }
 
-pub fn Plan.is_for(self, extended: Booking, others: [Reservation], supply: Supply) -> Bool {
-  @extended == extended and @others == others and @supply == supply
+pub fn Plan.is_for(
+  self,
+  extended: Booking,
+  others: [Reservation],
+  supply: Supply,
+  may_push: Bool,
+) -> Bool {
+  @extended == extended and @others == others and @supply == supply and @may_push == may_push
 }
 
 // Returns the booking that each of `others` would have, or none for one that has no room left.
-// Those that have to move choose their new places in the order that they're given.
-pub fn make_way(extended: Booking, others: [Reservation], supply: Supply) -> List<Booking?> {
-  claim makes_way(extended, others, supply, result)
+// They're given in the order of the line.
+pub fn make_way(
+  extended: Booking,
+  others: [Reservation],
+  supply: Supply,
+  may_push: Bool,
+) -> List<Booking?> {
+  claim makes_way(extended, others, supply, may_push, result)
+
+  if may_push { keep_line(extended, others, supply) } else { fill_gaps(extended, others, supply) }
+}
+
+// One that has to move gives way only to those ahead of it, and may push those behind it.
+fn keep_line(extended: Booking, others: [Reservation], supply: Supply) -> List<Booking?> {
+  claim keeps_line(extended, others, supply, result)
+
+  var outcomes = List<Booking?>()
+  var new_places: List<Booking> = [extended], settled: List<Booking> = [extended]
+
+  // Those that are settled, and those further back that could stay as things stand.
+  var standing: List<Booking> = [extended]
+    + others.map(other => other.booking).filter(booked => are_compatible(extended, booked))
+
+  for other in others {
+    if new_places.all(place => are_compatible(place, other.booking)) {
+      settled.push(other.booking)
+      outcomes.push(other.booking)
+      continue
+    }
+
+    outcome = planner.plan_sparing(other.needs, other.booking.start, supply, settled, standing)
+    if outcome is some(moved) {
+      standing.retain(booked => are_compatible(moved, booked))
+      standing.push(moved)
+      settled.push(moved)
+      new_places.push(moved)
+    }
+
+    outcomes.push(outcome)
+  }
+
+  outcomes
+}
+
+// One that has to move takes the first room that's left, and pushes nobody.
+fn fill_gaps(extended: Booking, others: [Reservation], supply: Supply) -> List<Booking?> {
+  claim fills_gaps(extended, others, supply, result)
 
   var outcomes = others.map(other => if are_compatible(extended, other.booking) {
     some(other.booking)
@@ -66,6 +118,72 @@ pub fn make_way(extended: Booking, others: [Reservation], supply: Supply) -> Lis
 // The terms that the claims above are written in.
 
 pub spec fn makes_way(
+  extended: Booking,
+  others: [Reservation],
+  supply: Supply,
+  may_push: Bool,
+  outcomes: [Booking?],
+) -> Bool {
+  if may_push {
+    keeps_line(extended, others, supply, outcomes)
+  } else {
+    fills_gaps(extended, others, supply, outcomes)
+  }
+}
+
+pub spec fn keeps_line(
+  extended: Booking,
+  others: [Reservation],
+  supply: Supply,
+  outcomes: [Booking?],
+) -> Bool {
+  adds_no_clash(others, outcomes) and every index, outcome in outcomes {
+    is_fair_turn(extended, others, outcomes[..index], outcome, supply)
+  }
+}
+
+// Rules 6 and 9, for the next in line after those whose outcomes are `ahead`.
+pub spec fn is_fair_turn(
+  extended: Booking,
+  others: [Reservation],
+  ahead: [Booking?],
+  outcome: Booking?,
+  supply: Supply,
+) -> Bool {
+  was = others.get(ahead.size) else return false
+  if can_stay(extended, others, ahead, was.booking) { return outcome == was.booking }
+
+  (if outcome is some(moved) {
+    planner.is_valid_plan(moved, was.needs, was.booking.start, supply, [extended])
+      and every earlier in ahead {
+        if earlier is some(place) { can_both_stand(moved, place) }
+      }
+  })
+    and every rival: Booking {
+      if planner.is_unshared_plan(rival, was.needs, was.booking.start, supply, [extended])
+          and every earlier in ahead {
+            if earlier is some(place) { booking.share_nothing(rival, place) }
+          } {
+        outcome is some(moved) and end_of(moved) <= end_of(rival)
+      }
+    }
+}
+
+// It clashes with neither the longer test nor the new place of one ahead of it.
+pub spec fn can_stay(
+  extended: Booking,
+  others: [Reservation],
+  ahead: [Booking?],
+  booked: Booking,
+) -> Bool {
+  can_both_stand(extended, booked) and every index, earlier in ahead {
+    if earlier is some(place) and others.get(index)?.booking != place {
+      can_both_stand(place, booked)
+    }
+  }
+}
+
+pub spec fn fills_gaps(
   extended: Booking,
   others: [Reservation],
   supply: Supply,

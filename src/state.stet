@@ -315,18 +315,37 @@ fn guard_extensions(before: State, after: State, edit tx: Tx) {
     if not is_lengthened(original.booking, extended.booking) { return true }
 
     after.experiments.all_changes(before.experiments, (other_id, from, to) => {
-      other_id == id or is_fair_slip(extended.booking, from?.booking, to?.booking)
+      if other_id == id { return true }
+      old_place = from?.booking else return true
+      new_place = to?.booking else return false
+      new_place.start >= old_place.start
+        and (not booking.are_compatible(extended.booking, old_place)
+          or is_pushed(before, after, other_id, old_place))
     })
   })
 
-  kept_fair = tx.keeps_rule("an extension only moves what's in its way, and never earlier", is_fair)
+  kept_fair =
+    tx.keeps_rule("an extension only moves what's in its way or pushed, and never earlier", is_fair)
   proved require kept_fair
 }
 
-fn is_fair_slip(extended: Booking, from: Booking?, to: Booking?) -> Bool {
-  was = from else return true
-  now = to else return false
-  now.start >= was.start and not booking.are_compatible(extended, was)
+// Whether one that was ahead of it in line now has a place that clashes with `old_place`.
+fn is_pushed(before: State, after: State, id: Str, old_place: Booking) -> Bool {
+  claim result == has_pusher(before, after, id, old_place)
+
+  for row in after.experiments.all_by(it => it.rest_end).after(old_place.start) {
+    invariant every other_id: Text {
+      if pushes(before, after, other_id, id, old_place) { _rest.rows_left().has(other_id) }
+    }
+
+    if row.read(other => booking.are_compatible(other.booking, old_place)) { continue }
+    other_id = row.key()
+    was = before.experiments.get(other_id) else continue
+    has_moved = row.read(other => other.booking != was.booking)
+    if has_moved and (was.booking.start, other_id[..]) < (old_place.start, id) { return true }
+  }
+
+  false
 }
 
 fn is_lengthened(was: Booking, now: Booking) -> Bool {
@@ -346,6 +365,23 @@ pub spec fn State.is_valid(self) -> Bool {
       }
     }
   }
+}
+
+// The line is the order of starts, and then of ids, which are in the order of booking.
+pub spec fn is_ahead(id: Str, booked: Booking, other_id: Str, other: Booking) -> Bool {
+  booked.start < other.start or (booked.start == other.start and id < other_id)
+}
+
+pub spec fn has_pusher(before: State, after: State, id: Str, old_place: Booking) -> Bool {
+  any pusher: Text { pushes(before, after, pusher, id, old_place) }
+}
+
+spec fn pushes(before: State, after: State, pusher: Text, id: Str, old_place: Booking) -> Bool {
+  before.experiments.row(pusher) is some(was)
+    and after.experiments.row(pusher) is some(now)
+    and is_ahead(pusher, was.booking, id, old_place)
+    and now.booking != was.booking
+    and not can_both_stand(now.booking, old_place)
 }
 
 // Rule 4, by the stored forecast and settings.

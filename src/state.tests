@@ -2,7 +2,7 @@
 // would notice if a rule were weakened or removed.
 import time
 import ./access { Role }
-import ./booking { Group, Part }
+import ./booking { Bucket, Group, Part }
 import ./samples
 
 fn experiment_of(owner: Str, part: Part, take treatment: Group, start: Week) -> Experiment {
@@ -10,14 +10,9 @@ fn experiment_of(owner: Str, part: Part, take treatment: Group, start: Week) -> 
   Experiment { name: "A test", owner, needs: samples.needing(part, 100), booking: booked }
 }
 
-// Returns whether the rules allow an edit in week 0, when Ann has an experiment in each phase, and
-// one that she has just stopped. Each bucket sees 100 searches a week, but none in week 6.
-fn is_allowed(
-  user_id: Str,
-  role: Role,
-  last_forecast: Week = 30,
-  make_edit: fn(edit State),
-) -> Bool {
+// In week 0, Ann has an experiment in each phase, and one that she has just stopped. Each bucket
+// sees 100 searches a week, but none in week 6.
+fn sample_state(last_forecast: Week) -> State {
   var before = State { settings: Settings { buckets: 20, rest_weeks: 2 } }
   before.parts.put("links", PartRecord { added_by: "rita" })
   for week in -2..=last_forecast {
@@ -29,7 +24,20 @@ fn is_allowed(
   stopped = Experiment { ..experiment_of("ann", "links", [12], -1), is_stopped: true }
   before.experiments.put("stopped", stopped)
   before.experiments.put("booked", experiment_of("ann", "links", [4, 6], 5))
+  before
+}
 
+// Returns whether the rules allow an edit to the sample in week 0.
+fn is_allowed(
+  user_id: Str,
+  role: Role,
+  last_forecast: Week = 30,
+  make_edit: fn(edit State),
+) -> Bool {
+  allows(sample_state(last_forecast), user_id, role, make_edit)
+}
+
+fn allows(before: State, user_id: Str, role: Role, make_edit: fn(edit State)) -> Bool {
   var after = copy before, tx = saved_state.fake_tx(user_id, Moment.epoch(), role: role.rank)
   make_edit(edit after)
   saved_state.run_rules(before, after, edit tx)
@@ -195,6 +203,30 @@ test "an extension can't lose a booking, start it earlier, or move one that's ou
   expect not can_extend(2, none)
   expect not can_extend(2, 4)
   expect not can_extend(1, 9)
+}
+
+// Lengthens the running test, and moves the booked one from week 5 to week 9 and onto `bucket`.
+// Another, which had bucket 8 from `start` through week 11, goes to week 20.
+fn can_push(id: Str, start: Week, bucket: Bucket) -> Bool {
+  var before = sample_state(last_forecast: 30), other = experiment_of("bo", "links", [8], start)
+  other.booking.weeks = 10 - start
+  before.experiments.put(id, other)
+  allows(before, "rita", :reviewer, state => {
+    _ = state.experiments.update("running", extended => { extended.booking.weeks += 2 })
+    _ = state.experiments.update(id, pushed => { pushed.booking.start = 20 })
+    _ = state.experiments.update("booked", moved => {
+      moved.booking.start = 9
+      moved.booking.treatment = [bucket]
+    })
+  })
+}
+
+test "a booking is only pushed by one that's ahead of it in line, and whose new place clashes" {
+  expect can_push("after", 6, bucket: 8) and not can_push("after", 6, bucket: 10)
+  expect not can_push("sooner", 4, bucket: 8)
+
+  // A tie goes by id.
+  expect can_push("c", 5, bucket: 8) and not can_push("a", 5, bucket: 8)
 }
 
 test "reviewers keep the parts and the forecast, and admins the settings" {

@@ -8,6 +8,11 @@ spec fn are_the_others(
   this_week: Week,
 ) -> Bool {
   others.all_distinct(other => other.0)
+    and (every j, later in others {
+      every i in 0..j {
+        stored.is_ahead(others[i].0, others[i].1.booking, later.0, later.1.booking)
+      }
+    })
     and (every other in others { other.0 != id and state.experiments.row(other.0) == other.1 })
     and every other_id: Text {
       if other_id != id
@@ -47,6 +52,7 @@ proof fn outcomes_carry_over(
   reservations: [Reservation],
   outcomes: [Booking?],
   supply: Supply,
+  may_push: Bool,
   this_week: Week,
   extra: RunWeeks,
 ) {
@@ -60,18 +66,12 @@ proof fn outcomes_carry_over(
   require state.experiments.row(extension.id) is some(was)
     and end_of(was.booking) > this_week
     and is_longer(state, was, extension.extended, extra)
-  require every index, other in reservations {
-    slips.is_fair_outcome(extension.extended.booking, other, outcomes[index], supply)
-  }
+  require slips.makes_way(extension.extended.booking, reservations, supply, may_push, outcomes)
 
-  require slips.adds_no_clash(reservations, outcomes)
-  require every index in 0..others.size {
-    slips.misses_no_room(extension.extended.booking, reservations, outcomes, index, supply)
-  }
-
-  claim extension.moves_fairly(state, this_week)
+  claim extension.moves_fairly(state, may_push, this_week)
   claim if state.is_valid() { extension.leaves_no_clash(state) }
-  claim extension.misses_no_room(state, this_week)
+  claim if may_push { extension.keeps_line(state, this_week) }
+  claim if not may_push { extension.misses_no_room(state, this_week) }
 
   stored.supply_agrees(state, supply, this_week)
   prove every index, other in others { extension.row(state, other.0)?.booking == outcomes[index] }

@@ -24,7 +24,7 @@ pub fn add_routes(edit router: http.Router<Text>) {
 }
 
 // `to` is what the experiment would become, or none if it has no room left.
-data Move { id: Text, experiment: Experiment, to: Experiment? }
+data Move { id: Text, experiment: Experiment, to: Experiment?, because_of: Text }
 data Extension { id: Text, extended: Experiment, moves: List<Move> }
 
 fn lengthened(
@@ -125,7 +125,12 @@ fn work_out(
     fail Outdated {}
   }
 
-  extension = Extension { id, extended, moves: moves_among(others, current.outcomes, id) }
+  extension = Extension {
+    id,
+    extended,
+    moves: moves_among(others, current.outcomes, current.pushers, id),
+  }
+
   proof outcomes_carry_over(
     state, extension, others, current.others, current.outcomes, current.supply, may_push, this_week,
     extra,
@@ -161,7 +166,12 @@ fn others_in_turn(state: State, id: Str, this_week: Week) -> List<(Text, Experim
   others
 }
 
-fn moves_among(others: [(Text, Experiment)], outcomes: [Booking?], id: Str) -> List<Move> {
+fn moves_among(
+  others: [(Text, Experiment)],
+  outcomes: [Booking?],
+  pushers: [Int?],
+  id: Str,
+) -> List<Move> {
   proved require others.size == outcomes.size, others.all_distinct(other => other.0)
   claim are_the_changes(result, others, outcomes, id)
 
@@ -169,7 +179,8 @@ fn moves_among(others: [(Text, Experiment)], outcomes: [Booking?], id: Str) -> L
   for index, (other_id, other) in others {
     if outcomes[index] == other.booking { continue }
     to = outcomes[index].map(place => moved(other, place, id))
-    moves.push(Move { id: other_id, experiment: other, to })
+    because_of = if pushers[index] is some(pusher) { others[pusher].0[..] } else { id }
+    moves.push(Move { id: other_id, experiment: other, to, because_of })
   }
 
   moves
@@ -192,6 +203,7 @@ data MoveView {
   id: Text,
   name: Text,
   owner: Text,
+  because_of: Text,
   start_delay_weeks: Int?,
   end_delay_weeks: Int?,
   from: BookingView,
@@ -206,6 +218,7 @@ fn Move.view(self, state: State) -> MoveView {
     id: @id,
     name: @experiment.name,
     owner: @experiment.owner,
+    because_of: @because_of,
     start_delay_weeks: @to.map(to => to.booking.start - from.start),
     end_delay_weeks: @to.map(to => to.booking.end() - from.end()),
     from: views.of_booking(state, from),

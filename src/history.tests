@@ -9,7 +9,15 @@ import ./team { expect_refusal }
 const part_choices: List<List<Text>> = [["links"], ["spelling"], ["links", "spelling"]]
 
 data Listing is Json { experiments: List<Served> }
-data Move { id: Text, from: Slot, to: Slot?, start_delay_weeks: Int?, end_delay_weeks: Int? }
+
+data Move {
+  id: Text,
+  because_of: Text,
+  from: Slot,
+  to: Slot?,
+  start_delay_weeks: Int?,
+  end_delay_weeks: Int?,
+}
 
 data Preview is Json {
   is_possible: Bool,
@@ -195,7 +203,7 @@ fn History.calendar_after(self, extended: Served, moves: [Move], may_push: Bool)
     @calendar.filter(other => other.id != extended.id).sorted_by(other => other.booking.starts_on)
   var settled: List<Served> = [extended], new_places: List<Served> = [extended], move_count = 0
   for turn, other in line {
-    if not judge.clashes_with_any(other, new_places) {
+    cause = new_places.first_where(place => judge.clash(place, other)) else {
       settled.push(other)
       continue
     }
@@ -203,6 +211,7 @@ fn History.calendar_after(self, extended: Served, moves: [Move], may_push: Bool)
     move = moves[move_count]
     move_count += 1
     expect move.id == other.id and other.phase == "booked" and move.from == other.booking
+    expect move.because_of == cause.id
     expect move.start_delay_weeks.map(delay => weeks_after(move.from.starts_on, delay))
       == move.to?.starts_on
     expect move.end_delay_weeks.map(delay => weeks_after(move.from.ends_on, delay))

@@ -381,11 +381,12 @@ fn book_four(by: TestClient, third_limits: [Str] = []) -> (Reply, Reply, Reply, 
 
 fn not_before(week: Int) -> Text { "\"not_before\":\"{monday(week)}\"" }
 
-// Each of `moves` is an experiment, and the week that it goes to.
-fn expect_moves(extension: Reply, moves: [(Reply, Int?)]) {
+// Each of `moves` is an experiment, the week that it goes to, and the one that it moves because of.
+fn expect_moves(extension: Reply, moves: [(Reply, Int?, Reply)]) {
   expect extension.int_at("moves.size") == moves.size
-  for index, (booked, week) in moves {
+  for index, (booked, week, cause) in moves {
     expect extension.text_at("moves.{index}.id") == booked.text_at("id")
+    expect extension.text_at("moves.{index}.because_of") == cause.text_at("id")
     if week is some(first) {
       expect extension.text_at("moves.{index}.to.starts_on") == monday(first)
     } else {
@@ -400,12 +401,12 @@ test "a queue keeps its order as it slips, and its slips add up and survive a re
     (a, b, c, d) = book_four(rita)
     move_clock(day * 7)
     seen = preview(rita, a, 1)
-    expect_moves(seen, [(b, 5), (c, 8), (d, 11)])
+    expect_moves(seen, [(b, 5, a), (c, 8, b), (d, 11, c)])
     expect delays_of(seen) == (3, 1)
     expect extend(rita, a, 1, seen.text_at("digest")).body == seen.body
     expect has_slipped(a, 0, none) and [b, c, d].all(booked => has_slipped(booked, 1, a))
 
-    expect_moves(extend(rita, b, 2), [(c, 10), (d, 13)])
+    expect_moves(extend(rita, b, 2), [(c, 10, b), (d, 13, c)])
     expect has_slipped(b, 1, a) and has_slipped(c, 3, b) and has_slipped(d, 3, b)
 
     listed = rita.get("/experiments").body
@@ -424,7 +425,7 @@ test "with pushing off, a slip goes to the back, and that preview is stale with 
     rita = hire("rita", "reviewer")
     (a, b, _, _) = book_four(rita)
     seen = preview_without_pushing(rita, a, 1)
-    expect_moves(seen, [(b, 13)])
+    expect_moves(seen, [(b, 13, a)])
     expect delays_of(seen) == (1, 9)
 
     digest = seen.text_at("digest")
@@ -440,8 +441,8 @@ test "the line is in the order of starts, and a slip only pushes those that it r
     rita = hire("rita", "reviewer")
     (a, c) = (book(rita, "links", 400_000), book(rita, "links", 400_000, [not_before(8)]))
     b = book(rita, "links", 400_000)
-    expect_moves(preview(rita, a, 1), [(b, 5)])
-    expect_moves(preview(rita, a, 2), [(b, 6), (c, 9)])
+    expect_moves(preview(rita, a, 1), [(b, 5, a)])
+    expect_moves(preview(rita, a, 2), [(b, 6, a), (c, 9, b)])
   })
 }
 
@@ -451,7 +452,7 @@ test "a slip displaces nobody if it can finish as soon without" {
     (a, c) = (book(rita, "links", 400_000), book(rita, "links", 200_000, [not_before(5)]))
     b = book(rita, "links", 200_000)
     made = extend(rita, a, 1)
-    expect_moves(made, [(b, 5)])
+    expect_moves(made, [(b, 5, a)])
     expect made.json_at("moves.0.to.treatment") == "[4,6]"
     expect rita.get(path_of(c)).body == c.body
   })
@@ -464,7 +465,7 @@ test "a slip takes no extra buckets to spare one that has to move anyway" {
     u = book(rita, "spelling", 100_000, [not_before(4)])
     b = book(rita, "links", 300_000, [not_before(4)])
     made = extend(rita, a, 1)
-    expect_moves(made, [(u, 4), (b, 5)])
+    expect_moves(made, [(u, 4, a), (b, 5, a)])
     expect made.int_at("moves.0.to.treatment.size") == 1
   })
 }
@@ -476,7 +477,7 @@ test "of two that were to start together, the one that was booked first chooses 
     (b, c) = (book(rita, "links", 200_000), book(rita, "links", 200_000))
     _ = forecast(5, 5, 400_000)
     made = extend(rita, a, 1)
-    expect_moves(made, [(b, 5), (c, 8)])
+    expect_moves(made, [(b, 5, a), (c, 8, a)])
     expect made.int_at("moves.0.to.treatment.size") == 4 and delays_of(made) == (2, 4)
   })
 }
@@ -490,7 +491,7 @@ test "an uneven overlap is pushed too, onto more buckets if it may have them" {
     expect u.int_at("booking.treatment.size") == 1
 
     made = extend(rita, a, 1)
-    expect_moves(made, [(b, 5), (u, week)])
+    expect_moves(made, [(b, 5, a), (u, week, b)])
     expect made.int_at("moves.1.to.treatment.size") == size
     if week == 7 {
       expect delays_of(made) == (1, 1) and has_slipped(u, 0, none)
@@ -506,19 +507,19 @@ test "a deadline stops an extension that would push its test past it, until it's
     (a, b, c, d) = book_four(ann, [finish_by(sunday(7))])
     before = ann.get("/experiments").body
     seen = preview(rita, a, 1)
-    expect_moves(seen, [(b, 5), (c, none)])
+    expect_moves(seen, [(b, 5, a), (c, none, b)])
     expect delays_of(seen) == (1, 1) and seen.json_at("is_possible") == "false"
     expect_refusal(extend(rita, a, 1), "no_room")
     expect ann.get("/experiments").body == before
 
     unpushed = preview_without_pushing(rita, a, 1)
     expect unpushed.json_at("is_possible") == "true"
-    expect_moves(unpushed, [(b, 13)])
+    expect_moves(unpushed, [(b, 13, a)])
 
     expect set_deadline(bo, c, sunday(8)).status() == 403
     expect_refusal(set_deadline(ann, c, saturday(7)), "past_deadline")
     expect set_deadline(ann, c, sunday(8)).status() == 200
-    expect_moves(extend(rita, a, 1), [(b, 5), (c, 8), (d, 11)])
+    expect_moves(extend(rita, a, 1), [(b, 5, a), (c, 8, b), (d, 11, c)])
   })
 }
 

@@ -12,6 +12,7 @@ pub type Plan {
   pub readonly supply: Supply,
   pub readonly may_push: Bool,
   pub readonly outcomes: List<Booking?>,
+  pub readonly pushers: List<Int?>,
 }
   claim makes_way(@extended, @others, @supply, @may_push, @outcomes)
 
@@ -24,7 +25,19 @@ pub fn Plan.new(
   claim result.is_for(extended, others, supply, may_push)
 
   outcomes = make_way(extended, others, supply, may_push)
-  Plan { extended, others, supply, may_push, outcomes }
+  pushers = List.filled_by(others.size, turn => {
+    from = others[turn].booking
+    if outcomes[turn] == from { none } else { find_pusher(extended, from, outcomes[..turn]) }
+  })
+
+  Plan { extended, others, supply, may_push, outcomes, pushers }
+}
+
+// For one that moves, the first in line whose place clashes with its old one. It's none if the
+// longer test is to blame.
+fn find_pusher(extended: Booking, from: Booking, ahead: [Booking?]) -> Int? {
+  if not are_compatible(extended, from) { return none }
+  ahead.find_where(outcome => outcome is some(place) and not are_compatible(place, from))
 }
 
 pub fn Plan.is_for(

@@ -1,4 +1,4 @@
-// Fills the built server's calendar to its quota, extends a test across hundreds of bookings, kills
+// Fills the built server's calendar to its quota, extends a test so that most bookings slip, kills
 // the server, and checks the spec's rules on what it then serves.
 import exec
 import json { Json }
@@ -89,8 +89,10 @@ fn main() {
 
   fill_calendar(api)
   first = all_experiments(api)[0].id
+  unpushed = api.get_json<Extension>("/experiments/{first}/extension?weeks=50&push=false")
+  if unpushed.moves.size < 200 { panic("hundreds were meant to be in the extension's way") }
   extension = api.post_json<Extension>("/experiments/{first}/extension", `{"weeks":50}`)
-  if extension.moves.size < 200 { panic("the extension was meant to move hundreds") }
+  if extension.moves.size < 1_800 { panic("the extension was meant to push nearly all") }
   saved = all_experiments(api)
 
   _ = exec.stop(server, :kill, 0s)

@@ -100,11 +100,7 @@ fn work_out(
       and is_longer(state, was, result.extended, extra)
   }
 
-  // So nothing that has started is moved.
-  claim if succeeds and state.is_valid() {
-    every move in result.moves { move.experiment.booking.start > this_week }
-  }
-
+  claim if succeeds and state.is_valid() { result.moves_none_started(this_week) }
   claim if succeeds { result.moves_fairly(state, may_push, this_week) }
   claim if succeeds and state.is_valid() {
     result.leaves_no_clash(state) and result.keeps_limits(state)
@@ -131,10 +127,18 @@ fn work_out(
     moves: moves_among(others, current.outcomes, current.pushers, id),
   }
 
-  proof outcomes_carry_over(
-    state, extension, others, current.others, current.outcomes, current.supply, may_push, this_week,
-    extra,
-  )
+  proof {
+    if may_push {
+      line_carries_over(
+        state, extension, others, current.others, current.outcomes, current.supply, this_week,
+      )
+    } else {
+      gaps_carry_over(
+        state, extension, others, current.others, current.outcomes, current.supply, this_week,
+      )
+    }
+  }
+
   extension
 }
 
@@ -158,7 +162,7 @@ pub proof fn new_plan_is_current(
 // The line, which has every other experiment that holds buckets after this week. Ties go by id,
 // since ids are in the order of booking.
 fn others_in_turn(state: State, id: Str, this_week: Week) -> List<(Text, Experiment)> {
-  claim are_the_others(result, state, id, this_week)
+  claim are_the_others(result, state, id, this_week) and is_in_line(result)
 
   var others = state.holding_from(this_week + 1).map((other_id, other) => (other_id, other))
   others.retain(other => other.0 != id)
@@ -329,6 +333,7 @@ fn Order.carry_out(
   }
 
   extension.save(edit state)
+  proof pushes_are_saved(old state, state, extension)
   view
 }
 
@@ -413,6 +418,7 @@ spec fn stays_or_slips(
   was = before.experiments.row(id) else return false
   now = after.experiments.row(id) else return false
   is_moved(was, now, extended_id)
+    and not stored.is_lengthened(was.booking, now.booking)
     and (not can_both_stand(extended, was.booking)
       or (may_push and stored.has_pusher(before, after, id, was.booking)))
     and can_both_stand(extended, now.booking)
@@ -428,16 +434,22 @@ spec fn Extension.moves_fairly(self, state: State, may_push: Bool, this_week: We
     from = move.experiment.booking
     move.id != @id
       and state.experiments.row(move.id) == move.experiment
+      and move.to?.booking != from
       and (not can_both_stand(@extended.booking, from)
         or (may_push and any other in @moves { other.pushes(move) }))
       and if move.to is some(to) {
         is_moved(move.experiment, to, @id)
+          and not stored.is_lengthened(from, to.booking)
           and can_both_stand(@extended.booking, to.booking)
           and to.booking.start >= from.start
           and to.booking.start > this_week
           and state.meets(to.booking, move.experiment.needs)
       }
   }
+}
+
+spec fn Extension.moves_none_started(self, this_week: Week) -> Bool {
+  every move in @moves { move.experiment.booking.start > this_week }
 }
 
 spec fn Move.pushes(self, other: Move) -> Bool {
@@ -469,17 +481,20 @@ spec fn Extension.keeps_limits(self, state: State) -> Bool {
   }
 }
 
-// Rule 9. Each that moves ends as soon as it could on any buckets that the longer test and those
-// ahead of it leave unshared, whoever is behind it.
+// Rule 9.
 spec fn Extension.keeps_line(self, state: State, this_week: Week) -> Bool {
-  every move in @moves {
-    every rival: Booking {
-      if rival.start >= move.experiment.booking.start
-          and rival.start > this_week
-          and state.meets(rival, move.experiment.needs)
-          and @leaves_unshared_ahead(state, move, rival) {
-        move.to is some(to) and end_of(to.booking) <= end_of(rival)
-      }
+  every move in @moves { @ends_soonest(state, move, this_week) }
+}
+
+// It ends as soon as it could on any buckets that the longer test and those ahead of it leave
+// unshared, whoever is behind it.
+spec fn Extension.ends_soonest(self, state: State, move: Move, this_week: Week) -> Bool {
+  every rival: Booking {
+    if rival.start >= move.experiment.booking.start
+        and rival.start > this_week
+        and state.meets(rival, move.experiment.needs)
+        and @leaves_unshared_ahead(state, move, rival) {
+      move.to is some(to) and end_of(to.booking) <= end_of(rival)
     }
   }
 }

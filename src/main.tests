@@ -953,8 +953,7 @@ fn set_up_people(name: Str) -> Customer {
   _ = book(engineer, "links", 200)
   _ = book(engineer, "spelling", 300, [finish_by(sunday(12))])
   _ = set_deadline(engineer, first, sunday(12))
-  _ = preview(reviewer, first, 1)
-  _ = extend(reviewer, first, 1)
+  _ = extend(reviewer, first, 1, preview(reviewer, first, 1).text_at("digest"))
   _ = reviewer.post("{path_of(first)}/extension", `{"weeks":1,"push":false}`)
   _ = forecast_week(reviewer, "2027-05-31", 800)
 

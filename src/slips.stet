@@ -1,4 +1,6 @@
 // What becomes of the other bookings when one is extended.
+part proofs/slips
+
 import ./booking { are_compatible, Booking, can_both_stand, end_of, RunWeeks }
 import ./planner { Needs, Supply }
 
@@ -66,6 +68,9 @@ pub fn make_way(
 // One that has to move gives way only to those ahead of it, and may push those behind it.
 fn keep_line(extended: Booking, others: [Reservation], supply: Supply) -> List<Booking?> {
   claim keeps_line(extended, others, supply, result)
+  claim every turn, outcome in result {
+    spares_if_it_can(extended, others, result[..turn], outcome, supply)
+  }
 
   var outcomes = List<Booking?>()
   var new_places: List<Booking> = [extended], settled: List<Booking> = [extended]
@@ -74,15 +79,45 @@ fn keep_line(extended: Booking, others: [Reservation], supply: Supply) -> List<B
   var standing: List<Booking> = [extended]
     + others.map(other => other.booking).filter(booked => are_compatible(extended, booked))
 
-  for other in others {
+  for done, other in others {
+    invariant outcomes.size == done and lists_places(settled, extended, outcomes)
+    invariant every booked: Booking {
+      can_stay(extended, others, outcomes, booked)
+        == every place in new_places { can_both_stand(place, booked) }
+    }
+
+    invariant every place in new_places { settled.has(place) }
+    invariant every place in settled { standing.has(place) }
+    invariant every place in standing {
+      settled.has(place) or stands_behind(place, extended, others, outcomes)
+    }
+
+    invariant every turn in done..others.size {
+      if every place in new_places { can_both_stand(place, others[turn].booking) } {
+        standing.has(others[turn].booking)
+      }
+    }
+
+    invariant every turn, outcome in outcomes {
+      is_fair_turn(extended, others, outcomes[..turn], outcome, supply)
+    }
+
+    invariant every turn, outcome in outcomes {
+      spares_if_it_can(extended, others, outcomes[..turn], outcome, supply)
+    }
+
     if new_places.all(place => are_compatible(place, other.booking)) {
+      prove is_fair_turn(extended, others, outcomes, other.booking, supply)
       settled.push(other.booking)
       outcomes.push(other.booking)
       continue
     }
 
     outcome = planner.plan_sparing(other.needs, other.booking.start, supply, settled, standing)
+    prove is_fair_turn(extended, others, outcomes, outcome, supply)
+    prove spares_if_it_can(extended, others, outcomes, outcome, supply)
     if outcome is some(moved) {
+      prove moved != other.booking
       standing.retain(booked => are_compatible(moved, booked))
       standing.push(moved)
       settled.push(moved)
@@ -92,6 +127,7 @@ fn keep_line(extended: Booking, others: [Reservation], supply: Supply) -> List<B
     outcomes.push(outcome)
   }
 
+  proof fair_turns_add_no_clash(extended, others, supply, outcomes)
   outcomes
 }
 
@@ -173,13 +209,59 @@ pub spec fn is_fair_turn(
       }
   })
     and every rival: Booking {
-      if planner.is_unshared_plan(rival, was.needs, was.booking.start, supply, [extended])
-          and every earlier in ahead {
-            if earlier is some(place) { booking.share_nothing(rival, place) }
-          } {
+      if fits_behind(rival, was, extended, ahead, supply) {
         outcome is some(moved) and end_of(moved) <= end_of(rival)
       }
     }
+}
+
+// If one that moves could end as soon on buckets that it would share with nobody who could stay, it
+// displaces none of those, and takes no more buckets than that.
+spec fn spares_if_it_can(
+  extended: Booking,
+  others: [Reservation],
+  ahead: [Booking?],
+  outcome: Booking?,
+  supply: Supply,
+) -> Bool {
+  was = others.get(ahead.size) else return false
+  moved = outcome else return true
+  can_stay(extended, others, ahead, was.booking) or every rival: Booking {
+    if fits_behind(rival, was, extended, ahead, supply)
+        and end_of(rival) == end_of(moved)
+        and every other: Booking {
+          if stands_behind(other, extended, others, ahead) { booking.share_nothing(rival, other) }
+        } {
+      moved.treatment.size <= rival.treatment.size and every other: Booking {
+        if stands_behind(other, extended, others, ahead) { can_both_stand(moved, other) }
+      }
+    }
+  }
+}
+
+// A place that would do, and that shares nothing with the longer test or those ahead.
+spec fn fits_behind(
+  rival: Booking,
+  was: Reservation,
+  extended: Booking,
+  ahead: [Booking?],
+  supply: Supply,
+) -> Bool {
+  planner.is_unshared_plan(rival, was.needs, was.booking.start, supply, [extended])
+    and every earlier in ahead {
+      if earlier is some(place) { booking.share_nothing(rival, place) }
+    }
+}
+
+// It isn't settled yet, and could stay as things stand.
+spec fn stands_behind(
+  booked: Booking,
+  extended: Booking,
+  others: [Reservation],
+  ahead: [Booking?],
+) -> Bool {
+  can_stay(extended, others, ahead, booked)
+    and any turn in ahead.size..others.size { others[turn].booking == booked }
 }
 
 // It clashes with neither the longer test nor the new place of one ahead of it.

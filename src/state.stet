@@ -335,7 +335,10 @@ fn is_pushed(before: State, after: State, id: Str, old_place: Booking) -> Bool {
 
   for row in after.experiments.all_by(it => it.rest_end).after(old_place.start) {
     invariant every other_id: Text {
-      if pushes(before, after, other_id, id, old_place) { _rest.rows_left().has(other_id) }
+      if after.experiments.row(other_id) is some(other) and not _rest.rows_left().has(other_id) {
+        rest_end_of(other.booking) <= old_place.start
+          or not pushes(before, after, other_id, id, old_place)
+      }
     }
 
     if row.read(other => booking.are_compatible(other.booking, old_place)) { continue }
@@ -348,7 +351,7 @@ fn is_pushed(before: State, after: State, id: Str, old_place: Booking) -> Bool {
   false
 }
 
-fn is_lengthened(was: Booking, now: Booking) -> Bool {
+pub fn is_lengthened(was: Booking, now: Booking) -> Bool {
   now.weeks > was.weeks and now == Booking { ..was, weeks: now.weeks }
 }
 
@@ -376,7 +379,7 @@ pub spec fn has_pusher(before: State, after: State, id: Str, old_place: Booking)
   any pusher: Text { pushes(before, after, pusher, id, old_place) }
 }
 
-spec fn pushes(before: State, after: State, pusher: Text, id: Str, old_place: Booking) -> Bool {
+pub spec fn pushes(before: State, after: State, pusher: Text, id: Str, old_place: Booking) -> Bool {
   before.experiments.row(pusher) is some(was)
     and after.experiments.row(pusher) is some(now)
     and is_ahead(pusher, was.booking, id, old_place)

@@ -216,6 +216,13 @@ fn guard_calendar(before: State, after: State, edit tx: Tx) {
 
   tx.guard_rule("a booking's buckets exist", buckets_exist)
 
+  is_in_time = after.experiments.all_changes(before.experiments, (_, _, now) => {
+    saved = now else return true
+    saved.needs.allows_end(saved.booking.end())
+  })
+
+  tx.guard_rule("a booking ends by its deadline", is_in_time)
+
   has_no_clash = after.experiments.all_changes(before.experiments, (id, _, now) => {
     saved = now else return true
     after.suits_the_others(id, saved.booking)
@@ -224,7 +231,7 @@ fn guard_calendar(before: State, after: State, edit tx: Tx) {
   tx.guard_rule("related experiments stay apart, and others overlap evenly", has_no_clash)
 
   if not tx.skips_proof {
-    proved require if before.is_valid() { buckets_exist and has_no_clash }
+    proved require if before.is_valid() { buckets_exist and is_in_time and has_no_clash }
   }
 
   if after.experiments.all_changes(before.experiments, (_, _, now) => now is none) { return }

@@ -147,6 +147,23 @@ test "only its owner or a reviewer sets a deadline, and its owner changes nothin
   expect not can_set_deadline("ann", :engineer, id, edited => { edited.needs.max_weeks = 9 })
 }
 
+test "no booking, move, extension or deadline leaves a test ending after its deadline" {
+  (days_early, is_in_time) = each((0, true), (1, false))
+  deadline = weeks.sunday_before(3).plus_days(-days_early)
+  var new = experiment_of("bo", "links", [19], 1)
+  new.needs.finish_by = deadline
+  expect can_add([new]) == is_in_time
+  expect is_in_time == can_revise("booked", moved => {
+    moved.needs.finish_by = deadline
+    moved.booking = new.booking
+  })
+
+  expect is_in_time == can_revise("running", longer => {
+    longer.needs.finish_by = deadline
+    longer.booking.weeks = 3
+  })
+}
+
 test "a new or moved booking has to be forecast its searches, but a longer one doesn't" {
   (searches, is_enough) = each((200, true), (201, false))
   var new = experiment_of("bo", "links", [8, 10], 5)

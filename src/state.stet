@@ -386,7 +386,7 @@ pub spec fn has_pusher(before: State, after: State, id: Str, old_place: Booking)
   any pusher: Text { pushes(before, after, pusher, id, old_place) }
 }
 
-pub spec fn pushes(before: State, after: State, pusher: Text, id: Str, old_place: Booking) -> Bool {
+spec fn pushes(before: State, after: State, pusher: Text, id: Str, old_place: Booking) -> Bool {
   before.experiments.row(pusher) is some(was)
     and after.experiments.row(pusher) is some(now)
     and is_ahead(pusher, was.booking, id, old_place)

@@ -200,9 +200,5 @@ proof fn pushes_are_saved(before: State, after: State, extension: Extension) {
     if any other in extension.moves { other.pushes(move) } {
       stored.has_pusher(before, after, move.id, move.experiment.booking)
     }
-  } by {
-    if extension.moves.first_where(other => other.pushes(move)) is some(pusher) {
-      prove stored.pushes(before, after, pusher.id, move.id, move.experiment.booking)
-    }
   }
 }

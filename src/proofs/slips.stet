@@ -21,18 +21,6 @@ proof fn fair_turns_add_no_clash(
   }
 
   claim adds_no_clash(others, outcomes)
-
-  prove every j in 0..outcomes.size {
-    every i in 0..j {
-      if outcomes[i] is some(a)
-          and outcomes[j] is some(b)
-          and can_both_stand(others[i].booking, others[j].booking) {
-        can_both_stand(a, b)
-      }
-    }
-  } by {
-    prove is_fair_turn(extended, others, outcomes[..j], outcomes[j], supply)
-  }
 }
 
 // Nothing moves until the line reaches one that's in the longer test's way.
@@ -50,6 +38,5 @@ pub proof fn front_of_line_stays(
 
   if count > 0 {
     front_of_line_stays(extended, others, supply, outcomes, count - 1)
-    prove is_fair_turn(extended, others, outcomes[..count - 1], outcomes[count - 1], supply)
   }
 }

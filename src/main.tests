@@ -976,5 +976,6 @@ test "each route refuses the roles that it isn't for" {
 }
 
 test "no sequence of requests breaks a rule" (seed: request_search.Seed) {
+  set_time_limit(120s)
   request_search.run(with_calendar, seed, set_up_people)
 }

@@ -89,8 +89,6 @@ fn main() {
 
   fill_calendar(api)
   first = all_experiments(api)[0].id
-  unpushed = api.get_json<Extension>("/experiments/{first}/extension?weeks=50&push=false")
-  if unpushed.moves.size < 200 { panic("hundreds were meant to be in the extension's way") }
   extension = api.post_json<Extension>("/experiments/{first}/extension", `{"weeks":50}`)
   if extension.moves.size < 1_800 { panic("the extension was meant to push nearly all") }
   saved = all_experiments(api)

@@ -1,10 +1,13 @@
 // Makes an extension that's slow to plan on the built server, while someone else keeps writing.
+// It's too slow for the gate, so run it after `stet build`:
+//
+//   PROGRAM=tmp/main DATA=$(mktemp -d) PORT=8099 URL=http://127.0.0.1:8099 stet run slow/busy.stet
 import exec
 import json { Json }
 import tasks
 import time { Date }
 import web
-import ./built { searches_per_bucket }
+import /test/built { searches_per_bucket }
 
 data Proposal is Json {
   name: Text = "A test",
@@ -77,6 +80,8 @@ fn main() {
   var server = built.start()
   api = built.log_in()
   first = fill_calendar(api)
+  unpushed = api.get_json<Extension>("/experiments/{first}/extension?weeks=100&push=false")
+  if unpushed.moves.size < 999 { panic("half of the calendar was meant to be in the way") }
 
   (extension, _) = tasks.race(() => extend(api, first), () => write_until_canceled(api))
   if extension.moves.size < 999 {

@@ -4,8 +4,8 @@ An HTTP service that books buckets of search users for ranking experiments. An e
 parts of the ranking that a test alters and the searches that it needs. The service picks whole
 weeks, a treatment group and an equal comparison group from a traffic forecast. It keeps experiments
 on the same part apart until their buckets have rested, and lets the others overlap evenly. A
-reviewer can extend a test, and see first which later bookings would slip. A test that's running
-can be stopped early.
+reviewer can extend a test, and see first which later bookings would slip. Those keep their places in
+line, and never slip past their deadlines. A test that's running can be stopped early.
 
 ## Running it
 
@@ -62,25 +62,39 @@ the new one.
 | `GET /calendar/:monday` | engineer | Lists those that run or rest in a week |
 | `DELETE /experiments/:id` | owner, reviewer | Cancels one that hasn't started |
 | `POST /experiments/:id/stop` | owner, reviewer | Makes this week a running test's last. Its rest follows |
-| `GET /experiments/:id/extension?weeks=` | reviewer | Shows the `moves` that adding weeks would cause |
-| `POST /experiments/:id/extension` | reviewer | `{weeks, digest?}`. Adds the weeks and makes the moves |
+| `PUT /experiments/:id/deadline` | owner, reviewer | `{finish_by}`. Sets it, or clears it with null. Moves nothing |
+| `GET /experiments/:id/extension?weeks=&push=` | reviewer | Shows the `moves` that adding weeks would cause |
+| `POST /experiments/:id/extension` | reviewer | `{weeks, push?, digest?}`. Adds the weeks and makes the moves |
 | `GET /healthz` | anyone | Says that the service is up |
 
 A proposal has a `name`, its `parts` and the `searches` that each group needs. It gets the earliest
 finish that the service can find, with the fewest buckets. To trade audience against duration, add
-`max_buckets` (for each group), `min_weeks` or `max_weeks`. To start later, add `not_before`.
+`max_buckets` (for each group), `min_weeks` or `max_weeks`. To start later, add `not_before`. To protect a
+launch, add `finish_by`, which can be any date. No booking, move or extension then puts `ends_on`
+after it, though the rest may be.
 
 Every experiment shows whether it was `stopped`, and its `shortfall`, which is how far its
 `expected_searches` are below its `searches`, or else 0. A new forecast's `short` has the ids of the
 booked or running tests that have a shortfall and aren't stopped.
 
-Each move has a booking `from` and `to`, and its delay in weeks. `to` is null if no room is left, and
-the extension is then refused. If you send a preview's `digest`, the extension is also refused unless
-it still does exactly what that preview showed.
+An extension settles the other bookings in line, which is the order of their starts, and then of
+booking. One moves only if it clashes with the longer test, or with the new place of one ahead of it.
+It gets the earliest finish that those ahead leave, and pushes those behind it if it has to for that.
+With `push` set to false, it takes the first room that's left instead.
+
+Moves are listed in line. Each has a booking `from` and `to`, its delay in weeks, and `because_of`.
+That's the longer test's id if `from` clashes with it, or else the id of the first in line whose new
+place does. `delayed` counts the moves that end later, and `worst_delay_weeks` is the longest such
+delay, or 0. `to` is null if no room is left, and the extension is then refused. If you send a
+preview's `digest`, the extension is also refused unless it still does exactly what that showed.
+
+Every experiment shows its `finish_by`, and `slipped_weeks`, the sum of its moves' `end_delay_weeks`,
+which may be negative. `slipped_by` is the id of the test whose extension last moved its dates, even
+if that's since been canceled, or else null.
 
 An error is `{error, message}`. The calendar's own are `unknown_part` (400), and `no_room`,
-`no_forecast`, `not_started`, `already_started`, `already_stopped`, `already_ended`, `too_long` and
-`stale_preview` (409). A wrong `old_password` gets 403 `bad_password`.
+`no_forecast`, `not_started`, `already_started`, `already_stopped`, `already_ended`, `too_long`,
+`past_deadline` and `stale_preview` (409). A wrong `old_password` gets 403 `bad_password`.
 
 ## What's proved, checked and tested
 
@@ -101,25 +115,33 @@ The numbers are those of the rules in [NOTES.md](NOTES.md).
 - A test's searches rise only when it's lengthened, and by no more than its length did, apart from
   rounding up. (8)
 - A change that lengthens a booking removes no other, starts none earlier, and changes only those
-  that clash with the longer booking. (6)
+  that clash with the longer booking, or with the new place of one ahead of them in line. (6)
+- No booking ends after its deadline. (10)
 
-**Proved of booking, extending, stopping and forecasting**
-- A proposal is saved with the parts, searches and limits that it asked for and the current rest
-  length, starts no sooner than its `not_before`, and changes no other experiment. (4)
+**Proved of booking, extending, stopping, deadlines and forecasting**
+- A proposal is saved with the parts, searches, limits and deadline that it asked for and the current
+  rest length, starts no sooner than its `not_before`, and changes no other experiment. (4, 10)
 - If a valid proposal could be met with buckets that nobody else holds at the time, a booking is
   found. No such choice of buckets would end sooner, or in the same week with fewer. The same goes
-  for a booking that makes way for an extension, from its old start onward and given where the
+  for a booking that makes way with pushing off, from its old start onward and given where the
   others went. Moving them in another order might have left it more room.
+- With pushing on, a booking that moves ends no later than it could, from its old start onward, on
+  buckets that neither the longer test nor anyone ahead of it then holds. That takes the new places
+  of those ahead as given. (9)
+- With pushing off, only those that clash with the longer test move. Either way, a move adds its
+  delay to `slipped_weeks`, and sets `slipped_by` only if its dates change.
 - Extending a test adds exactly the weeks that were ordered, and saves exactly the moves that were
   worked out. It's refused only if the test is unknown, has ended, is stopped, would be too long or
-  lacks a forecast, if a move has no room, or if the digest is stale. (6)
+  past its deadline, or lacks a forecast, if a move has no room, or if the digest is stale. (6)
 - The moves are planned where they hold up no other write, and are saved only if they still suit the
   calendar. Planning again when they don't is only tested.
 - A stop is refused for its dates only if the test isn't running. (5)
+- A deadline is refused for its dates only if the test has ended, or is booked to end after it. It
+  changes nothing else about the test. (10)
 - `short` has exactly the booked or running tests that aren't stopped and are forecast fewer searches
   than they need, sorted by id.
-- The checks on each save for rules 1 to 6 and 8 never refuse what a route has worked out. A role or
-  a quota still can.
+- The checks on each save for rules 1 to 6, 8 and 10 never refuse what a route has worked out. A
+  role or a quota still can.
 
 **Where the proofs stop**
 - They show that a new calendar keeps the rules, and that each change goes on keeping them. Nothing
@@ -130,26 +152,31 @@ The numbers are those of the rules in [NOTES.md](NOTES.md).
 - They begin after a request is read, and end before the reply is written.
 
 **Checked on every save,** which is refused if one is broken
-- The change is one that its maker's role allows, so only its owner or a reviewer stops a test. That
-  isn't proved. (5, 7)
+- The change is one that its maker's role allows, so only its owner or a reviewer stops a test or
+  changes its deadline. That isn't proved. (5, 7)
 - The quotas, that no part is removed, and that the number of buckets stays fixed.
 - Most of what's proved above is checked again: clashes, buckets that exist, searches, the past,
-  stops, and an extension's moves. The check for clashes is proved to miss none. (1, 3, 4, 5, 6, 8)
+  stops, deadlines and an extension's moves. The check for clashes is proved to miss none.
+  (1, 3, 4, 5, 6, 8, 10)
 
 **Only tested**
 - That the planner finds room where buckets have to be shared, and prefers the earliest finish and
   then the fewest buckets there too. It's compared with a slow search that tries buckets alone and
-  in twos.
+  in twos. (9)
+- That a slip displaces nobody if it can finish as soon without, and then takes the fewest buckets.
+  The step that settles the line is proved to spare them where unshared buckets would do, but that
+  proof doesn't reach what's saved.
 - The routes: turning weeks into dates, what they show, quotes, canceling, who may read, and that an
   extension matches its preview. (6)
 - That an extension raises `searches` by exactly its formula, and that a stop moves no other booking.
 - Listing the members, and changing a password.
-- The order in which bookings make way, and that one which slips keeps its own extension.
-- Drawn histories of bookings, extensions, stops, cancellations, restarts and changes to the forecast
-  and the rest length, as weeks pass. After each step, the served calendar is judged by rules 1 to 6
-  and 8, with none of the server's code.
+- The order in which moves are listed, their `because_of`, `delayed` and `worst_delay_weeks`, and that
+  one which slips keeps its own extension.
+- Drawn histories of bookings, extensions, stops, deadlines, cancellations, restarts and changes to
+  the forecast and the rest length, as weeks pass. After each step, the served calendar is judged by
+  rules 1 to 6 and 8 to 10, with none of the server's code.
 - Races, crashes and retries, and full calendars of 2,000 experiments on the built server.
 - That experiments with many parts don't multiply the planner's work.
 
-On a full calendar, a booking took 10 to 150 ms at worst. An extension that moved hundreds of
-bookings took 1 to 12 seconds, and other writes waited for under a second of that.
+On a full calendar, a booking took 10 to 150 ms at worst. An extension that pushed nearly all 2,000
+bookings took 2 to 21 seconds, and other writes waited for about a second of that at most.

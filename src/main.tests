@@ -470,6 +470,33 @@ test "a slip takes no extra buckets to spare one that has to move anyway" {
   })
 }
 
+test "a slip spares one that could still stay, though another has been pushed already" {
+  with_large_calendar(() => {
+    rita = hire("rita", "reviewer")
+    (a, b) = (book(rita, "links", 400_000), book(rita, "links", 200_000))
+    c = book(rita, "links", 400_000, [`"min_weeks":4`])
+    (d, e) = (
+      book(rita, "links", 300_000, [not_before(7)]),
+      book(rita, "links", 300_000, [not_before(10)]),
+    )
+    expect d.json_at("booking.treatment") == "[0,2,6]"
+      and e.json_at("booking.treatment") == "[0,2,4]"
+
+    made = extend(rita, a, 1)
+    expect_moves(made, [(b, 5, a), (c, 5, a), (d, 8, b), (e, 11, d)])
+    expect made.json_at("moves.1.to.treatment") == "[6]"
+  })
+}
+
+test "one that's pushed by two moves because of the first in line" {
+  with_large_calendar(() => {
+    rita = hire("rita", "reviewer")
+    (a, b) = (book(rita, "links", 400_000), book(rita, "links", 200_000))
+    (c, d) = (book(rita, "links", 200_000), book(rita, "links", 400_000))
+    expect_moves(preview(rita, a, 1), [(b, 5, a), (c, 5, a), (d, 8, b)])
+  })
+}
+
 test "of two that were to start together, the one that was booked first chooses first" {
   with_large_calendar(() => {
     rita = hire("rita", "reviewer")

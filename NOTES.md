@@ -1,9 +1,9 @@
 # Notes
 
 ## Open questions
-- **May someone behind me in line delay me through someone ahead of me?** For now, yes. One ahead of me
-  may choose its buckets so as to spare one behind me, and those may be the buckets that I needed. The
-  ticket asks for that choice, so rule 9 takes the new places of those ahead of me as given.
+- **May someone behind me in line delay me through someone ahead of me?** For now, yes. One ahead of
+  me may choose its buckets so as to spare one behind me, and those may be the buckets that I needed.
+  The ticket asks for that choice, so rule 9 takes the new places of those ahead of me as given.
 
 ## Rules that must always hold
 1. An experiment that alters one of my parts never has one of my buckets, while mine runs or rests.

@@ -1,9 +1,11 @@
 # Notes
 
 ## Open questions
-- **May someone behind me in line delay me through someone ahead of me?** For now, yes. One ahead of
-  me may choose its buckets so as to spare one behind me, and those may be the buckets that I needed.
-  The ticket asks for that choice, so rule 9 takes the new places of those ahead of me as given.
+- **What if I add a part, and a test that alters it shares my buckets?** For now, that gets 409
+  `part_conflict`, after the other refusals, and changes nothing. The ticket lists no such refusal,
+  but adding the part would break rule 1, and moving either test would break rule 11. It's refused
+  even if the other test hasn't started, or if the weeks that we shared are over. So the part isn't
+  recorded, and later tests aren't kept off my buckets for it.
 
 ## Rules that must always hold
 1. An experiment that alters one of my parts never has one of my buckets, while mine runs or rests.
@@ -24,6 +26,8 @@
    rounding up.
 9. Unless the reviewer turns pushing off, nobody behind me in line makes my slip end later.
 10. My test is never booked to end after my deadline.
+11. Adding a part changes nobody's dates or buckets.
+12. Only I or a reviewer can add a part to my test, and none is ever taken from it.
 
 ## Other rules
 The owner has settled these, which SPEC.md left open.
@@ -37,6 +41,8 @@ The owner has settled these, which SPEC.md left open.
   has to move gets the earliest finish that suits the longer test and everyone ahead of it, and may
   push those behind it. If it can finish that soon without displacing anyone, it does. After that,
   the fewest buckets win.
+- Rule 9 takes the new places of those ahead of me as given. One of them may choose its buckets so as
+  to spare one behind me, even if those are the buckets that I needed.
 - With pushing off, a booking that slips takes the first room that's left, so it may lose its place.
 - The search doesn't try every even overlap, so it can book later, or refuse, where some arrangement
   would fit. Three unrelated tests can each have all 1,000 buckets in one week, but not a fourth.
@@ -55,7 +61,9 @@ And these are the rest.
   one more than it needs.
 - A new forecast moves no booking, but changes its `expected_searches` and its `shortfall`. The reply
   lists every booked or running test that's short and isn't stopped, even if it was short already.
-- A part can't be removed.
+- A part stays registered.
+- A name that no part could have, such as `Links`, counts as unregistered when it's added to a test.
+  A body with no `name` gets 400 before the test is looked up.
 - A quote ignores the limit on unfinished experiments, so at that limit its booking is refused.
 - Canceling deletes an experiment, and moves no other forward.
 - Stopping a test makes the current week its last, keeps its `searches`, and moves no other. It can't
@@ -78,4 +86,4 @@ And these are the rest.
 - Members are listed in the order that they joined, outsiders included.
 - Anyone who's signed in can change their own password, which ends all of their sessions.
 - The limits are 1,000 buckets, 156 weeks of forecast ahead or of one test, 52 weeks of rest, 10^12
-  searches a week, 10,000 parts, 20 parts in a proposal and 2,000 unfinished experiments.
+  searches a week, 10,000 parts, 20 parts in a test and 2,000 unfinished experiments.

@@ -146,15 +146,17 @@ fn guard_experiments(before: State, after: State, edit tx: Tx) {
       (none, _) => access.is_at_least(tx.role, :engineer) and now?.owner == tx.user_id
       (some(canceled), none) => access.may_manage(tx.user_id, tx.role, canceled.owner)
       (some(edited), some(saved))
-        if is_stop(edited, saved, this_week) or is_new_deadline(edited, saved, this_week) =>
-          access.may_manage(tx.user_id, tx.role, edited.owner)
+        if is_stop(edited, saved, this_week)
+          or is_new_deadline(edited, saved, this_week)
+          or is_new_part(edited, saved, this_week) =>
+            access.may_manage(tx.user_id, tx.role, edited.owner)
       (some(edited), some(saved)) =>
         access.is_at_least(tx.role, :reviewer) and saved.owner == edited.owner
     }
   })
 
   tx.guard_rule(
-    "owners book, cancel, stop and set deadlines, and only a reviewer does more",
+    "owners book, cancel, stop, set deadlines and add parts, and only a reviewer does more",
     is_permitted,
   )
 
@@ -162,7 +164,7 @@ fn guard_experiments(before: State, after: State, edit tx: Tx) {
     keeps_the_past(was, now, this_week)
   })
 
-  tx.guard_rule("what has started can only be lengthened or stopped", keeps_past)
+  tx.guard_rule("what has started can only be lengthened, stopped or given a part", keeps_past)
 
   marks_stops = after.experiments.all_changes(before.experiments, (_, was, now) => {
     saved = now else return true
@@ -180,6 +182,7 @@ fn keeps_the_past(was: Experiment?, now: Experiment?, this_week: Week) -> Bool {
   if was is some(started) and started.booking.start <= this_week {
     kept = now else return false
     if kept.booking == started.booking or is_stop(started, kept, this_week) { return true }
+    if is_new_part(started, kept, this_week) { return true }
     return started.booking.end() > this_week
       and not started.is_stopped
       and is_lengthened(started.booking, kept.booking)
@@ -200,6 +203,18 @@ fn is_stop(was: Experiment, now: Experiment, this_week: Week) -> Bool {
 fn is_new_deadline(was: Experiment, now: Experiment, this_week: Week) -> Bool {
   this_week < was.booking.end()
     and now == Experiment { ..was, needs: Needs { ..was.needs, finish_by: now.needs.finish_by } }
+}
+
+// Its rest isn't over, and it only gains a part, which goes last.
+fn is_new_part(was: Experiment, now: Experiment, this_week: Week) -> Bool {
+  added = now.needs.parts.last() else return false
+  parts = was.needs.parts + [added]
+  this_week < was.booking.rest_end()
+    and now == Experiment {
+      ..was,
+      needs: Needs { ..was.needs, parts },
+      booking: Booking { ..was.booking, parts },
+    }
 }
 
 // The planner only proposes bookings. These rules decide whether they're saved.
@@ -282,6 +297,9 @@ fn guard_needs(before: State, after: State, edit tx: Tx) {
     // A stop is allowed however short it leaves the test.
     if was is some(edited) and is_stop(edited, saved, this_week) { return true }
 
+    // A test that's short can still be given a part.
+    if was is some(edited) and is_new_part(edited, saved, this_week) { return true }
+
     booked.treatment.size * after.traffic_during(booked)
       >= saved.needs.searches * after.settings.buckets
   })
@@ -292,13 +310,22 @@ fn guard_needs(before: State, after: State, edit tx: Tx) {
   keeps_needs = after.experiments.all_changes(before.experiments, (_, was, now) => {
     (some(edited), some(saved)) = (was, now) else return true
     saved.needs.searches >= edited.needs.searches
-      and saved.needs.parts == edited.needs.parts
+      and (saved.needs.parts == edited.needs.parts or is_new_part(edited, saved, this_week))
       and saved.needs.max_buckets == edited.needs.max_buckets
       and saved.needs.rest_weeks == edited.needs.rest_weeks
   })
 
   kept_needs = tx.keeps_rule("an experiment keeps what it asked for", keeps_needs)
   proved require kept_needs
+
+  adds_alone = after.experiments.all_changes(before.experiments, (id, was, now) => {
+    (some(edited), some(saved)) = (was, now) else return true
+    saved.needs.parts == edited.needs.parts
+      or after.experiments.all_changes(before.experiments, (other_id, _, _) => other_id == id)
+  })
+
+  kept_alone = tx.keeps_rule("adding a part changes no other experiment", adds_alone)
+  proved require kept_alone
 
   is_proportionate = after.experiments.all_changes(before.experiments, (_, was, now) => {
     (some(edited), some(saved)) = (was, now) else return true

@@ -147,6 +147,73 @@ test "only its owner or a reviewer sets a deadline, and its owner changes nothin
   expect not can_set_deadline("ann", :engineer, id, edited => { edited.needs.max_weeks = 9 })
 }
 
+fn add_part(edit state: State, id: Str, change: fn(edit Experiment)) {
+  _ = state.experiments.update(id, experiment => {
+    experiment.needs.parts.push("spelling")
+    experiment.booking.parts.push("spelling")
+    change(edit experiment)
+  })
+}
+
+fn can_add_part(user_id: Str, role: Role, id: Str, change: fn(edit Experiment)) -> Bool {
+  is_allowed(user_id, role, state => add_part(edit state, id, change))
+}
+
+test "only its owner or a reviewer adds a part to a test, in any phase before it has finished" {
+  (role, id) = (each(Role.all), each("booked", "running", "resting", "stopped"))
+  expect can_add_part("ann", role, id, _ => {}) == (role is not :outsider)
+  expect can_add_part("bo", role, id, _ => {}) == (role is :reviewer | :admin)
+}
+
+test "a part is added until the rest is over, however short the test is" {
+  (start, is_resting) = each((-3, true), (-4, false))
+  var before = sample_state(last_forecast: 30), short = experiment_of("ann", "links", [8], start)
+  short.needs.searches = 1_000_000
+  before.experiments.put("short", short)
+  expect allows(before, "ann", :admin, state => add_part(edit state, "short", _ => {}))
+    == is_resting
+}
+
+test "adding a part changes nothing else about its test, and no other" {
+  (role, id) = (each(Role.engineer, Role.admin), each("booked", "running"))
+  expect not can_add_part("ann", role, id, edited => { edited.booking.start = 20 })
+  expect not can_add_part("ann", role, id, edited => { edited.booking.weeks = 3 })
+  expect not can_add_part("ann", role, id, edited => { edited.booking.treatment = [8, 10] })
+  expect not can_add_part("ann", role, id, edited => { edited.booking.parts = ["links"] })
+  expect not can_add_part("ann", role, id, edited => { edited.slipped_weeks = 1 })
+  expect not is_allowed("ann", role, state => {
+    add_part(edit state, "running", _ => {})
+    state.experiments.remove("booked")
+  })
+
+  expect not is_allowed("ann", role, state => {
+    add_part(edit state, "running", _ => {})
+    _ = state.experiments.update("booked", moved => { moved.booking.start = 20 })
+  })
+}
+
+test "no part is taken from a test, or put ahead of its others" {
+  var before = sample_state(last_forecast: 30)
+  add_part(edit before, "booked", _ => {})
+  parts: List<Part> =
+    each(["links"], ["spelling"], ["links", "images"], ["images", "links", "spelling"])
+  expect not allows(before, "ann", :admin, state => {
+    _ = state.experiments.update("booked", edited => {
+      edited.needs.parts = parts
+      edited.booking.parts = parts
+    })
+  })
+}
+
+test "a part isn't added to a test that shares its buckets with one that alters that part" {
+  (start, is_apart) = each((3, false), (4, true))
+  var before = sample_state(last_forecast: 30)
+  before.experiments.remove("booked")
+  before.experiments.put("other", experiment_of("bo", "spelling", [4, 7], start))
+  expect allows(before, "ann", :admin, state => add_part(edit state, "running", _ => {}))
+    == is_apart
+}
+
 test "no booking, move, extension or deadline leaves a test ending after its deadline" {
   (days_early, is_in_time) = each((0, true), (1, false))
   deadline = weeks.sunday_before(3).plus_days(-days_early)

@@ -24,7 +24,7 @@ pub type Admin = http.Staff<Text>
 
 pub fn is_at_least(rank: Int, role: Role) -> Bool { rank >= role.rank }
 
-// Who may cancel an experiment, stop it or change its deadline.
+// Who may cancel an experiment, stop it, change its deadline or add a part to it.
 pub fn may_manage(user_id: Str, rank: Int, owner: Str) -> Bool {
   is_at_least(rank, if user_id == owner { :engineer } else { :reviewer })
 }

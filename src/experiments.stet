@@ -1,4 +1,5 @@
-// The routes that book, show, cancel and stop experiments, and that set their deadlines.
+// The routes that book, show, cancel and stop experiments, set their deadlines and add to their
+// parts.
 import error
 import json { Json }
 import time { Date }
@@ -20,10 +21,13 @@ pub fn add_routes(edit router: http.Router<Text>) {
   router.write("DELETE /experiments/:id", cancel)
   router.write("POST /experiments/:id/stop", stop)
   router.write("PUT /experiments/:id/deadline", set_deadline)
+  router.write("POST /experiments/:id/parts", add_part)
   router.read("GET /calendar/:monday", show_week)
 }
 
-type PartList = List<Part> where 1 <= it.size <= 20, "must name 1 to 20 parts"
+const max_parts = 20
+
+type PartList = List<Part> where 1 <= it.size <= max_parts, "must name 1 to 20 parts"
 
 data Proposal is Json {
   name: Name,
@@ -229,6 +233,45 @@ fn with_deadline(experiment: Experiment, finish_by: Date?, this_week: Week) -> E
   }
 
   Experiment { ..experiment, needs }
+}
+
+// `name` isn't a Part, so that a malformed one is refused in its turn, as unregistered.
+data ForgottenPart is Json { name: Text }
+
+fn add_part(engineer: Engineer, request: Request, id: Str, forgotten: ForgottenPart) -> Response {
+  database.write(request, engineer.caller, (state, tx) => {
+    experiment = error.found(state.experiments.get(id))
+    if not access.may_manage(tx.user_id, tx.role, experiment.owner) {
+      fail error.forbidden("only its owner or a reviewer can add a part to an experiment")
+    }
+
+    this_week = weeks.at(tx.now)
+    changed = with_part(state, id, experiment, forgotten.name, this_week)
+    state.experiments.put(id, changed)
+    http.json_of(200, views.of_experiment(state, id, changed, this_week))
+  })
+}
+
+fn with_part(state: State, id: Str, was: Experiment, name: Text, this_week: Week) -> Experiment {
+  if was.booking.phase(this_week) is :finished {
+    fail error.conflict("its rest is over", code: "already_finished")
+  }
+
+  error.check(state.parts.has(name), "that part isn't registered", code: "unknown_part")
+  part = Part.of(name) else panic("only a well-formed name is registered")
+  if was.needs.parts.has(part) { return was }
+  if was.needs.parts.size >= max_parts {
+    fail error.conflict("a test can have {max_parts} parts at most", code: "too_many_parts")
+  }
+
+  // Buckets that it shares evenly with another would break rule 1 if the two became related.
+  parts = was.needs.parts + [part]
+  booked = Booking { ..was.booking, parts }
+  if not state.suits_the_others(id, booked) {
+    fail error.conflict("it shares buckets with a test of that part", code: "part_conflict")
+  }
+
+  Experiment { ..was, needs: Needs { ..was.needs, parts }, booking: booked }
 }
 
 data ExperimentPage { experiments: List<ExperimentView>, next: Text? }

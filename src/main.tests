@@ -963,6 +963,177 @@ test "a booking slips as far as its deadline, and no further" {
   })
 }
 
+fn add_part(by: TestClient, booked: Reply, name: Str) -> Reply {
+  by.post("{path_of(booked)}/parts", json.object().put("name", name).finish())
+}
+
+fn register_parts(names: [Text]) {
+  root = log_in("root")
+  for name in names {
+    expect root.post("/parts", json.object().put("name", name).finish()).status() == 201
+  }
+}
+
+// The large calendar, with two more parts and the engineer Ann.
+fn with_four_parts(scene: fn(TestClient)) {
+  with_large_calendar(() => {
+    register_parts(["snippets", "images"])
+    scene(hire("ann", "engineer"))
+  })
+}
+
+fn expect_unknown_part(reply: Reply) {
+  expect reply.status() == 400 and reply.text_at("error") == "unknown_part"
+}
+
+test "an added part goes last and keeps later tests off its buckets, even after a restart" {
+  with_four_parts(ann => {
+    (a, proposal) = (book(ann, "spelling", 400_000), team.proposal("links", 400_000))
+    expect weeks_of(a) == (monday(1), 1)
+    expect ann.post("/quotes", proposal).text_at("starts_on") == monday(1)
+
+    added = add_part(ann, a, "links")
+    expect added.status() == 200 and added.json_at("parts") == `["spelling","links"]`
+    expect added.body == a.body.replace(`["spelling"]`, `["spelling","links"]`)
+    expect ann.post("/quotes", proposal).text_at("starts_on") == monday(4)
+
+    kill()
+    start([])
+    expect ann.get(path_of(a)).body == added.body
+    expect ann.post("/quotes", proposal).text_at("starts_on") == monday(4)
+  })
+}
+
+test "its owner or a reviewer adds a registered part to a test, and a repeat changes nothing" {
+  with_four_parts(ann => {
+    (a, bo) = (book(ann, "links", 400_000), hire("bo", "engineer"))
+    for name in ["spelling", "links", "prices", "Links"] {
+      expect add_part(bo, a, name).status() == 403
+      expect bo.post("/experiments/nothing/parts", "\{\"name\":\"{name}\"}").status() == 404
+    }
+
+    for name in ["prices", "Links", ""] { expect_unknown_part(add_part(ann, a, name)) }
+    expect ann.post("{path_of(a)}/parts", `{}`).status() == 400
+    again = add_part(ann, a, "links")
+    expect again.status() == 200 and again.body == a.body
+
+    added = add_part(hire("rita", "reviewer"), a, "spelling")
+    expect added.status() == 200 and added.json_at("parts") == `["links","spelling"]`
+    expect added.text_at("owner") == a.text_at("owner")
+  })
+}
+
+test "an added part counts when its test is extended, so an earlier preview is stale" {
+  with_four_parts(ann => {
+    rita = hire("rita", "reviewer")
+    (a, b) = (book(ann, "links", 400_000), book(ann, "spelling", 400_000, [not_before(4)]))
+    expect weeks_of(a) == (monday(1), 1) and weeks_of(b) == (monday(4), 1)
+    seen = preview(rita, a, 1)
+    expect_moves(seen, [(b, 4, a)])
+    expect seen.int_at("delayed") == 0
+
+    expect add_part(ann, a, "spelling").status() == 200 and ann.get(path_of(b)).body == b.body
+    expect_refusal(extend(rita, a, 1, seen.text_at("digest")), "stale_preview")
+    anew = preview(rita, a, 1)
+    expect_moves(anew, [(b, 5, a)])
+    expect anew.int_at("delayed") == 1
+  })
+}
+
+test "an added part goes with a test that slips, and adding one keeps its deadline and its slips" {
+  with_four_parts(ann => {
+    (a, b) = (book(ann, "links", 400_000), book(ann, "links", 400_000, [finish_by(sunday(6))]))
+    expect weeks_of(a) == (monday(1), 1) and weeks_of(b) == (monday(4), 1)
+    expect add_part(ann, b, "spelling").status() == 200
+    expect_moves(extend(hire("rita", "reviewer"), a, 1), [(b, 5, a)])
+
+    slipped = ann.get(path_of(b))
+    expect slipped.json_at("parts") == `["links","spelling"]`
+    expect slipped.text_at("finish_by") == sunday(6)
+    quote = ann.post("/quotes", team.proposal("spelling", 400_000, [not_before(5)]))
+    expect quote.text_at("starts_on") == monday(8)
+
+    expect add_part(ann, b, "snippets").body
+      == slipped.body.replace(`"spelling"]`, `"spelling","snippets"]`)
+    expect has_slipped(b, 1, a)
+  })
+}
+
+test "a part can be added while a test runs or rests, even if it was stopped, and not after" {
+  with_four_parts(ann => {
+    (a, bo) = (book(ann, "links", 1_200_000), hire("bo", "engineer"))
+    expect weeks_of(a) == (monday(1), 3)
+    move_clock(day * 7)
+    running = add_part(ann, a, "spelling")
+    expect running.status() == 200 and running.text_at("phase") == "running"
+    expect stop(ann, a).status() == 200
+
+    move_clock(day * 14)
+    resting = add_part(ann, a, "snippets")
+    expect resting.status() == 200 and resting.text_at("phase") == "resting"
+    expect resting.json_at("stopped") == "true"
+
+    move_clock(day * 7)
+    expect add_part(bo, a, "images").status() == 403
+    for name in ["images", "links", "prices", "Links"] {
+      expect_refusal(add_part(ann, a, name), "already_finished")
+    }
+
+    expect ann.get(path_of(a)).json_at("parts") == `["links","spelling","snippets"]`
+  })
+}
+
+test "a test can be given a 20th part, and no more" {
+  with_four_parts(ann => {
+    names = List.filled_by(21, index => "part-{index + 1}")
+    register_parts(names)
+    proposal = json.object().put("name", "A").put("parts", names[..19]).put("searches", 400_000)
+    a = ann.post("/experiments", proposal.finish())
+    expect add_part(ann, a, "part-20").status() == 200
+    expect_refusal(add_part(ann, a, "part-21"), "too_many_parts")
+    expect_unknown_part(add_part(ann, a, "prices"))
+    expect add_part(ann, a, "part-20").status() == 200
+    expect ann.get(path_of(a)).json_at("parts") == json.encode(names[..20])
+
+    // The limit comes before a conflict.
+    expect weeks_of(book(ann, "part-21", 400_000)) == (monday(1), 1)
+    expect_refusal(add_part(ann, a, "part-21"), "too_many_parts")
+  })
+}
+
+test "a part is refused while a test that alters it has the same buckets, even just in a rest" {
+  with_four_parts(ann => {
+    week = each(1, 3)
+    (a, b) = (book(ann, "links", 400_000), book(ann, "spelling", 400_000, [not_before(week)]))
+    expect weeks_of(b) == (monday(week), 1)
+    expect_refusal(add_part(ann, a, "spelling"), "part_conflict")
+    expect_refusal(add_part(ann, b, "links"), "part_conflict")
+    expect ann.get("/experiments").json_at("experiments") == "[{a.body},{b.body}]"
+
+    expect add_part(ann, a, "images").status() == 200
+    expect_refusal(add_part(ann, b, "images"), "part_conflict")
+    expect ann.delete(path_of(b)).status() == 204
+    expect add_part(ann, a, "spelling").status() == 200
+  })
+}
+
+test "a part is added if a test that alters it runs at the same time on other buckets" {
+  with_four_parts(ann => {
+    (a, b) = (book(ann, "links", 200_000), book(ann, "spelling", 200_000))
+    expect weeks_of(a) == weeks_of(b)
+    expect add_part(ann, a, "spelling").status() == 200 and ann.get(path_of(b)).body == b.body
+  })
+}
+
+test "a part is refused if a test that altered it had the same buckets, and has since finished" {
+  with_four_parts(ann => {
+    (a, b) = (book(ann, "links", 2_000_000), book(ann, "spelling", 400_000))
+    move_clock(day * 28)
+    expect ann.get(path_of(b)).text_at("phase") == "finished"
+    expect_refusal(add_part(ann, a, "spelling"), "part_conflict")
+  })
+}
+
 test "whatever is booked, extended, stopped, canceled and revised as weeks pass, the spec holds" (
   seed: u64,
 ) {
@@ -980,6 +1151,7 @@ fn set_up_people(name: Str) -> Customer {
   _ = book(engineer, "links", 200)
   _ = book(engineer, "spelling", 300, [finish_by(sunday(12))])
   _ = set_deadline(engineer, first, sunday(12))
+  _ = add_part(engineer, first, "links")
   _ = extend(reviewer, first, 1, preview(reviewer, first, 1).text_at("digest"))
   _ = reviewer.post("{path_of(first)}/extension", `{"weeks":1,"push":false}`)
   _ = forecast_week(reviewer, "2027-05-31", 800)

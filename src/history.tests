@@ -45,8 +45,11 @@ pub fn play(seed: u64, steps: Int) {
   var history = History { rng: random.new(seed), root: team.log_in("root"), today }
   for week in 1..=12 { history.forecast[weeks_after(today, week)] = 100 }
 
+  // No proposal names this part, so a test only has it if it's added.
+  expect history.root.post("/parts", `{"name":"images"}`).status() == 201
+
   for _ in 0..steps {
-    match history.rng.below(24) {
+    match history.rng.below(27) {
       0..=7 => history.book()
       8..=12 => history.extend()
       13 => history.cancel()
@@ -55,6 +58,7 @@ pub fn play(seed: u64, steps: Int) {
       17 | 18 => history.pass_week()
       19 | 20 => history.stop()
       21 | 22 => history.set_deadline()
+      23..=25 => history.add_part()
       else => {
         kill()
         start([])
@@ -282,6 +286,21 @@ fn History.set_deadline(edit self) {
 
   expect reply.status() == 200
   @terms[chosen.id].finish_by = date
+}
+
+// The calendar is left as it was, so the next check finds any change of dates or buckets.
+fn History.add_part(edit self) {
+  var chosen = copy (@rng.choice(@calendar) else return)
+  part = ["links", "spelling", "images"][@rng.below(3)]
+  reply = @root.post("/experiments/{chosen.id}/parts", json.object().put("name", part).finish())
+  if chosen.booking.rests_through < @today { return expect_refusal(reply, "already_finished") }
+
+  if not chosen.parts.has(part) { chosen.parts.push(part) }
+  others = @calendar.filter(other => other.id != chosen.id)
+  if judge.clashes_with_any(chosen, others) { return expect_refusal(reply, "part_conflict") }
+
+  expect reply.status() == 200 and json.decode<Served>(reply.body) == chosen
+  @terms[chosen.id].parts = chosen.parts
 }
 
 // A week far enough ahead leaves a gap in the forecast.

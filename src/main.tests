@@ -1134,6 +1134,51 @@ test "a part is refused if a test that altered it had the same buckets, and has 
   })
 }
 
+test "of two tests on the same buckets that are given one part at the same time, one gets it" {
+  with_four_parts(ann => {
+    booked = [book(ann, "links", 400_000), book(ann, "spelling", 400_000)]
+    replies = simulate(only: [], () => tasks.map_index(2, i => add_part(ann, booked[i], "images")))
+    expect replies.count(reply => reply.status() == 200) == 1
+    for i, reply in replies {
+      is_added = reply.status() == 200
+      if not is_added { expect_refusal(reply, "part_conflict") }
+      expect ann.get(path_of(booked[i])).int_at("parts.size") == if is_added { 2 } else { 1 }
+    }
+  })
+}
+
+test "a part that's added as a test of it is booked is either refused or kept apart" {
+  with_four_parts(ann => {
+    (a, bo) = (book(ann, "links", 400_000), hire("bo", "engineer"))
+    replies = simulate(only: [], () => tasks.map_index(2, i => {
+      if i == 0 { add_part(ann, a, "spelling") } else { book(bo, "spelling", 400_000) }
+    }))
+
+    outcome = (replies[0].status(), weeks_of(replies[1]).0)
+    expect outcome == (200, monday(4)) or outcome == (409, monday(1))
+  })
+}
+
+test "an extension loses no part that's added while it's planned" {
+  with_four_parts(ann => {
+    rita = hire("rita", "reviewer")
+    (a, b) = (book(ann, "links", 400_000), book(ann, "links", 400_000))
+    replies = simulate(only: [], () => tasks.map_index(3, i => {
+      if i == 0 {
+        extend(rita, a, 1)
+      } else {
+        add_part(ann, if i == 1 { a } else { b }, "images")
+      }
+    }))
+
+    expect replies.all(reply => reply.status() == 200)
+    (longer, slipped) = (ann.get(path_of(a)), ann.get(path_of(b)))
+    expect weeks_of(longer) == (monday(1), 2) and weeks_of(slipped) == (monday(5), 1)
+    expect [longer, slipped].all(shown => shown.json_at("parts") == `["links","images"]`)
+    expect ann.post("/quotes", team.proposal("images", 400_000)).text_at("starts_on") == monday(8)
+  })
+}
+
 test "whatever is booked, extended, stopped, canceled and revised as weeks pass, the spec holds" (
   seed: u64,
 ) {

@@ -6,7 +6,7 @@ import time { Date }
 import server/http { Request, Response }
 import server/verbs { Verbs }
 import ./access { Engineer }
-import ./booking { Booking, can_both_stand, end_of, Part, RunWeeks }
+import ./booking { Booking, can_both_stand, end_of, Part, rest_end_of, RunWeeks }
 import ./paging { PageWanted }
 import ./planner { GroupSize, Needs, SampleSize }
 import ./state as stored { database, Experiment, Name, State }
@@ -253,6 +253,27 @@ fn add_part(engineer: Engineer, request: Request, id: Str, forgotten: ForgottenP
 }
 
 fn with_part(state: State, id: Str, was: Experiment, name: Text, this_week: Week) -> Experiment {
+  claim if state.is_valid() and state.experiments.row(id) == was and Part.of(name) is some(part) {
+    succeeds
+      == (this_week < rest_end_of(was.booking)
+        and state.parts.row(name) is not none
+        and (was.needs.parts.has(part)
+          or (was.needs.parts.size < 20 and is_kept_from(state, id, was.booking, part))))
+  }
+
+  claim if succeeds {
+    Part.of(name) is some(part)
+      and if was.needs.parts.has(part) {
+        result == was
+      } else {
+        result == Experiment {
+          ..was,
+          needs: Needs { ..was.needs, parts: was.needs.parts + [part] },
+          booking: Booking { ..was.booking, parts: was.needs.parts + [part] },
+        }
+      }
+  }
+
   if was.booking.phase(this_week) is :finished {
     fail error.conflict("its rest is over", code: "already_finished")
   }
@@ -314,6 +335,15 @@ spec fn Proposal.asks_for(self, needs: Needs) -> Bool {
     and needs.max_weeks == @max_weeks
     and needs.finish_by == @finish_by
     and every part: Part { needs.parts.has(part) == @parts.has(part) }
+}
+
+// No other experiment that alters `part` holds one of its buckets while it runs or rests.
+spec fn is_kept_from(state: State, id: Str, booked: Booking, part: Part) -> Bool {
+  every other_id: Text {
+    if other_id != id and state.experiments.row(other_id) is some(other) {
+      not other.needs.parts.has(part) or booking.share_nothing(booked, other.booking)
+    }
+  }
 }
 
 // A booking that would do, and that uses no bucket while a stored experiment holds it.

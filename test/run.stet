@@ -1,5 +1,5 @@
-// Fills the built server's calendar to its quota, extends a test so that most bookings slip, kills
-// the server, and checks the spec's rules on what it then serves.
+// Fills the built server's calendar to its quota, extends a test so that most bookings slip, adds a
+// part to many, kills the server, and checks the spec's rules on what it then serves.
 import exec
 import json { Json }
 import random
@@ -53,6 +53,24 @@ fn all_experiments(api: web.Client) -> List<Experiment> {
   }
 }
 
+// Asks for one more part for every tenth experiment, and returns how many got it.
+fn add_parts(api: web.Client, experiments: [Experiment]) -> Int {
+  built.register_part(api, "forgotten")
+  call = web.Request { method: "POST", body: :json(`{"name":"forgotten"}`) }
+  var added = 0
+  for index in 0..experiments.size by 10 {
+    :response(reply) =
+      api.send("/experiments/{experiments[index].id}/parts", call) else panic("there was no reply")
+    if reply.status == 200 {
+      added += 1
+    } else if not reply.body.contains("part_conflict") {
+      panic("a part was refused for something other than a conflict")
+    }
+  }
+
+  added
+}
+
 fn check_rules(experiments: [Experiment]) {
   for index, experiment in experiments {
     ours = experiment.booking
@@ -80,7 +98,8 @@ fn check_overlap(one: Experiment, other: Experiment) {
     ours.comparison.intersection(theirs.comparison).size,
   ]
   if counts.min() != counts.max() { panic("an overlap is uneven") }
-  if one.parts == other.parts and counts[0] > 0 { panic("one part's experiments share a bucket") }
+  is_related = one.parts.any(part => other.parts.has(part))
+  if is_related and counts[0] > 0 { panic("one part's experiments share a bucket") }
 }
 
 fn main() {
@@ -91,7 +110,15 @@ fn main() {
   first = all_experiments(api)[0].id
   extension = api.post_json<Extension>("/experiments/{first}/extension", `{"weeks":50}`)
   if extension.moves.size < 1_800 { panic("the extension was meant to push nearly all") }
+
+  slipped = all_experiments(api)
+  added = add_parts(api, slipped)
+  if added == 0 or added == quota / 10 { panic("some parts were meant to conflict, and some not") }
   saved = all_experiments(api)
+  if saved.count(each => each.parts.has("forgotten")) != added { panic("a part is lost") }
+  if saved.map(each => each.booking) != slipped.map(each => each.booking) {
+    panic("adding a part moved a booking")
+  }
 
   _ = exec.stop(server, :kill, 0s)
   server = built.start()

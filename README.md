@@ -5,7 +5,8 @@ parts of the ranking that a test alters and the searches that it needs. The serv
 weeks, a treatment group and an equal comparison group from a traffic forecast. It keeps experiments
 on the same part apart until their buckets have rested, and lets the others overlap evenly. A
 reviewer can extend a test, and see first which later bookings would slip. Those keep their places in
-line, and never slip past their deadlines. A test that's running can be stopped early.
+line, and never slip past their deadlines. A test that's running can be stopped early, and a
+forgotten part can be added to one until its rest is over.
 
 ## Running it
 
@@ -63,6 +64,7 @@ the new one.
 | `DELETE /experiments/:id` | owner, reviewer | Cancels one that hasn't started |
 | `POST /experiments/:id/stop` | owner, reviewer | Makes this week a running test's last. Its rest follows |
 | `PUT /experiments/:id/deadline` | owner, reviewer | `{finish_by}`. Sets it, or clears it with null. Moves nothing |
+| `POST /experiments/:id/parts` | owner, reviewer | `{name}`. Adds a registered part to one that hasn't finished. Moves nothing |
 | `GET /experiments/:id/extension?weeks=&push=` | reviewer | Shows the `moves` that adding weeks would cause |
 | `POST /experiments/:id/extension` | reviewer | `{weeks, push?, digest?}`. Adds the weeks and makes the moves |
 | `GET /healthz` | anyone | Says that the service is up |
@@ -76,6 +78,11 @@ after it, though the rest may be.
 Every experiment shows whether it was `stopped`, and its `shortfall`, which is how far its
 `expected_searches` are below its `searches`, or else 0. A new forecast's `short` has the ids of the
 booked or running tests that have a shortfall and aren't stopped.
+
+An added part goes last in `parts`, and from then on counts like one that the proposal named. Adding
+one that the test already has changes nothing. A test can have 20. A part is refused with
+`part_conflict` if another test that alters it has, had or will have one of this test's buckets
+while this one runs or rests. `GET /calendar/:monday` shows who holds which buckets.
 
 An extension settles the other bookings in line, which is the order of their starts, and then of
 booking. One moves only if it clashes with the longer test, or with the new place of one ahead of it.
@@ -93,8 +100,9 @@ which may be negative. `slipped_by` is the id of the test whose extension last m
 if that's since been canceled, or else null.
 
 An error is `{error, message}`. The calendar's own are `unknown_part` (400), and `no_room`,
-`no_forecast`, `not_started`, `already_started`, `already_stopped`, `already_ended`, `too_long`,
-`past_deadline` and `stale_preview` (409). A wrong `old_password` gets 403 `bad_password`.
+`no_forecast`, `not_started`, `already_started`, `already_stopped`, `already_ended`,
+`already_finished`, `too_long`, `too_many_parts`, `part_conflict`, `past_deadline` and
+`stale_preview` (409). A wrong `old_password` gets 403 `bad_password`.
 
 ## What's proved, checked and tested
 
@@ -109,16 +117,18 @@ The numbers are those of the rules in [NOTES.md](NOTES.md).
   forecast. When it's made or moved, it starts after the current week, and the stored forecast gives
   each group its searches. No edit lowers those searches. A later forecast can leave it short, an
   extension raises its limit on length, and a stop can leave it below its least length and short. (4)
-- A test that has started keeps its buckets, its start and its length of rest. It can only be
-  lengthened or stopped, and neither once it has ended. A stop makes the current week its last and
-  marks it, and it's never lengthened after that. (1, 5)
+- A test that has started keeps its buckets, its start and its length of rest. Its dates change
+  only if it's lengthened or stopped, and neither once it has ended. A stop makes the current week
+  its last and marks it, and it's never lengthened after that. (1, 5)
 - A test's searches rise only when it's lengthened, and by no more than its length did, apart from
   rounding up. (8)
 - A change that lengthens a booking removes no other, starts none earlier, and changes only those
   that clash with the longer booking, or with the new place of one ahead of them in line. (6)
 - No booking ends after its deadline. (10)
+- A test's parts change only by gaining one at the end, before its rest is over. A change that does
+  that changes nothing else about the test, and no other experiment. (11, 12)
 
-**Proved of booking, extending, stopping, deadlines and forecasting**
+**Proved of booking, extending, stopping, deadlines, added parts and forecasting**
 - A proposal is saved with the parts, searches, limits and deadline that it asked for and the current
   rest length, starts no sooner than its `not_before`, and changes no other experiment. (4, 10)
 - If a valid proposal could be met with buckets that nobody else holds at the time, a booking is
@@ -138,10 +148,13 @@ The numbers are those of the rules in [NOTES.md](NOTES.md).
 - A stop is refused for its dates only if the test isn't running. (5)
 - A deadline is refused for its dates only if the test has ended, or is booked to end after it. It
   changes nothing else about the test. (10)
+- A well-formed part is refused for a test exactly if its rest is over, if the part isn't registered,
+  or if the part is new to it and either would be its 21st or is altered by a test that shares its
+  buckets. Otherwise that part goes last, unless the test has it already. (1)
 - `short` has exactly the booked or running tests that aren't stopped and are forecast fewer searches
   than they need, sorted by id.
-- The checks on each save for rules 1 to 6, 8 and 10 never refuse what a route has worked out. A
-  role or a quota still can.
+- The checks on each save for rules 1 to 6, 8, 10 and 11 never refuse what a route has worked out.
+  A role or a quota still can.
 
 **Where the proofs stop**
 - They show that a new calendar keeps the rules, and that each change goes on keeping them. Nothing
@@ -152,12 +165,12 @@ The numbers are those of the rules in [NOTES.md](NOTES.md).
 - They begin after a request is read, and end before the reply is written.
 
 **Checked on every save,** which is refused if one is broken
-- The change is one that its maker's role allows, so only its owner or a reviewer stops a test or
-  changes its deadline. That isn't proved. (5, 7)
-- The quotas, that no part is removed, and that the number of buckets stays fixed.
+- The change is one that its maker's role allows, so only its owner or a reviewer stops a test,
+  changes its deadline or adds a part to it. That isn't proved. (5, 7, 12)
+- The quotas, that a part stays registered, and that the number of buckets stays fixed.
 - Most of what's proved above is checked again: clashes, buckets that exist, searches, the past,
-  stops, deadlines and an extension's moves. The check for clashes is proved to miss none.
-  (1, 3, 4, 5, 6, 8, 10)
+  stops, deadlines, added parts and an extension's moves. The check for clashes is proved to miss
+  none. (1, 3, 4, 5, 6, 8, 10, 11, 12)
 
 **Only tested**
 - That the planner finds room where buckets have to be shared, and prefers the earliest finish and
@@ -169,12 +182,13 @@ The numbers are those of the rules in [NOTES.md](NOTES.md).
 - The routes: turning weeks into dates, what they show, quotes, canceling, who may read, and that an
   extension matches its preview. (6)
 - That an extension raises `searches` by exactly its formula, and that a stop moves no other booking.
+- Which error a refused part gets.
 - Listing the members, and changing a password.
 - The order in which moves are listed, their `because_of`, `delayed` and `worst_delay_weeks`, and that
   one which slips keeps its own extension.
-- Drawn histories of bookings, extensions, stops, deadlines, cancellations, restarts and changes to
-  the forecast and the rest length, as weeks pass. After each step, the served calendar is judged by
-  rules 1 to 6 and 8 to 10, with none of the server's code.
+- Drawn histories of bookings, extensions, stops, deadlines, added parts, cancellations, restarts
+  and changes to the forecast and the rest length, as weeks pass. After each step, the served
+  calendar is judged by rules 1 to 6 and 8 to 11, with none of the server's code.
 - Races, crashes and retries, and full calendars of 2,000 experiments on the built server.
 - That experiments with many parts don't multiply the planner's work.
 

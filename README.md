@@ -148,9 +148,9 @@ The numbers are those of the rules in [NOTES.md](NOTES.md).
 - A stop is refused for its dates only if the test isn't running. (5)
 - A deadline is refused for its dates only if the test has ended, or is booked to end after it. It
   changes nothing else about the test. (10)
-- A well-formed part is refused for a test exactly if its rest is over, if the part isn't registered,
-  or if the part is new to it and either would be its 21st or is altered by a test that shares its
-  buckets. Otherwise that part goes last, unless the test has it already. (1)
+- Once the caller is let in, a well-formed part is refused exactly if the test's rest is over, if
+  the part isn't registered, or if it's new to the test and either would be its 21st or is altered
+  by one that shares its buckets. Otherwise it goes last, unless the test has it already. (1)
 - `short` has exactly the booked or running tests that aren't stopped and are forecast fewer searches
   than they need, sorted by id.
 - The checks on each save for rules 1 to 6, 8, 10 and 11 never refuse what a route has worked out.

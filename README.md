@@ -114,9 +114,10 @@ The numbers are those of the rules in [NOTES.md](NOTES.md).
 - A booking's two groups are the same size, and no bucket is in both or is listed twice. A booking
   has only one set of dates. (2)
 - A booking keeps to its limits on size and length, on buckets that exist, in weeks that have a
-  forecast. When it's made or moved, it starts after the current week, and the stored forecast gives
-  each group its searches. No edit lowers those searches. A later forecast can leave it short, an
-  extension raises its limit on length, and a stop can leave it below its least length and short. (4)
+  forecast. But an extension can raise its `max_weeks`, and a stop can take it below `min_weeks`. (4)
+- When a booking is made or moved, it starts after the current week, and each group is forecast the
+  searches that it needs. No edit lowers that need, but a later forecast or a stop can leave the
+  test short. (4)
 - A test that has started keeps its buckets, its start and its length of rest. Its dates change
   only if it's lengthened or stopped, and neither once it has ended. A stop makes the current week
   its last and marks it, and it's never lengthened after that. (1, 5)
@@ -132,25 +133,24 @@ The numbers are those of the rules in [NOTES.md](NOTES.md).
 - A proposal is saved with the parts, searches, limits and deadline that it asked for and the current
   rest length, starts no sooner than its `not_before`, and changes no other experiment. (4, 10)
 - If a valid proposal could be met with buckets that nobody else holds at the time, a booking is
-  found. No such choice of buckets would end sooner, or in the same week with fewer. The same goes
-  for a booking that makes way with pushing off, from its old start onward and given where the
-  others went. Moving them in another order might have left it more room.
+  found. No such choice of buckets would end sooner, or in the same week with fewer.
+- With pushing off, the same goes for a booking that has to move, from its old start onward.
 - With pushing on, a booking that moves ends no later than it could, from its old start onward, on
-  buckets that neither the longer test nor anyone ahead of it then holds. That takes the new places
-  of those ahead as given. (9)
+  buckets that neither the longer test nor anyone ahead of it then holds. (9)
 - With pushing off, only those that clash with the longer test move. Either way, a move adds its
   delay to `slipped_weeks`, and sets `slipped_by` only if its dates change.
 - Extending a test adds exactly the weeks that were ordered, and saves exactly the moves that were
   worked out. It's refused only if the test is unknown, has ended, is stopped, would be too long or
-  past its deadline, or lacks a forecast, if a move has no room, or if the digest is stale. (6)
+  past its deadline, or lacks a forecast, if the planner finds no room for a move, or if the digest
+  is stale. (6)
 - The moves are planned where they hold up no other write, and are saved only if they still suit the
   calendar. Planning again when they don't is only tested.
 - A stop is refused for its dates only if the test isn't running. (5)
 - A deadline is refused for its dates only if the test has ended, or is booked to end after it. It
   changes nothing else about the test. (10)
-- Once the caller is let in, a well-formed part is refused exactly if the test's rest is over, if
-  the part isn't registered, or if it's new to the test and either would be its 21st or is altered
-  by one that shares its buckets. Otherwise it goes last, unless the test has it already. (1)
+- A registered part can be added to a test until its rest is over, with two exceptions: it would be
+  the 21st, or another test that alters it holds one of the same buckets in the same week, running
+  or resting. It goes last. Adding one that the test already has changes nothing. (1)
 - `short` has exactly the booked or running tests that aren't stopped and are forecast fewer searches
   than they need, sorted by id.
 - The checks on each save for rules 1 to 6, 8, 10 and 11 never refuse what a route has worked out.
@@ -163,6 +163,10 @@ The numbers are those of the rules in [NOTES.md](NOTES.md).
 - They say nothing of a request that panics or runs out of time, which saves nothing. Of the
   planner, only picking the buckets is proved not to panic.
 - They begin after a request is read, and end before the reply is written.
+- For a stop, a deadline or an added part, they cover the decision, and that whatever is saved keeps
+  the rules. That the route saves what was decided is only tested.
+- They judge each move by itself, given where the others went, and not the extension as a whole. So
+  one more week can delay others by many, or be refused, where other moves would have fitted.
 
 **Checked on every save,** which is refused if one is broken
 - The change is one that its maker's role allows, so only its owner or a reviewer stops a test,
@@ -192,5 +196,6 @@ The numbers are those of the rules in [NOTES.md](NOTES.md).
 - Races, crashes and retries, and full calendars of 2,000 experiments on the built server.
 - That experiments with many parts don't multiply the planner's work.
 
-On a full calendar, a booking took 10 to 150 ms at worst. An extension that pushed nearly all 2,000
-bookings took 2 to 21 seconds, and other writes waited for about a second of that at most.
+On most full calendars, a booking took 150 ms at worst. Among 2,000 large tests that share buckets, a
+very large one took 0.9 s, and the server stops a change at 1 s. An extension that pushed nearly all
+2,000 bookings took 2 to 21 seconds, and other writes waited for about a second of that at most.

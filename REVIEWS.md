@@ -41,3 +41,52 @@ README.md or NOTES.md allows each of these, but each could hurt a user. Weeks co
    of 1, on 100 parts in turn. A booking for 19,000,000,000 on another part then took 0.8 to 0.9 s,
    where README.md gave 150 ms as the worst. None failed here, but on a slower machine it could get
    422.
+
+## 2027-01-08, at 5ccb40f
+
+**No bug was found.** This review looked where the one above didn't.
+
+### What was tried
+- Upgrades: data, sessions and idempotency keys from the builds at e6dd4bb and ee5abbf, which were
+  then given parts, deadlines and slips. Going back to either build is refused, and loses nothing.
+- The data folder: a second server on it, a link to it, replacing it while in use, and each file
+  removed, cut short or changed. One cut went unnoticed, which is case 3 below.
+- While a slow extension was planned: demoting its reviewer, logging them out, changing their
+  password, canceling the test, SIGTERM, and hanging up and retrying. It was made once or not at
+  all.
+- One idempotency key across users, sessions, routes and bodies, and after a refusal or a demotion.
+- Odd numbers and query strings, paging past canceled tests, and restarting with another admin's
+  name or password, including a name that an outsider had taken.
+- On the simulated clock and disk: a full disk, a power failure, old keys and sessions, and a clock
+  that's set back to Sunday. That makes a test that began on Monday booked again, and logs a
+  warning.
+- Previews of up to 100 weeks on 33 large calendars, with pushing on and off. The slowest took 9.5
+  s. With 24 previews at once, all agreed, and other requests waited under 1 s.
+- Case 4 above, with up to 8 quotes or 3 more bookings at once, and with rests of up to 52 weeks.
+  With that rest the booking took 0.99 s by itself, but none got 422.
+
+### For the owner to decide
+The four cases above are still open. Weeks count from now. Each case has 8 buckets and 800,000
+searches a week.
+
+1. **A test can get other buckets, and show no sign that it was moved.** With 2 weeks of rest, book
+   A on `links` for 200,000 (week 1), and B the same with `not_before` in week 4. Both treat buckets
+   0 and 2. Extend A by 1. B keeps week 4 but now treats 4 and 6, and shows `slipped_weeks` 0 and
+   `slipped_by` null, as NOTES.md allows. The reviewer sees the move, though `delayed` is 0. B's
+   owner has to compare the buckets to find out, and if they launch on the ones that they were first
+   given, B runs on A's during its rest. Should a test show that its buckets have changed?
+2. **A retry is only safe for a day.** README.md says that a write can be retried safely with an
+   `Idempotency-Key`, and gives no limit. On the simulated clock, a booking that was repeated after
+   23 hours got its first reply, and after 25 hours it was booked a second time. That's the server
+   library's default. Is a day enough, and should README.md say so?
+3. **A copy that's cut short can open with bookings missing.** Book 30 tests, kill the server, and
+   cut `state.1` to three quarters of its data. The server starts with 15 tests, and books on the
+   weeks that the others had. Its log says only that it removed an incomplete line, as it would
+   after a crash. After a clean stop, the same cut is refused with exit code 4. README.md says
+   nothing of backups. Should it say how to take one?
+4. **A deadline can block an extension that has room for everyone.** With no rest, book these on
+   `links`: A for 400,000 (week 1), B for 200,000 (week 2), and C and then D for 200,000 with
+   `not_before` in week 3. D has `finish_by` on that week's Sunday. One more week for A isn't
+   possible, since B pushes C, and C pushes D. Moving C to week 4 would do, and with pushing off the
+   extension is possible, but B slips by 2 weeks. That follows from the settled line. Should a
+   preview that finds no room say when pushing off would work?

@@ -714,6 +714,44 @@ test "a booking that's in the way keeps its dates if other buckets are free" {
   })
 }
 
+// An experiment's first week, its treated buckets and its `bucket_changes`, as it now shows them.
+fn place_of(booked: Reply) -> (Text, Text, Int) {
+  shown = log_in("root").get(path_of(booked))
+  (weeks_of(shown).0, shown.json_at("booking.treatment"), shown.int_at("bucket_changes"))
+}
+
+test "a test counts each move to other buckets, whether or not its dates change" {
+  with_large_calendar(() => {
+    rita = hire("rita", "reviewer")
+    (a, b) = (book(rita, "links", 200_000), book(rita, "links", 200_000, [not_before(4)]))
+    expect preview(rita, a, 1).status() == 200
+    expect place_of(a) == (monday(1), "[0,2]", 0) and place_of(b) == (monday(4), "[0,2]", 0)
+
+    expect extend(rita, a, 1).status() == 200
+    expect place_of(b) == (monday(4), "[4,6]", 1) and has_slipped(b, 0, none)
+
+    c = book(rita, "links", 200_000)
+    expect extend(rita, c, 1).status() == 200
+    expect place_of(b) == (monday(5), "[0,2]", 2) and has_slipped(b, 1, c)
+    expect place_of(a) == (monday(1), "[0,2]", 0) and place_of(c) == (monday(1), "[4,6]", 0)
+
+    listed = rita.get("/experiments").body
+    kill()
+    start([])
+    expect rita.get("/experiments").body == listed
+  })
+}
+
+test "a move to other dates on the same buckets isn't a change of buckets" {
+  with_large_calendar(() => {
+    rita = hire("rita", "reviewer")
+    booked = [400_000, 400_000, 400_000].map(searches => book(rita, "links", searches))
+    (a, b) = (booked[0], booked[1])
+    expect rita.post("{path_of(a)}/extension", `{"weeks":1,"push":false}`).status() == 200
+    expect place_of(b) == (monday(10), b.json_at("booking.treatment"), 0) and has_slipped(b, 6, a)
+  })
+}
+
 test "a slip that ends sooner counts as negative, and its cause is kept once that's canceled" {
   with_large_calendar(() => {
     rita = hire("rita", "reviewer")

@@ -28,6 +28,7 @@
 10. My test is never booked to end after my deadline.
 11. Adding a part changes nobody's dates or buckets.
 12. Only I or a reviewer can add a part to my test, and none is ever taken from it.
+13. My test's buckets never change unless its `bucket_changes` rises.
 
 ## Other rules
 The owner has settled these, which SPEC.md left open.

@@ -85,6 +85,7 @@ fn History.check_calendar(edit self) {
     expect is_same_place(experiment.booking, @calendar[index].booking)
     expect experiment.slipped_weeks == @calendar[index].slipped_weeks
     expect experiment.slipped_by == @calendar[index].slipped_by
+    expect experiment.bucket_changes == @calendar[index].bucket_changes
     judge.expect_sound(experiment, @terms[experiment.id], @forecast, @today)
     expect not served[..index].any(other => judge.clash(experiment, other))
     expect not served[..index].any(other => judge.clash(other, experiment))
@@ -146,6 +147,7 @@ fn History.book(edit self) {
 
   expect quote.body == reply.json_at("booking")
   booked = json.decode<Served>(reply.body)
+  expect booked.bucket_changes == 0
   @expect_well_placed(booked.booking, terms, earliest, @calendar)
   @terms[booked.id] = terms
   @calendar.push(booked)
@@ -242,6 +244,11 @@ fn slipped(take served: Served, to: Slot, by: Str) -> Served {
   from = replace(edit served.booking, to)
   served.slipped_weeks += (to.ends_on.day_number() - from.ends_on.day_number()) / 7
   if (to.starts_on, to.ends_on) != (from.starts_on, from.ends_on) { served.slipped_by = by }
+  if (Set.of(to.treatment), Set.of(to.comparison))
+      != (Set.of(from.treatment), Set.of(from.comparison)) {
+    served.bucket_changes += 1
+  }
+
   served
 }
 

@@ -25,6 +25,7 @@ pub data Served is Json {
   finish_by: Date?,
   slipped_weeks: Int,
   slipped_by: Text?,
+  bucket_changes: Int,
   booking: Slot,
 }
 

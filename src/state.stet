@@ -28,6 +28,7 @@ pub data Experiment {
   is_stopped: Bool = false,
   slipped_weeks: Int = 0,    // how far its moves have put off its end, which may be negative
   slipped_by: Text? = none,  // the test whose extension last moved its dates, which may be canceled
+  bucket_changes: Int = 0,   // how many of its moves have changed its groups
 }
 
 pub data ExperimentIndexes { rest_end: store.Index<Week> }
@@ -130,6 +131,7 @@ pub State is saved_state.Stored {
     guard_calendar(before, after, edit tx)
     guard_needs(before, after, edit tx)
     guard_extensions(before, after, edit tx)
+    guard_bucket_changes(before, after, edit tx)
 
     // No route needs the guards above to keep the calendar valid.
     if not tx.skips_proof {
@@ -361,6 +363,22 @@ fn guard_extensions(before: State, after: State, edit tx: Tx) {
   kept_fair =
     tx.keeps_rule("an extension only moves what's in its way or pushed, and never earlier", is_fair)
   proved require kept_fair
+}
+
+// Rule 13. The comparison group follows from the treatment group, so the two change together.
+fn guard_bucket_changes(before: State, after: State, edit tx: Tx) {
+  is_counted = after.experiments.all_changes(before.experiments, (_, was, now) => {
+    saved = now else return true
+    edited = was else return saved.bucket_changes == 0
+    if saved.booking.treatment == edited.booking.treatment {
+      saved.bucket_changes == edited.bucket_changes
+    } else {
+      saved.bucket_changes == edited.bucket_changes + 1
+    }
+  })
+
+  kept_count = tx.keeps_rule("a test counts each change of its buckets, and no more", is_counted)
+  proved require kept_count
 }
 
 // Whether one that was ahead of it in line now has a place that clashes with `old_place`.

@@ -50,9 +50,16 @@ fn can_add(experiments: [Experiment]) -> Bool {
   })
 }
 
+// Edits a booking, and counts any change of its buckets, so that only other rules can refuse it.
+fn rebook(edit experiment: Experiment, change: fn(edit Booking)) {
+  given = copy experiment.booking.treatment
+  change(edit experiment.booking)
+  if experiment.booking.treatment != given { experiment.bucket_changes += 1 }
+}
+
 fn can_edit(role: Role, id: Str, change: fn(edit Booking)) -> Bool {
   is_allowed("ann", role, state => {
-    _ = state.experiments.update(id, experiment => change(edit experiment.booking))
+    _ = state.experiments.update(id, experiment => rebook(edit experiment, change))
   })
 }
 
@@ -118,7 +125,10 @@ test "a stop ends a test this week, and changes nothing else" {
   role: Role = each(:engineer, :admin)
   expect not can_stop("ann", role, "running", stopped => { stopped.booking.weeks = 2 })
   expect not can_stop("ann", role, "running", stopped => { stopped.booking.rest_weeks = 1 })
-  expect not can_stop("ann", role, "running", stopped => { stopped.booking.treatment = [10] })
+  expect not can_stop("ann", role, "running", stopped => {
+    rebook(edit stopped, booked => { booked.treatment = [10] })
+  })
+
   expect not can_stop("ann", role, "running", stopped => { stopped.owner = "bo" })
   expect not can_stop("ann", role, "running", stopped => { stopped.is_stopped = false })
 }
@@ -178,7 +188,10 @@ test "adding a part changes nothing else about its test, and no other" {
   (role, id) = (each(Role.engineer, Role.admin), each("booked", "running"))
   expect not can_add_part("ann", role, id, edited => { edited.booking.start = 20 })
   expect not can_add_part("ann", role, id, edited => { edited.booking.weeks = 3 })
-  expect not can_add_part("ann", role, id, edited => { edited.booking.treatment = [8, 10] })
+  expect not can_add_part("ann", role, id, edited => {
+    rebook(edit edited, booked => { booked.treatment = [8, 10] })
+  })
+
   expect not can_add_part("ann", role, id, edited => { edited.booking.parts = ["links"] })
   expect not can_add_part("ann", role, id, edited => { edited.slipped_weeks = 1 })
   expect not is_allowed("ann", role, state => {
@@ -223,6 +236,7 @@ test "no booking, move, extension or deadline leaves a test ending after its dea
   expect is_in_time == can_revise("booked", moved => {
     moved.needs.finish_by = deadline
     moved.booking = new.booking
+    moved.bucket_changes = 1
   })
 
   expect is_in_time == can_revise("running", longer => {
@@ -278,6 +292,7 @@ fn can_extend(extra: Int, start: Week?) -> Bool {
     _ = state.experiments.update("booked", moved => {
       moved.booking.start = new_start
       moved.booking.treatment = [10]
+      moved.bucket_changes = 1
     })
   })
 }
@@ -301,6 +316,7 @@ fn can_push(id: Str, start: Week, bucket: Bucket) -> Bool {
     _ = state.experiments.update("booked", moved => {
       moved.booking.start = 9
       moved.booking.treatment = [bucket]
+      moved.bucket_changes = 1
     })
   })
 }
@@ -311,6 +327,19 @@ test "a booking is only pushed by one that's ahead of it in line, and whose new 
 
   // A tie goes by id.
   expect can_push("c", 5, bucket: 8) and not can_push("a", 5, bucket: 8)
+}
+
+test "bucket_changes starts at 0, and rises by one when either group changes, and only then" {
+  (count, start) = (each(-1..=2), each(5, 9))
+  expect can_add([Experiment { ..experiment_of("bo", "links", [19], 1), bucket_changes: count }])
+    == (count == 0)
+
+  // It treats 4 and 6, and compares them with 5 and 7.
+  treatment: Group = each([4, 6], [4, 7], [4], [8, 10])
+  expect can_revise("booked", moved => {
+    moved.booking = Booking { ..moved.booking, treatment, start }
+    moved.bucket_changes = count
+  }) == (count == if treatment == [4, 6] { 0 } else { 1 })
 }
 
 test "reviewers keep the parts and the forecast, and admins the settings" {

@@ -42,6 +42,7 @@ pub data ExperimentView {
   finish_by: Date?,
   slipped_weeks: Int,
   slipped_by: Text?,
+  bucket_changes: Int,
   booking: BookingView,
 }
 
@@ -60,6 +61,7 @@ pub fn of_experiment(state: State, id: Str, experiment: Experiment, week: Week) 
     finish_by: experiment.needs.finish_by,
     slipped_weeks: experiment.slipped_weeks,
     slipped_by: experiment.slipped_by,
+    bucket_changes: experiment.bucket_changes,
     booking: of_booking(state, experiment.booking),
   }
 }

@@ -97,7 +97,9 @@ preview's `digest`, the extension is also refused unless it still does exactly w
 
 Every experiment shows its `finish_by`, and `slipped_weeks`, the sum of its moves' `end_delay_weeks`,
 which may be negative. `slipped_by` is the id of the test whose extension last moved its dates, even
-if that's since been canceled, or else null.
+if that's since been canceled, or else null. `bucket_changes` starts at 0, and counts the moves that
+changed either group's buckets, even on the same dates. If it has risen, read the buckets again before
+you launch.
 
 An error is `{error, message}`. The calendar's own are `unknown_part` (400), and `no_room`,
 `no_forecast`, `not_started`, `already_started`, `already_stopped`, `already_ended`,
@@ -128,6 +130,8 @@ The numbers are those of the rules in [NOTES.md](NOTES.md).
 - No booking ends after its deadline. (10)
 - A test's parts change only by gaining one at the end, before its rest is over. A change that does
   that changes nothing else about the test, and no other experiment. (11, 12)
+- A new test's `bucket_changes` is 0. It rises by one with each change to the test's buckets, and
+  nothing else changes it. (13)
 
 **Proved of booking, extending, stopping, deadlines, added parts and forecasting**
 - A proposal is saved with the parts, searches, limits and deadline that it asked for and the current
@@ -153,7 +157,7 @@ The numbers are those of the rules in [NOTES.md](NOTES.md).
   or resting. It goes last. Adding one that the test already has changes nothing. (1)
 - `short` has exactly the booked or running tests that aren't stopped and are forecast fewer searches
   than they need, sorted by id.
-- The checks on each save for rules 1 to 6, 8, 10 and 11 never refuse what a route has worked out.
+- The checks on each save for rules 1 to 6, 8, 10, 11 and 13 never refuse what a route has worked out.
   A role or a quota still can.
 
 **Where the proofs stop**
@@ -173,8 +177,8 @@ The numbers are those of the rules in [NOTES.md](NOTES.md).
   changes its deadline or adds a part to it. That isn't proved. (5, 7, 12)
 - The quotas, that a part stays registered, and that the number of buckets stays fixed.
 - Most of what's proved above is checked again: clashes, buckets that exist, searches, the past,
-  stops, deadlines, added parts and an extension's moves. The check for clashes is proved to miss
-  none. (1, 3, 4, 5, 6, 8, 10, 11, 12)
+  stops, deadlines, added parts, an extension's moves and `bucket_changes`. The check for clashes is
+  proved to miss none. (1, 3, 4, 5, 6, 8, 10, 11, 12, 13)
 
 **Only tested**
 - That the planner finds room where buckets have to be shared, and prefers the earliest finish and
@@ -192,7 +196,7 @@ The numbers are those of the rules in [NOTES.md](NOTES.md).
   one which slips keeps its own extension.
 - Drawn histories of bookings, extensions, stops, deadlines, added parts, cancellations, restarts
   and changes to the forecast and the rest length, as weeks pass. After each step, the served
-  calendar is judged by rules 1 to 6 and 8 to 11, with none of the server's code.
+  calendar is judged by rules 1 to 6, 8 to 11 and 13, with none of the server's code.
 - Races, crashes and retries, and full calendars of 2,000 experiments on the built server.
 - That experiments with many parts don't multiply the planner's work.
 

@@ -200,6 +200,7 @@ fn moved(was: Experiment, place: Booking, by: Str) -> Experiment {
     booking: place,
     slipped_weeks: was.slipped_weeks + place.end() - was.booking.end(),
     slipped_by: if keeps_dates { was.slipped_by } else { by },
+    bucket_changes: was.bucket_changes + Int(place.treatment != was.booking.treatment),
   }
 }
 
@@ -395,8 +396,11 @@ spec fn is_moved(was: Experiment, now: Experiment, by: Str) -> Bool {
     booking: now.booking,
     slipped_weeks: now.slipped_weeks,
     slipped_by: now.slipped_by,
+    bucket_changes: now.bucket_changes,
   }
     and now.slipped_weeks == was.slipped_weeks + delay
+    and now.bucket_changes
+      == was.bucket_changes + if now.booking.treatment == was.booking.treatment { 0 } else { 1 }
     and if delay == 0 and now.booking.start == was.booking.start {
       now.slipped_by == was.slipped_by
     } else {

@@ -1024,6 +1024,11 @@ fn expect_unknown_part(reply: Reply) {
   expect reply.status() == 400 and reply.text_at("error") == "unknown_part"
 }
 
+fn expect_conflicts(reply: Reply, blockers: [Reply]) {
+  expect_refusal(reply, "part_conflict")
+  expect reply.json_at("conflicts") == json.encode(blockers.map(other => other.text_at("id")))
+}
+
 test "an added part goes last and keeps later tests off its buckets, even after a restart" {
   with_four_parts(ann => {
     (a, proposal) = (book(ann, "spelling", 400_000), team.proposal("links", 400_000))
@@ -1155,6 +1160,38 @@ test "a part is refused while a test that alters it has the same buckets, even j
   })
 }
 
+test "a refused part lists the tests in its way, by start, and a retry sees who's left" {
+  with_four_parts(ann => {
+    a = book(ann, "links", 4_000_000)
+    (b, c) = (book(ann, "spelling", 400_000, [not_before(4)]), book(ann, "spelling", 400_000))
+    _ = book(ann, "spelling", 400_000, [not_before(13)])
+    (retrying, before) = (ann.with_header("idempotency-key", "once"), ann.get("/experiments").body)
+    refused = add_part(retrying, a, "spelling")
+    expect refused.status() == 409 and ann.get("/experiments").body == before
+    expect refused.body
+      == json.object()
+        .put("error", "part_conflict")
+        .put("message", "it shares buckets with a test of that part")
+        .put("conflicts", [c.text_at("id"), b.text_at("id")])
+        .finish()
+
+    expect ann.delete(path_of(c)).status() == 204
+    expect_conflicts(add_part(retrying, a, "spelling"), [b])
+    expect ann.delete(path_of(b)).status() == 204
+    expect add_part(retrying, a, "spelling").status() == 200
+  })
+}
+
+test "tests that start together and block a part are listed in the order of booking" {
+  with_four_parts(ann => {
+    a = book(ann, "links", 4_000_000)
+    long = book(ann, "spelling", 400_000, [`"min_weeks":2`])
+    short = book(ann, "spelling", 200_000)
+    expect weeks_of(long) == (monday(1), 2) and weeks_of(short) == (monday(1), 1)
+    expect_conflicts(add_part(ann, a, "spelling"), [long, short])
+  })
+}
+
 test "a part is added if a test that alters it runs at the same time on other buckets" {
   with_four_parts(ann => {
     (a, b) = (book(ann, "links", 200_000), book(ann, "spelling", 200_000))
@@ -1168,7 +1205,7 @@ test "a part is refused if a test that altered it had the same buckets, and has 
     (a, b) = (book(ann, "links", 2_000_000), book(ann, "spelling", 400_000))
     move_clock(day * 28)
     expect ann.get(path_of(b)).text_at("phase") == "finished"
-    expect_refusal(add_part(ann, a, "spelling"), "part_conflict")
+    expect_conflicts(add_part(ann, a, "spelling"), [b])
   })
 }
 

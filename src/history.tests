@@ -303,8 +303,13 @@ fn History.add_part(edit self) {
   if chosen.booking.rests_through < @today { return expect_refusal(reply, "already_finished") }
 
   if not chosen.parts.has(part) { chosen.parts.push(part) }
-  others = @calendar.filter(other => other.id != chosen.id)
-  if judge.clashes_with_any(chosen, others) { return expect_refusal(reply, "part_conflict") }
+  blockers = @calendar.filter(other => other.id != chosen.id and judge.clash(other, chosen))
+  if not blockers.is_empty() {
+    // The calendar is in the order of booking, which the sort keeps for ties.
+    in_order = blockers.sorted_by(other => other.booking.starts_on).map(other => other.id)
+    expect reply.json_at("conflicts") == json.encode(in_order)
+    return expect_refusal(reply, "part_conflict")
+  }
 
   expect reply.status() == 200 and json.decode<Served>(reply.body) == chosen
   @terms[chosen.id].parts = chosen.parts

@@ -82,7 +82,8 @@ booked or running tests that have a shortfall and aren't stopped.
 An added part goes last in `parts`, and from then on counts like one that the proposal named. Adding
 one that the test already has changes nothing. A test can have 20. A part is refused with
 `part_conflict` if another test that alters it has, had or will have one of this test's buckets
-while this one runs or rests. `GET /calendar/:monday` shows who holds which buckets.
+while this one runs or rests. That reply's `conflicts` has the ids of all such tests, by start and
+then in the order of booking.
 
 An extension settles the other bookings in line, which is the order of their starts, and then of
 booking. One moves only if it clashes with the longer test, or with the new place of one ahead of it.
@@ -155,6 +156,8 @@ The numbers are those of the rules in [NOTES.md](NOTES.md).
 - A registered part can be added to a test until its rest is over, with two exceptions: it would be
   the 21st, or another test that alters it holds one of the same buckets in the same week, running
   or resting. It goes last. Adding one that the test already has changes nothing. (1)
+- When a part is refused for a conflict, `conflicts` has exactly those other tests, by start and then
+  by id.
 - `short` has exactly the booked or running tests that aren't stopped and are forecast fewer searches
   than they need, sorted by id.
 - The checks on each save for rules 1 to 6, 8, 10, 11 and 13 never refuse what a route has worked out.

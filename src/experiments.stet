@@ -238,6 +238,9 @@ fn with_deadline(experiment: Experiment, finish_by: Date?, this_week: Week) -> E
 // `name` isn't a Part, so that a malformed one is refused in its turn, as unregistered.
 data ForgottenPart is Json { name: Text }
 
+// An error's usual fields, and the ids of the tests that are in the way.
+data PartConflict is Json { error: Text, message: Text, conflicts: List<Text> }
+
 fn add_part(engineer: Engineer, request: Request, id: Str, forgotten: ForgottenPart) -> Response {
   database.write(request, engineer.caller, (state, tx) => {
     experiment = error.found(state.experiments.get(id))
@@ -246,7 +249,12 @@ fn add_part(engineer: Engineer, request: Request, id: Str, forgotten: ForgottenP
     }
 
     this_week = weeks.at(tx.now)
-    changed = with_part(state, id, experiment, forgotten.name, this_week)
+    changed = with_part(
+      state, id, experiment, forgotten.name, this_week,
+    ) catch PartConflict(refusal) {
+      return http.json(409, json.encode(refusal))
+    }
+
     state.experiments.put(id, changed)
     http.json_of(200, views.of_experiment(state, id, changed, this_week))
   })
@@ -274,6 +282,15 @@ fn with_part(state: State, id: Str, was: Experiment, name: Text, this_week: Week
       }
   }
 
+  claim if state.is_valid()
+      and state.experiments.row(id) == was
+      and Part.of(name) is some(part)
+      and fails PartConflict(refusal) {
+    is_by_start(state, refusal.conflicts) and every other_id: Text {
+      refusal.conflicts.has(other_id) == blocks(state, other_id, id, was.booking, part)
+    }
+  }
+
   if was.booking.phase(this_week) is :finished {
     fail error.conflict("its rest is over", code: "already_finished")
   }
@@ -288,11 +305,44 @@ fn with_part(state: State, id: Str, was: Experiment, name: Text, this_week: Week
   // Buckets that it shares evenly with another would break rule 1 if the two became related.
   parts = was.needs.parts + [part]
   booked = Booking { ..was.booking, parts }
-  if not state.suits_the_others(id, booked) {
-    fail error.conflict("it shares buckets with a test of that part", code: "part_conflict")
+  conflicts = clashing_with(state, id, booked)
+  if not conflicts.is_empty() {
+    message = "it shares buckets with a test of that part"
+    fail PartConflict { error: "part_conflict", message, conflicts }
   }
 
   Experiment { ..was, needs: Needs { ..was.needs, parts }, booking: booked }
+}
+
+// The ids of the other experiments that couldn't stand beside `booked`, even if they've finished.
+fn clashing_with(state: State, id: Str, booked: Booking) -> List<Text> {
+  claim is_by_start(state, result) and every other_id: Text {
+    result.has(other_id)
+      == (other_id != id
+        and state.experiments.row(other_id) is some(other)
+        and not can_both_stand(booked, other.booking))
+  }
+
+  var clashing = state.holding_from(booked.start)
+  clashing.retain((other_id, other) => {
+    other_id != id and not booking.are_compatible(booked, other.booking)
+  })
+
+  prove every other_id: Text {
+    clashing.has(other_id)
+      == (other_id != id
+        and state.experiments.row(other_id) is some(other)
+        and not can_both_stand(booked, other.booking))
+  }
+
+  var in_order = clashing.map((other_id, other) => (other.booking.start, other_id))
+  in_order.sort()
+  prove in_order.all_distinct(other => other.1)
+  prove every other in in_order { state.experiments.row(other.1)?.booking.start == other.0 }
+  ids = in_order.map(other => other.1)
+  prove every other_id, other in clashing { in_order.has((other.booking.start, other_id)) }
+  prove every other_id: Text { ids.has(other_id) == clashing.has(other_id) }
+  ids
 }
 
 data ExperimentPage { experiments: List<ExperimentView>, next: Text? }
@@ -337,11 +387,25 @@ spec fn Proposal.asks_for(self, needs: Needs) -> Bool {
     and every part: Part { needs.parts.has(part) == @parts.has(part) }
 }
 
-// No other experiment that alters `part` holds one of its buckets while it runs or rests.
 spec fn is_kept_from(state: State, id: Str, booked: Booking, part: Part) -> Bool {
-  every other_id: Text {
-    if other_id != id and state.experiments.row(other_id) is some(other) {
-      not other.needs.parts.has(part) or booking.share_nothing(booked, other.booking)
+  every other_id: Text { not blocks(state, other_id, id, booked, part) }
+}
+
+// Another experiment alters `part`, and holds one of `booked`'s buckets while that runs or rests.
+spec fn blocks(state: State, other_id: Text, id: Str, booked: Booking, part: Part) -> Bool {
+  other_id != id
+    and state.experiments.row(other_id) is some(other)
+    and other.needs.parts.has(part)
+    and not booking.share_nothing(booked, other.booking)
+}
+
+// They're in the order of their starts, and then of booking, so none is listed twice.
+spec fn is_by_start(state: State, ids: [Text]) -> Bool {
+  every j, later_id in ids {
+    every i in 0..j {
+      state.experiments.row(ids[i]) is some(earlier)
+        and state.experiments.row(later_id) is some(later)
+        and stored.is_ahead(ids[i], earlier.booking, later_id, later.booking)
     }
   }
 }

@@ -261,7 +261,7 @@ fn guard_calendar(before: State, after: State, edit tx: Tx) {
 }
 
 // This finds the others by itself, so that it doesn't share a slip with the planner.
-pub fn State.suits_the_others(self, id: Str, booked: Booking) -> Bool {
+fn State.suits_the_others(self, id: Str, booked: Booking) -> Bool {
   claim result == every other_id: Text {
     if other_id != id and @experiments.row(other_id) is some(other) {
       can_both_stand(booked, other.booking)

@@ -34,8 +34,7 @@ fn book(api: web.Client, proposal: Proposal) -> Text {
 // Returns a test that half of the others are waiting for. Two buckets stay free throughout, so no
 // week can be ruled out for one of those without looking at the other half.
 fn fill_calendar(api: web.Client) -> Text {
-  no_rest = `{"buckets":1000,"rest_weeks":0}`
-  _ = api.request("/settings", web.Request { method: "PUT", body: :json(no_rest) })
+  built.set_rest(api, 0)
   built.forecast_steadily(api)
   for team in 0..=team_count {
     for part in parts_of(team) { built.register_part(api, part) }
@@ -66,16 +65,6 @@ fn extend(api: web.Client, id: Str) -> Extension {
   }
 }
 
-fn write_until_canceled(api: web.Client) {
-  var count = 0
-  while tasks.sleep(500ms) is :woke {
-    count += 1
-    built.register_part(api, "new-{count}") catch e {
-      if not tasks.is_canceled() { panic("another write failed: {e}") }
-    }
-  }
-}
-
 fn main() {
   var server = built.start()
   api = built.log_in()
@@ -83,7 +72,13 @@ fn main() {
   unpushed = api.get_json<Extension>("/experiments/{first}/extension?weeks=100&push=false")
   if unpushed.moves.size < 999 { panic("half of the calendar was meant to be in the way") }
 
-  (extension, _) = tasks.race(() => extend(api, first), () => write_until_canceled(api))
+  (extension, _) = tasks.race(
+    () => extend(api, first),
+    () => {
+      built.keep_writing(count => built.register_part(api, "new-{count}"))
+    },
+  )
+
   if extension.moves.size < 999 {
     panic("the extension was meant to move half of the calendar")
   }

@@ -1,7 +1,9 @@
 // Helpers for the scripts that run the built server.
+import error
 import exec
 import json { Json }
 import settings
+import tasks
 import time { Date }
 import web
 
@@ -46,11 +48,11 @@ pub fn monday_in(weeks: Int) -> Date {
   time.date(Clock.now()).monday().plus_days(7 * weeks) else panic("it's a date")
 }
 
-// Gives each bucket `searches_per_bucket` in every week that can be booked.
-pub fn forecast_steadily(api: web.Client) {
+// Gives each bucket `per_bucket` searches in every week that can be booked.
+pub fn forecast_steadily(api: web.Client, per_bucket: Int = searches_per_bucket) {
   weeks = List.filled_by(156, index => WeekForecast {
     week: monday_in(index + 1),
-    searches: 1_000 * searches_per_bucket,
+    searches: 1_000 * per_bucket,
   })
 
   forecast = json.encode(Forecast { weeks })
@@ -59,4 +61,34 @@ pub fn forecast_steadily(api: web.Client) {
 
 pub fn register_part(api: web.Client, name: Str) {
   _ = api.post_json<Part>("/parts", json.encode(Part { name }))
+}
+
+pub fn set_rest(api: web.Client, weeks: Int) {
+  body = json.object().put("buckets", 1_000).put("rest_weeks", weeks).finish()
+  _ = api.request("/settings", web.Request { method: "PUT", body: :json(body) })
+}
+
+// Forecasts 10^9 searches a week, and registers "core" and the parts "part-0" to "part-99".
+pub fn open_calendar(api: web.Client, rest_weeks: Int) {
+  set_rest(api, rest_weeks)
+  forecast_steadily(api, per_bucket: 1_000_000)
+  register_part(api, "core")
+  for index in 0..100 { register_part(api, "part-{index}") }
+}
+
+pub fn set_deadline(api: web.Client, id: Str, date: Date) {
+  body = json.object().put("finish_by", date).finish()
+  _ = api.request("/experiments/{id}/deadline", web.Request { method: "PUT", body: :json(body) })
+}
+
+// Calls `write` with 1, 2, 3 and so on, twice a second, until the task is canceled. Returns how many
+// times it did.
+pub fn keep_writing(write: fn(Int) fails error.Error) -> Int {
+  var count = 0
+  while tasks.sleep(500ms) is :woke {
+    count += 1
+    tasks.uncanceled(30s, () => write(count)) catch e { panic("another write failed: {e}") }
+  }
+
+  count
 }

@@ -14,12 +14,14 @@ import ./accounts
 import ./experiments
 import ./extensions
 import ./parts
+import ./planner
 import ./slips
 import ./state { database }
 import ./traffic
 
-// Finding room for hundreds of bookings can take many seconds, and every other writer waits for a
-// change. So no route or job does that inside one.
+// Searching a full calendar takes over a second for one booking, and many for an extension's moves.
+// Every other writer waits for a change, so no route or job does that inside one.
+claim before planner.plan(_, _, _, _) inside saved_state.Database.read { true }
 claim before slips.make_way(_, _, _, _) inside saved_state.Database.read { true }
 
 fn add_routes(edit router: http.Router<Text>) {

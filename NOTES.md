@@ -66,6 +66,8 @@ And these are the rest.
 - A name that no part could have, such as `Links`, counts as unregistered when it's added to a test.
   A body with no `name` gets 400 before the test is looked up.
 - A quote ignores the limit on unfinished experiments, so at that limit its booking is refused.
+- Otherwise a booking gets the answer that its quote gave, if the calendar hasn't changed. If that
+  changes while it's planned, it gets what a new quote would.
 - Canceling deletes an experiment, and moves no other forward.
 - Stopping a test makes the current week its last, keeps its `searches`, and moves no other. It can't
   be undone. In the last week it changes no date, but still rules out an extension.

@@ -8,13 +8,15 @@ import server/verbs { Verbs }
 import ./access { Engineer }
 import ./booking { Booking, can_both_stand, end_of, Part, rest_end_of, RunWeeks }
 import ./paging { PageWanted }
-import ./planner { GroupSize, Needs, SampleSize }
+import ./planner { GroupSize, Needs, Outdated, SampleSize }
+import ./quotes { Quote }
+import ./replanning
 import ./state as stored { database, Experiment, Name, State }
 import ./views { BookingView, ExperimentView }
 import ./weeks { Monday, Week }
 
 pub fn add_routes(edit router: http.Router<Text>) {
-  router.write("POST /experiments", book)
+  router.with(replanning.options, group => group.write("POST /experiments", book))
   router.read("POST /quotes", quote)
   router.read("GET /experiments", list)
   router.read("GET /experiments/:id", show)
@@ -63,8 +65,22 @@ fn Proposal.needs(self, state: State) -> Needs {
   }
 }
 
-// Books a proposal under a new id.
-fn Proposal.book(self, edit state: State, id: Str, owner: Str, this_week: Week) -> Experiment {
+// The slow part of a booking.
+fn Proposal.quote(self, state: State, this_week: Week) -> Quote {
+  earliest = @earliest(this_week)
+  Quote(@needs(state), earliest, state.supply(this_week), bookings_from(state, earliest))
+}
+
+// Books a proposal under a new id. `quoted` is none if the proposal was invalid when it was
+// planned.
+fn Proposal.book(
+  self,
+  edit state: State,
+  id: Str,
+  owner: Str,
+  this_week: Week,
+  quoted: Quote?,
+) -> Experiment {
   claim if succeeds {
     state.experiments.row(id) == result
       and state.experiments.differs_only_at(old state.experiments, id)
@@ -80,13 +96,19 @@ fn Proposal.book(self, edit state: State, id: Str, owner: Str, this_week: Week) 
   claim if @needs(old state) returns needs {
     every rival: Booking {
       if is_unshared(old state, rival, needs, @earliest(this_week)) {
-        succeeds and planner.is_as_good(result.booking, rival)
+        fails Outdated or (succeeds and planner.is_as_good(result.booking, rival))
       }
     }
   }
 
+  // If the calendar hasn't changed, it gets the answer that its quote gave.
+  claim if @quote(old state, this_week) returns current and quoted == current {
+    not (fails Outdated)
+      and if succeeds { result.booking == current.found } else { current.found is none }
+  }
+
   needs = @needs(state)
-  found = find_booking(state, needs, @earliest(this_week), this_week)
+  found = find_booking(state, needs, @earliest(this_week), this_week, quoted else fail Outdated {})
   experiment = Experiment { name: @name, owner, needs, booking: found }
   state.experiments.insert(id, experiment)
   experiment
@@ -104,7 +126,13 @@ fn Proposal.earliest(self, this_week: Week) -> Week {
   max(this_week + 1, weeks.containing(date))
 }
 
-fn find_booking(state: State, needs: Needs, earliest: Week, this_week: Week) -> Booking {
+fn find_booking(
+  state: State,
+  needs: Needs,
+  earliest: Week,
+  this_week: Week,
+  quoted: Quote,
+) -> Booking {
   proved require earliest > this_week
   claim if succeeds {
     result.start >= earliest and state.meets(result, needs) and every id: Text {
@@ -113,23 +141,38 @@ fn find_booking(state: State, needs: Needs, earliest: Week, this_week: Week) -> 
   }
 
   claim every rival: Booking {
-    if is_unshared(state, rival, needs, earliest) { succeeds and planner.is_as_good(result, rival) }
+    if is_unshared(state, rival, needs, earliest) {
+      fails Outdated or (succeeds and planner.is_as_good(result, rival))
+    }
   }
 
-  others = state.holding_from(earliest).map((_, experiment) => experiment.booking)
   supply = state.supply(this_week)
   proof stored.supply_agrees(state, supply, this_week)
-  planner.plan(needs, earliest, supply, others) else fail error.conflict(
-    "no forecast weeks have room for it within its limits",
-    code: "no_room",
-  )
+  quoted.revised(needs, earliest, supply, bookings_from(state, earliest)) else fail no_room()
+}
+
+fn bookings_from(state: State, week: Week) -> List<Booking> {
+  state.holding_from(week).map((_, experiment) => experiment.booking)
+}
+
+fn no_room() -> error.Error {
+  error.conflict("no forecast weeks have room for it within its limits", code: "no_room")
 }
 
 fn book(engineer: Engineer, request: Request, proposal: Proposal) -> Response {
-  database.write(request, engineer.caller, (state, tx) => {
-    (id, this_week) = (tx.new_id(), weeks.at(tx.now))
-    experiment = proposal.book(edit state, id, tx.user_id, this_week)
-    http.json_of(201, views.of_experiment(state, id, experiment, this_week))
+  replanning.until_current(() => {
+    planned_in = weeks.at(Clock.now())
+    quoted =
+      database.read(request, state => some(proposal.quote(state, planned_in)) catch _ { none })
+
+    database.write(request, engineer.caller, (state, tx) => {
+      (id, this_week) = (tx.new_id(), weeks.at(tx.now))
+      experiment = proposal.book(edit state, id, tx.user_id, this_week, quoted) catch Outdated(_) {
+        fail replanning.start_over(edit tx)
+      }
+
+      http.json_of(201, views.of_experiment(state, id, experiment, this_week))
+    })
   })
 }
 
@@ -137,8 +180,7 @@ fn book(engineer: Engineer, request: Request, proposal: Proposal) -> Response {
 fn quote(_: Engineer, request: Request, proposal: Proposal) -> BookingView {
   this_week = weeks.at(Clock.now())
   database.read(request, state => {
-    found = find_booking(state, proposal.needs(state), proposal.earliest(this_week), this_week)
-    views.of_booking(state, found)
+    views.of_booking(state, proposal.quote(state, this_week).found else fail no_room())
   })
 }
 

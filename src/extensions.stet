@@ -9,15 +9,15 @@ import server/http { Request, Response }
 import server/verbs { Verbs }
 import ./access { Reviewer }
 import ./booking { Booking, can_both_stand, end_of, rest_end_of, RunWeeks }
-import ./planner { Needs, Supply }
+import ./planner { Needs, Outdated, Supply }
+import ./replanning
 import ./slips { Plan, Reservation }
 import ./state as stored { database, Experiment, State }
 import ./views { BookingView }
 import ./weeks { Week }
 
 pub fn add_routes(edit router: http.Router<Text>) {
-  // On a full calendar, planning hundreds of moves takes several seconds.
-  router.with(http.Options { cpu: 60s, time_limit: 120s }, group => {
+  router.with(replanning.options, group => {
     group.read("GET /experiments/:id/extension", preview)
     group.write("POST /experiments/:id/extension", extend)
   })
@@ -79,9 +79,6 @@ fn plan_moves(state: State, id: Str, extra: RunWeeks, may_push: Bool, this_week:
   others = others_in_turn(state, id, this_week)
   Plan(extended.booking, reservations_of(others), state.supply(this_week), may_push)
 }
-
-// The plan was made for a calendar that has since changed.
-data Outdated {}
 
 fn work_out(
   state: State,
@@ -272,26 +269,20 @@ fn preview(_: Reviewer, request: Request, id: Str, trial: Trial) -> ExtensionVie
 // With a preview's `digest`, the extension is made only if it still does what that showed.
 data Order is Json { weeks: RunWeeks, push: Bool = true, digest: Text? = none }
 
-// Other writers go on while the moves are planned. If one of them changes the calendar, the moves
-// are planned again, until the route's time is up.
 fn extend(reviewer: Reviewer, request: Request, id: Str, order: Order) -> Response {
-  loop {
-    // Only the write refuses, so that a repeat of a request still gets its first response.
+  replanning.until_current(() => {
     this_week = weeks.at(Clock.now())
     plan =
       database.read(request, state => plan_moves(state, id, order.weeks, order.push, this_week))
 
-    return database.write(request, reviewer.caller, (state, tx) => {
+    database.write(request, reviewer.caller, (state, tx) => {
       view = order.carry_out(edit state, id, weeks.at(tx.now), plan) catch Outdated(_) {
-        tx.rollback()  // This lets the request write again.
-        fail error.conflict(code: "outdated")
+        fail replanning.start_over(edit tx)
       }
 
       http.json_of(200, view)
-    }) catch error.Error { code: "outdated", .. } {
-      continue
-    }
-  }
+    })
+  })
 }
 
 fn Order.carry_out(

@@ -263,6 +263,28 @@ test "engineers who book one part at the same time get it in turn" {
   })
 }
 
+test "bookings that outdate each other's plans are all made, and a retry repeats none" {
+  with_calendar(() => {
+    ann = hire("ann", "engineer")
+    team.forecast_steadily(60)
+    keyed = List.filled_by(4, i => ann.with_header("idempotency-key", "key-{i}"))
+
+    // Each puts the next off by 14 weeks, which is too far to search inside a change.
+    long = [`"min_weeks":13`]
+    replies =
+      simulate(only: [], () => tasks.map_index(4, i => book(keyed[i], "links", 5_200, long)))
+    starts = replies.map(reply => reply.text_at("booking.starts_on"))
+    expect starts.sorted() == [monday(1), monday(15), monday(29), monday(43)]
+
+    expect_refusal(book(ann, "links", 5_200, long), "no_room")
+    for i, reply in replies {
+      expect book(keyed[i], "links", 5_200, long).body == reply.body
+    }
+
+    expect ann.get("/experiments").int_at("experiments.size") == 4
+  })
+}
+
 test "a quote is what a booking would get, and reserves nothing" {
   with_calendar(() => {
     ann = hire("ann", "engineer")

@@ -32,22 +32,59 @@ pub fn Needs.allows_end(self, end: Week) -> Bool {
 // A week's searches are spread evenly over the buckets. A week with no forecast can't be booked.
 pub data Supply { buckets: BucketCount, forecast: Map<Week, Searches> }
 
+// What was planned ahead of a change no longer suits the calendar, and has to be planned again.
+pub data Outdated {}
+
 // Returns the booking that ends soonest, starts no sooner than `earliest` and suits `others`.
 pub fn plan(needs: Needs, earliest: Week, supply: Supply, others: [Booking]) -> Booking? {
-  claim if result is some(found) { is_valid_plan(found, needs, earliest, supply, others) }
-  claim every rival: Booking {
-    if is_unshared_plan(rival, needs, earliest, supply, others) {
-      result is some(found) and is_as_good(found, rival)
-    }
-  }
+  claim is_best_plan(result, needs, earliest, supply, others)
 
   last_week = try supply.forecast.keys().max()
+  soonest_between(earliest, last_week, needs, earliest, supply, others)
+}
+
+// Trying this many weeks takes well under a second on any calendar, so a change can afford it.
+const resumed_weeks = 12
+
+// Does the rest of `plan`'s search, when it's known that no final week before `first_week` will do.
+// It fails if that would take more than a few weeks.
+pub fn resume_plan(
+  first_week: Week,
+  needs: Needs,
+  earliest: Week,
+  supply: Supply,
+  others: [Booking],
+) -> Booking? {
+  proved require has_no_room_before(first_week, needs, earliest, supply, others)
+  claim if succeeds { is_best_plan(result, needs, earliest, supply, others) }
+
+  last_week = first_week + resumed_weeks - 1
+  found = soonest_between(first_week, last_week, needs, earliest, supply, others)
+  has_more = supply.forecast.keys().any(week => week > last_week and needs.allows_end(week + 1))
+  if found is none and has_more { fail Outdated {} }
+  found
+}
+
+// Tries each of these weeks in turn as a booking's final one.
+fn soonest_between(
+  first_week: Week,
+  last_week: Week,
+  needs: Needs,
+  earliest: Week,
+  supply: Supply,
+  others: [Booking],
+) -> Booking? {
+  proved require has_no_room_before(first_week, needs, earliest, supply, others)
+  claim if result is none {
+    has_no_room_before(last_week + 1, needs, earliest, supply, others)
+  } else {
+    is_best_plan(result, needs, earliest, supply, others)
+  }
+
   latest_first = by_latest_rest_end(others)
   related = find_related(needs.parts, others)
-  for final_week in earliest..=last_week {
-    invariant every rival: Booking {
-      if is_unshared_plan(rival, needs, earliest, supply, others) { end_of(rival) > final_week }
-    }
+  for final_week in first_week..=last_week {
+    invariant has_no_room_before(final_week, needs, earliest, supply, others)
 
     if not needs.allows_end(final_week + 1) { return none }
     found =
@@ -221,6 +258,35 @@ pub spec fn is_valid_plan(
   found.start >= earliest
     and meets(found, needs, supply)
     and every other in others { can_both_stand(found, other) }
+}
+
+// It's valid, and as good as any on unshared buckets. It's none only if there are no such.
+pub spec fn is_best_plan(
+  outcome: Booking?,
+  needs: Needs,
+  earliest: Week,
+  supply: Supply,
+  others: [Booking],
+) -> Bool {
+  (if outcome is some(found) { is_valid_plan(found, needs, earliest, supply, others) })
+    and every rival: Booking {
+      if is_unshared_plan(rival, needs, earliest, supply, others) {
+        outcome is some(found) and is_as_good(found, rival)
+      }
+    }
+}
+
+// No booking on unshared buckets has its final week before `week`.
+pub spec fn has_no_room_before(
+  week: Int,
+  needs: Needs,
+  earliest: Week,
+  supply: Supply,
+  others: [Booking],
+) -> Bool {
+  every rival: Booking {
+    if is_unshared_plan(rival, needs, earliest, supply, others) { end_of(rival) > week }
+  }
 }
 
 // A booking that would do, and that uses no bucket while another experiment holds it.

@@ -81,8 +81,8 @@ pub fn set_deadline(api: web.Client, id: Str, date: Date) {
   _ = api.request("/experiments/{id}/deadline", web.Request { method: "PUT", body: :json(body) })
 }
 
-// Calls `write` with 1, 2, 3 and so on, twice a second, until the task is canceled. Returns how many
-// times it did.
+// Calls `write` with 1, 2, 3 and so on, twice a second, until the task is canceled. Returns how
+// many times it did.
 pub fn keep_writing(write: fn(Int) fails error.Error) -> Int {
   var count = 0
   while tasks.sleep(500ms) is :woke {

@@ -1,0 +1,73 @@
+// A booking that's planned ahead of the change that saves it.
+import ./booking { Booking }
+import ./planner { Needs, Outdated, Supply }
+import ./weeks { Week }
+
+// What `planner.plan` returned, along with all that it depended on.
+pub type Quote {
+  pub readonly needs: Needs,
+  pub readonly earliest: Week,
+  pub readonly supply: Supply,
+  pub readonly others: List<Booking>,
+  pub readonly found: Booking?,
+}
+  claim planner.is_best_plan(@found, @needs, @earliest, @supply, @others)
+
+pub fn Quote.new(
+  take needs: Needs,
+  earliest: Week,
+  take supply: Supply,
+  take others: List<Booking>,
+) -> Quote {
+  found = planner.plan(needs, earliest, supply, others)
+  Quote { needs, earliest, supply, others, found }
+}
+
+// What `planner.plan` would return now. Bookings that are made together tend to want the same
+// buckets, so this goes on with the search, where they would otherwise keep outdating each other.
+pub fn Quote.revised(
+  self,
+  needs: Needs,
+  earliest: Week,
+  supply: Supply,
+  others: [Booking],
+) -> Booking? {
+  claim if succeeds {
+    planner.is_best_plan(result, needs, earliest, supply, others)
+  }
+
+  claim if @needs == needs and @earliest == earliest and @supply == supply and @others == others {
+    succeeds and result == @found
+  }
+
+  if @needs != needs or @earliest != earliest or @supply != supply { fail Outdated {} }
+  if @others == others { return @found }
+  planner.resume_plan(try @first_hopeful_week(others), needs, earliest, supply, others)
+}
+
+// The first week that could now be its final one, if any could. A new booking only takes room away,
+// so a week that was ruled out is worth another try only if it reaches one that has gone.
+fn Quote.first_hopeful_week(self, others: [Booking]) -> Week? {
+  claim every rival: Booking {
+    if planner.is_unshared_plan(rival, @needs, @earliest, @supply, others) {
+      result is some(week) and booking.end_of(rival) > week
+    }
+  }
+
+  remaining = Set.of(others)
+  gone = @others.filter(other => not remaining.has(other))
+  var hopeful = gone.map(other => max(other.start - @needs.rest_weeks, @earliest))
+  if @found is some(found) { hopeful.push(found.end() - 1) }
+  prove every other in @others {
+    others.has(other) or hopeful.has(max(other.start - @needs.rest_weeks, @earliest))
+  }
+
+  prove every rival: Booking {
+    if planner.is_unshared_plan(rival, @needs, @earliest, @supply, others)
+        and every week in hopeful { booking.end_of(rival) <= week } {
+      planner.is_unshared_plan(rival, @needs, @earliest, @supply, @others)
+    }
+  }
+
+  hopeful.min()
+}

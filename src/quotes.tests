@@ -1,0 +1,67 @@
+import ./samples { needing, steady }
+
+// Books these in turn, and leaves out any that don't fit.
+fn book_all(edit calendar: List<Booking>, wishes: [Wish], supply: Supply) {
+  for wish in wishes {
+    calendar.push(planner.plan(wish.needs(), 1 + wish.wait, supply, calendar) else continue)
+  }
+}
+
+type Few = Int where 0 <= it <= 2
+type Several = Int where 1 <= it <= 10
+data Wish { part: Few, size: Several, cap: Several, rest: Few, wait: Several }
+
+fn Wish.needs(self) -> Needs {
+  Needs { ..needing("part-{@part}", @size * 200), max_buckets: 11 - @cap, rest_weeks: @rest }
+}
+
+test "whatever is booked or canceled meanwhile, a revised quote is what a new one would be" (
+  before: [Wish; 14],
+  since: [Wish; 2],
+  wanted: Wish,
+) {
+  (needs, supply) = (wanted.needs(), steady(each(12, 24)))
+  var calendar = List<Booking>()
+  book_all(edit calendar, before, supply)
+  quoted = Quote(needs, 1, supply, calendar)
+  for canceled in 0..=calendar.size {
+    for count in 0..=since.size {
+      var now = copy calendar
+      if canceled < now.size { _ = now.remove(canceled) }
+      book_all(edit now, since[..count], supply)
+      revised = quoted.revised(needs, 1, supply, now) catch Outdated(_) {
+        expect supply.forecast.size > 12  // It would have finished a shorter search.
+        continue
+      }
+
+      expect revised == planner.plan(needs, 1, supply, now)
+    }
+  }
+}
+
+// It has every bucket.
+fn blocking(start: Week, weeks: booking.RunWeeks) -> Booking {
+  Booking {
+    parts: ["links"],
+    treatment: [0, 2, 4, 6, 8, 10, 12, 14, 16, 18],
+    start,
+    weeks,
+    rest_weeks: 0,
+  }
+}
+
+test "a quote is revised from the week that it had reached, and by twelve weeks at most" {
+  (needs, supply, first) = (needing("links", 1_000), steady(80), blocking(1, 50))
+  quoted = Quote(needs, 1, supply, [first])
+  expect quoted.found?.start == 51
+  expect quoted.revised(needs, 1, supply, [first, blocking(51, 11)])?.start == 62
+  expect quoted.revised(needs, 1, supply, [first, blocking(51, 12)]) fails Outdated {}
+}
+
+test "a quote is outdated by another week, forecast or length of rest" {
+  (needs, supply) = (needing("links", 1_000), steady(9))
+  quoted = Quote(needs, 1, supply, [])
+  expect quoted.revised(needs, 2, supply, []) fails Outdated {}
+  expect quoted.revised(needs, 1, steady(10), []) fails Outdated {}
+  expect quoted.revised(Needs { ..needs, rest_weeks: 3 }, 1, supply, []) fails Outdated {}
+}

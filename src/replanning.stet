@@ -1,0 +1,22 @@
+// Other writers wait for a change, so slow work is planned in a read, and the change only checks
+// that the plan still suits the calendar. If it doesn't, the request starts over.
+import error
+import server/http { Response }
+import server/saved_state { Tx }
+
+// For the routes that plan. On a full calendar, hundreds of moves take several seconds.
+pub const options = http.Options { cpu: 60s, time_limit: 120s }
+
+// What a write fails with if its plan is outdated.
+pub fn start_over(edit tx: Tx) -> error.Error {
+  tx.rollback()  // This lets the request write again.
+  error.conflict(code: "outdated")
+}
+
+// Repeats `plan_and_write` while it asks to start over, until the route's time is up. Only its
+// write should refuse, so that a repeat of a request still gets its first response.
+pub fn until_current(plan_and_write: fn() -> Response fails error.Error) -> Response {
+  loop {
+    return plan_and_write() catch error.Error { code: "outdated", .. } { continue }
+  }
+}

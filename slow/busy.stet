@@ -65,10 +65,28 @@ fn extend(api: web.Client, id: Str) -> Extension {
   }
 }
 
+// A new forecast for a week that its moves use does hold it off, so this takes two minutes.
+fn check_held_off(api: web.Client, id: Str) {
+  order = web.Request { method: "POST", body: :json(`{"weeks":100}`), timeout: 3m }
+  (outcome, _) = tasks.race(
+    () => api.send("/experiments/{id}/extension", order),
+    () => built.keep_writing(count => built.forecast_steadily(api, searches_per_bucket + count)),
+  )
+
+  :response(reply) = outcome else panic("there was no reply")
+  if reply.status != 503
+      or not reply.body.contains("the calendar kept changing, so nothing was saved") {
+    panic("an extension that was held off didn't say so")
+  }
+
+  built.forecast_steadily(api)
+}
+
 fn main() {
   var server = built.start()
   api = built.log_in()
   first = fill_calendar(api)
+  check_held_off(api, first)
   unpushed = api.get_json<Extension>("/experiments/{first}/extension?weeks=100&push=false")
   if unpushed.moves.size < 999 { panic("half of the calendar was meant to be in the way") }
 

@@ -4,7 +4,7 @@ import tasks
 import server/access_test { Customer }
 import server/request_search
 import server/scenarios {
-  Reply, TestClient, anonymous, as_user, day, kill, move_clock, start, wait,
+  Reply, TestClient, anonymous, as_user, day, kill, move_clock, set_disk_fault, start, wait,
 }
 import ./history
 import ./team { book, expect_refusal, forecast, hire, log_in, monday, path_of, saturday, sunday }
@@ -993,6 +993,70 @@ test "of a deadline and an extension that would break it, at the same time, one 
 
     outcome = (replies[0].status(), replies[1].status(), weeks_of(ann.get(path_of(b))).0)
     expect outcome == (200, 409, monday(5)) or outcome == (409, 200, monday(4))
+  })
+}
+
+// Makes a call while `write` is called with 1, 2, 3 and so on, and expects its reply before those
+// have stopped. The disk is slow, so a plan that's made from what's saved is always behind.
+fn amid_writes(write: fn(Int), call: fn() -> Reply) -> Reply {
+  set_disk_fault(:slow(1s))
+  began = Clock.monotonic()
+  (reply, _) = tasks.all(
+    () => {
+      wait(2s)
+      answer = call()
+      expect Clock.monotonic() - began < 15s
+      answer
+    },
+    () => tasks.each_index(30, index => {
+      wait(700ms * index)
+      write(index + 1)
+    }),
+  )
+
+  set_disk_fault(:ok)
+  reply
+}
+
+test "a deadline that its moves still meet doesn't hold off an extension, or a booking" {
+  with_large_calendar(() => {
+    rita = hire("rita", "reviewer")
+    (a, _, _, d) = book_four(rita)
+    seen = preview(rita, a, 1)
+    made = amid_writes(
+      count => {
+        expect set_deadline(rita, d, sunday(10 + count)).status() == 200
+      },
+      () => extend(rita, a, 1, seen.text_at("digest")),
+    )
+
+    expect made.status() == 200 and made.body == seen.body
+    booked = amid_writes(
+      count => {
+        expect set_deadline(rita, d, sunday(10 + count)).status() == 200
+      },
+      () => book(rita, "links", 400_000),
+    )
+
+    expect booked.status() == 201 and weeks_of(booked) == (monday(14), 1)
+  })
+}
+
+test "a booking that starts once its moves have rested doesn't hold off an extension" {
+  with_large_calendar(() => {
+    rita = hire("rita", "reviewer")
+    _ = forecast(21, 156, 800_000)
+    (a, _, _, _) = book_four(rita)
+    seen = preview(rita, a, 1)
+    expect seen.text_at("moves.2.to.rests_through") == sunday(13)
+    made = amid_writes(
+      count => {
+        expect book(rita, ["links", "spelling"][count % 2], 1, [not_before(14)]).status() == 201
+      },
+      () => extend(rita, a, 1, seen.text_at("digest")),
+    )
+
+    expect made.status() == 200 and made.body == seen.body
   })
 }
 

@@ -1,0 +1,16 @@
+import tasks
+import server/saved_state
+
+// Plans for a second, and fails as the store does if the time is up. Otherwise it asks to start
+// over.
+fn never_current() -> Response {
+  if tasks.sleep(1s) is not :woke { fail error.unavailable("it ran out of time") }
+  var tx = saved_state.fake_tx("rita", Moment.epoch())
+  fail start_over(edit tx)
+}
+
+test "a request that's held off until its time is up says that the calendar kept changing" {
+  expect tasks.limit_waits(120s, () => until_current(never_current)) fails e
+    and e.status == 503
+    and e.public_message() == "the calendar kept changing, so nothing was saved"
+}

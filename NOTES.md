@@ -29,6 +29,7 @@
 11. Adding a part changes nobody's dates or buckets.
 12. Only I or a reviewer can add a part to my test, and none is ever taken from it.
 13. My test's buckets never change unless its `bucket_changes` rises.
+14. An extension that's saved makes exactly the moves that a preview would have shown at that moment.
 
 ## Other rules
 The owner has settled these, which SPEC.md left open.
@@ -76,8 +77,12 @@ And these are the rest.
   if it slips later.
 - An extension multiplies `searches` by the new length over the old, and rounds up. That's capped at
   the longer booking's `expected_searches`, but `searches` never falls.
-- An extension is planned again if the calendar changes before it's saved. If that goes on for two
-  minutes, it gets 503 and saves nothing.
+- An extension is planned again if the calendar changes before it's saved, unless the change is to a
+  deadline that leaves its moves as they are, or to a booking that starts after they and the longer
+  test have all rested. With pushing off, canceling such a booking does count if a move has no room.
+- A booking is planned again if the forecast or the rest changes before it's saved, or if other
+  changes leave more than 12 weeks to search.
+- If either goes on being planned again for two minutes, it gets 503 and saves nothing.
 - A booking that has to move may get other buckets on the same dates, or another size and length
   within its limits, and so may even end sooner.
 - A slip tries to spare those who clash with neither the longer test nor a move that's settled before

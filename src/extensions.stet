@@ -108,31 +108,16 @@ fn work_out(
 
   extended = lengthened(state, error.found(state.experiments.get(id)), extra, this_week)
   others = others_in_turn(state, id, this_week)
-  current = plan else fail Outdated {}
-  if not current.is_for(
-    extended.booking,
-    reservations_of(others),
-    state.supply(this_week),
-    may_push,
-  ) {
-    fail Outdated {}
-  }
-
-  extension = Extension {
-    id,
-    extended,
-    moves: moves_among(others, current.outcomes, current.pushers, id),
-  }
-
+  reservations = reservations_of(others)
+  planned = plan else fail Outdated {}
+  outcomes = planned.outcomes_for(extended.booking, reservations, state.supply(this_week), may_push)
+    else fail Outdated {}
+  extension = Extension { id, extended, moves: moves_among(others, outcomes, planned.pushers, id) }
   proof {
     if may_push {
-      line_carries_over(
-        state, extension, others, current.others, current.outcomes, current.supply, this_week,
-      )
+      line_carries_over(state, extension, others, reservations, outcomes, planned.supply, this_week)
     } else {
-      gaps_carry_over(
-        state, extension, others, current.others, current.outcomes, current.supply, this_week,
-      )
+      gaps_carry_over(state, extension, others, reservations, outcomes, planned.supply, this_week)
     }
   }
 

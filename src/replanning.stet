@@ -1,6 +1,7 @@
 // Other writers wait for a change, so slow work is planned in a read, and the change only checks
 // that the plan still suits the calendar. If it doesn't, the request starts over.
 import error
+import tasks
 import server/http { Response }
 import server/saved_state { Tx }
 
@@ -16,7 +17,19 @@ pub fn start_over(edit tx: Tx) -> error.Error {
 // Repeats `plan_and_write` while it asks to start over, until the route's time is up. Only its
 // write should refuse, so that a repeat of a request still gets its first response.
 pub fn until_current(plan_and_write: fn() -> Response fails error.Error) -> Response {
+  var is_held_off = false
   loop {
-    return plan_and_write() catch error.Error { code: "outdated", .. } { continue }
+    return plan_and_write() catch failure {
+      if failure.code == "outdated" {
+        is_held_off = true
+        continue
+      }
+
+      if is_held_off and tasks.cancel_reason() == :timed_out and failure.had_no_effect() {
+        fail error.with_client_message(failure, "the calendar kept changing, so nothing was saved")
+      }
+
+      fail failure
+    }
   }
 }

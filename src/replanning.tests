@@ -14,3 +14,8 @@ test "a request that's held off until its time is up says that the calendar kept
     and e.status == 503
     and e.public_message() == "the calendar kept changing, so nothing was saved"
 }
+
+test "a request whose first plan takes all of its time doesn't blame the calendar" {
+  expect tasks.limit_waits(500ms, () => until_current(never_current)) fails e
+    and e.public_message() == "it can't be done now"
+}

@@ -458,6 +458,34 @@ test "with pushing off, a slip goes to the back, and that preview is stale with 
   })
 }
 
+fn expect_unknown_name(reply: Reply) {
+  expect reply.status() == 400 and reply.text_at("error") == "unknown_name"
+}
+
+test "a query parameter that would be ignored is refused, once the caller has been checked" {
+  with_large_calendar(() => {
+    (ann, rita) = (hire("ann", "engineer"), hire("rita", "reviewer"))
+    (a, b, _, _) = book_four(ann)
+    (path, before) = ("{path_of(a)}/extension", ann.get("/experiments").body)
+    for (method, query, body) in [
+      ("GET", "weeks=1&psuh=false", ""),
+      ("GET", "week=1", ""),
+      ("POST", "push=false", `{"weeks":1}`),
+      ("POST", "digest=abc", `{"weeks":1}`),
+      ("POST", "weeks=1", `{}`),
+    ] {
+      expect_unknown_name(rita.call(method, "{path}?{query}", body))
+      expect ann.call(method, "{path}?{query}", body).status() == 403
+      expect anonymous().call(method, "{path}?{query}", body).status() == 401
+    }
+
+    expect ann.get("/experiments").body == before
+    expect_moves(rita.get("{path}?weeks=1&push=false"), [(b, 13, a)])
+    expect_moves(rita.get("{path}?weeks=1&&%70ush=false&"), [(b, 13, a)])
+    expect rita.post("{path}?", `{"weeks":1}`).status() == 200
+  })
+}
+
 test "the line is in the order of starts, and a slip only pushes those that it reaches" {
   with_large_calendar(() => {
     rita = hire("rita", "reviewer")

@@ -486,6 +486,26 @@ test "a query parameter that would be ignored is refused, once the caller has be
   })
 }
 
+test "a preview takes no parameter but weeks and push, and an extension takes none" (
+  drawn: [Text; 4],
+  value: Text,
+) {
+  with_calendar(() => {
+    root = log_in("root")
+    booked = book(root, "links", 400)
+    path = "{path_of(booked)}/extension"
+    for name in drawn[..] + ["weeks", "push", "digest", "Push", "push ", "push[]", ""] {
+      param = "{name.first_bytes(100).percent_encode()}={value.first_bytes(100).percent_encode()}"
+      expect_unknown_name(root.post("{path}?{param}", `{"weeks":1}`))
+      if name is "weeks" | "push" { continue }
+      expect_unknown_name(root.get("{path}?weeks=1&{param}"))
+      expect_unknown_name(root.get("{path}?{param}&push=false&weeks=1"))
+    }
+
+    expect root.get(path_of(booked)).body == booked.body
+  })
+}
+
 test "the line is in the order of starts, and a slip only pushes those that it reaches" {
   with_large_calendar(() => {
     rita = hire("rita", "reviewer")

@@ -95,6 +95,8 @@ That's the longer test's id if `from` clashes with it, or else the id of the fir
 place does. `delayed` counts the moves that end later, and `worst_delay_weeks` is the longest such
 delay, or 0. `to` is null if no room is left, and the extension is then refused. If you send a
 preview's `digest`, the extension is also refused unless it still does exactly what that showed.
+An extension takes its options in its body alone. Any query parameter on it, or any but `weeks` and
+`push` on a preview, gets 400 `unknown_name`.
 
 Every experiment shows its `finish_by`, and `slipped_weeks`, the sum of its moves' `end_delay_weeks`,
 which may be negative. `slipped_by` is the id of the test whose extension last moved its dates, even

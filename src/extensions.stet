@@ -5,7 +5,8 @@ import codec
 import error
 import json { Json }
 import sha256
-import server/http { Request, Response }
+import url
+import server/http { Later, Request, Response }
 import server/verbs { Verbs }
 import ./access { Reviewer }
 import ./booking { Booking, can_both_stand, end_of, rest_end_of, RunWeeks }
@@ -237,9 +238,22 @@ fn Extension.view(self, state: State) -> ExtensionView {
   view
 }
 
+// The server library skips a query parameter that a route doesn't read. Here it may have been meant
+// to turn pushing off, and moves can't be undone.
+fn allow_only_params(request: Request, names: [Str]) {
+  (_, query) = request.target().cut('?')
+  for param in url.parse_query(query else return) {
+    if names.has(param.name) { continue }
+    unknown = error.bad_request("isn't a known query parameter", code: "unknown_name")
+    fail error.with_field(unknown, param.name)
+  }
+}
+
 data Trial is http.Query { weeks: RunWeeks, push: Bool = true }
 
-fn preview(_: Reviewer, request: Request, id: Str, trial: Trial) -> ExtensionView {
+fn preview(_: Reviewer, request: Request, id: Str, query: Later<Trial>) -> ExtensionView {
+  allow_only_params(request, ["weeks", "push"])
+  trial = query.read()
   this_week = weeks.at(Clock.now())
   database.read(request, state => {
     plan = plan_moves(state, id, trial.weeks, trial.push, this_week)
@@ -254,7 +268,9 @@ fn preview(_: Reviewer, request: Request, id: Str, trial: Trial) -> ExtensionVie
 // With a preview's `digest`, the extension is made only if it still does what that showed.
 data Order is Json { weeks: RunWeeks, push: Bool = true, digest: Text? = none }
 
-fn extend(reviewer: Reviewer, request: Request, id: Str, order: Order) -> Response {
+fn extend(reviewer: Reviewer, request: Request, id: Str, body: Later<Order>) -> Response {
+  allow_only_params(request, [])
+  order = body.read()
   replanning.until_current(() => {
     this_week = weeks.at(Clock.now())
     plan =

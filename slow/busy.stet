@@ -70,7 +70,7 @@ fn check_held_off(api: web.Client, id: Str) {
   order = web.Request { method: "POST", body: :json(`{"weeks":100}`), timeout: 3m }
   (outcome, _) = tasks.race(
     () => api.send("/experiments/{id}/extension", order),
-    () => built.keep_writing(count => built.forecast_steadily(api, searches_per_bucket + count)),
+    () => built.keep_writing(count => built.forecast_steadily(api, searches_per_bucket - count)),
   )
 
   :response(reply) = outcome else panic("there was no reply")

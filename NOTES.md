@@ -1,11 +1,7 @@
 # Notes
 
 ## Open questions
-- **What if I add a part, and a test that alters it shares my buckets?** For now, that gets 409
-  `part_conflict`, after the other refusals, and changes nothing. The ticket lists no such refusal,
-  but adding the part would break rule 1, and moving either test would break rule 11. It's refused
-  even if the other test hasn't started, or if the weeks that we shared are over. So the part isn't
-  recorded, and later tests aren't kept off my buckets for it.
+None.
 
 ## Rules that must always hold
 1. An experiment that alters one of my parts never has one of my buckets, while mine runs or rests.
@@ -46,6 +42,9 @@ The owner has settled these, which SPEC.md left open.
 - Rule 9 takes the new places of those ahead of me as given. One of them may choose its buckets so as
   to spare one behind me, even if those are the buckets that I needed.
 - With pushing off, a booking that slips takes the first room that's left, so it may lose its place.
+- The line stands even where one more week delays others by months, or finds no room.
+- A part that would break rule 1 gets 409 `part_conflict`, after the other refusals, even if the other
+  test hasn't started or has finished.
 - The search doesn't try every even overlap, so it can book later, or refuse, where some arrangement
   would fit. Three unrelated tests can each have all 1,000 buckets in one week, but not a fourth.
 - An admin can't change an admin's role, so can't be removed.
@@ -91,6 +90,8 @@ And these are the rest.
 - A move changes `slipped_by` if it changes either the start or the end.
 - A change of deadline that leaves out `finish_by` gets 400, and doesn't clear it. A stopped test's
   deadline can be changed until its last week is over.
+- Only a preview and an extension refuse an unknown query parameter. They do so before they read
+  their inputs or look up the test.
 - Members are listed in the order that they joined, outsiders included.
 - Anyone who's signed in can change their own password, which ends all of their sessions.
 - The limits are 1,000 buckets, 156 weeks of forecast ahead or of one test, 52 weeks of rest, 10^12

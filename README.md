@@ -36,14 +36,26 @@ In another shell, with curl and GNU date:
     digest=$(api "/experiments/$id/extension?weeks=1" | field digest)
     api /experiments/$id/extension --json '{"weeks":1,"digest":"'$digest'"}'
 
+### Taking a copy of the data
+
+1. Stop the server with SIGTERM or Ctrl-C, and wait until it has exited with code 0.
+2. Copy the whole of the `DATA` folder, as with `cp -a data data-copy`.
+3. Start the server again.
+
+To use the copy, start the server with `DATA` naming it. A copy that's taken any other way, such as
+while the server runs or after it was killed, may open with bookings missing and give no error. New
+tests would then be booked on their buckets.
+
 ## The API
 
 Anyone can sign up, but is an `outsider`, who can see nothing, until an admin makes them an
 `engineer`, a `reviewer` or an `admin`. Each role includes the ones before it. A week is named by
-its Monday, in UTC. A write can be retried safely with an `Idempotency-Key` header. If its reply was
-over 1 MiB, as a very large extension's is, the retry gets 409 `already_done`, which means that it
-was saved. A change of password ends the session that sent it, so if its retry gets 401, log in with
-the new one.
+its Monday, in UTC. A session lasts 30 days from its login.
+
+With an `Idempotency-Key` header, a write can be retried safely for a day. After that, a retry is a
+new request, and may book or extend a second time. If its reply was over 1 MiB, as a very large
+extension's is, the retry gets 409 `already_done`, which means that it was saved. A change of
+password ends the session that sent it, so if its retry gets 401, log in with the new one.
 
 | Route | Who | What |
 |-|-|-|
@@ -83,12 +95,14 @@ An added part goes last in `parts`, and from then on counts like one that the pr
 one that the test already has changes nothing. A test can have 20. A part is refused with
 `part_conflict` if another test that alters it has, had or will have one of this test's buckets
 while this one runs or rests. That reply's `conflicts` has the ids of all such tests, by start and
-then in the order of booking.
+then in the order of booking. The part then isn't recorded, so later tests that alter it aren't kept
+off this test's buckets.
 
 An extension settles the other bookings in line, which is the order of their starts, and then of
 booking. One moves only if it clashes with the longer test, or with the new place of one ahead of it.
 It gets the earliest finish that those ahead leave, and pushes those behind it if it has to for that.
-With `push` set to false, it takes the first room that's left instead.
+With `push` set to false, it takes the first room that's left instead. Keeping the line can make one
+more week delay others by months, or find no room. In that case, try a preview with `push=false`.
 
 Moves are listed in line. Each has a booking `from` and `to`, its delay in weeks, and `because_of`.
 That's the longer test's id if `from` clashes with it, or else the id of the first in line whose new
@@ -101,8 +115,8 @@ An extension takes its options in its body alone. Any query parameter on it, or 
 Every experiment shows its `finish_by`, and `slipped_weeks`, the sum of its moves' `end_delay_weeks`,
 which may be negative. `slipped_by` is the id of the test whose extension last moved its dates, even
 if that's since been canceled, or else null. `bucket_changes` starts at 0, and counts the moves that
-changed either group's buckets, even on the same dates. If it has risen, read the buckets again before
-you launch.
+changed either group's buckets, even on the same dates. If it has risen, read the buckets again
+before you launch.
 
 An error is `{error, message}`. The calendar's own are `unknown_part` (400), and `no_room`,
 `no_forecast`, `not_started`, `already_started`, `already_stopped`, `already_ended`,

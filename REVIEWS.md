@@ -90,3 +90,18 @@ searches a week.
    possible, since B pushes C, and C pushes D. Moving C to week 4 would do, and with pushing off the
    extension is possible, but B slips by 2 weeks. That follows from the settled line. Should a
    preview that finds no room say when pushing off would work?
+
+## 2027-01-08, the owner's decisions
+
+None of the cases above is still open.
+
+| Review | Case | Decision |
+|-|-|-|
+| First | 1. A refused part | It stands, and README.md says that the part isn't recorded. The refusal now lists `conflicts` |
+| First | 2. Long delays | The line stands. README.md suggests a preview with pushing off |
+| First | 3. Edits that hold off an extension | Fixed |
+| First | 4. A slow booking | Fixed |
+| Second | 1. Unseen moves | Fixed, by `bucket_changes` |
+| Second | 2. Retries | A day stands. README.md gives that, and a session's 30 days |
+| Second | 3. Copies of the data | README.md says how to take a safe one |
+| Second | 4. A deadline that blocks | The line stands. README.md suggests a preview with pushing off |

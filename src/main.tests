@@ -683,6 +683,23 @@ test "a retry gets its first reply, even if the test can't be extended again" {
   })
 }
 
+test "a retry is safe for a day, and a session lasts 30 days" {
+  with_calendar(() => {
+    ann = hire("ann", "engineer")
+    retrying = ann.with_header("idempotency-key", "once")
+    booked = book(retrying, "links", 400)
+    move_clock(23h)
+    expect book(retrying, "links", 400).body == booked.body
+    move_clock(2h)
+    expect book(retrying, "links", 400).text_at("id") != booked.text_at("id")
+
+    move_clock(day * 28)
+    expect ann.get("/parts").status() == 200
+    move_clock(day)
+    expect ann.get("/parts").status() == 401
+  })
+}
+
 test "an extension that would leave a booking without room changes nothing" {
   with_calendar(() => {
     rita = hire("rita", "reviewer")

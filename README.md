@@ -118,6 +118,12 @@ if that's since been canceled, or else null. `bucket_changes` starts at 0, and c
 changed either group's buckets, even on the same dates. If it has risen, read the buckets again
 before you launch.
 
+A booking gets the answer that its quote gave, if the calendar hasn't changed and its quota isn't
+full. Other writes go on while a booking or an extension is planned, and it's planned again if they
+may have changed the answer. If that goes on for two minutes, it gets 503 and saves nothing. An
+extension isn't held off by a deadline that its moves still meet, or by a booking that starts after
+they and the longer test have all rested.
+
 An error is `{error, message}`. The calendar's own are `unknown_part` (400), and `no_room`,
 `no_forecast`, `not_started`, `already_started`, `already_stopped`, `already_ended`,
 `already_finished`, `too_long`, `too_many_parts`, `part_conflict`, `past_deadline` and
@@ -154,7 +160,8 @@ The numbers are those of the rules in [NOTES.md](NOTES.md).
 - A proposal is saved with the parts, searches, limits and deadline that it asked for and the current
   rest length, starts no sooner than its `not_before`, and changes no other experiment. (4, 10)
 - If a valid proposal could be met with buckets that nobody else holds at the time, a booking is
-  found. No such choice of buckets would end sooner, or in the same week with fewer.
+  found, unless it has to be planned again. No such choice of buckets would end sooner, or in the
+  same week with fewer.
 - With pushing off, the same goes for a booking that has to move, from its old start onward.
 - With pushing on, a booking that moves ends no later than it could, from its old start onward, on
   buckets that neither the longer test nor anyone ahead of it then holds. (9)
@@ -164,8 +171,10 @@ The numbers are those of the rules in [NOTES.md](NOTES.md).
   worked out. It's refused only if the test is unknown, has ended, is stopped, would be too long or
   past its deadline, or lacks a forecast, if the planner finds no room for a move, or if the digest
   is stale. (6)
-- The moves are planned where they hold up no other write, and are saved only if they still suit the
-  calendar. Planning again when they don't is only tested.
+- A search of the whole forecast, for a booking or for moves, is made where it holds up no other
+  write. Its answer is saved only if all of the above holds of the calendar as it then is.
+- If the calendar and the week haven't changed, nothing has to be planned again, and a booking gets
+  the place that was quoted, or is refused if there was none.
 - A stop is refused for its dates only if the test isn't running. (5)
 - A deadline is refused for its dates only if the test has ended, or is booked to end after it. It
   changes nothing else about the test. (10)
@@ -207,7 +216,11 @@ The numbers are those of the rules in [NOTES.md](NOTES.md).
   The step that settles the line is proved to spare them where unshared buckets would do, but that
   proof doesn't reach what's saved.
 - The routes: turning weeks into dates, what they show, quotes, canceling, who may read, and that an
-  extension matches its preview. (6)
+  extension matches its preview. (6, 14)
+- That after other writes, a booking or an extension still does exactly what a new quote or preview
+  would show. That's compared on drawn calendars, as is which edits leave an extension's plan good.
+  (14)
+- Planning again, the 503 when that goes on, and the refusal of unknown query parameters.
 - That an extension raises `searches` by exactly its formula, and that a stop moves no other booking.
 - Which error a refused part gets.
 - Listing the members, and changing a password.
@@ -220,5 +233,6 @@ The numbers are those of the rules in [NOTES.md](NOTES.md).
 - That experiments with many parts don't multiply the planner's work.
 
 On most full calendars, a booking took 150 ms at worst. Among 2,000 large tests that share buckets, a
-very large one took 0.9 s, and the server stops a change at 1 s. An extension that pushed nearly all
-2,000 bookings took 2 to 21 seconds, and other writes waited for about a second of that at most.
+very large one took up to 2 seconds, and other writes waited 150 ms at most. An extension that pushed
+nearly all 2,000 bookings took 2 to 21 seconds, and other writes waited for about a second of that at
+most.

@@ -1,5 +1,5 @@
-// Other writers wait for a change, so slow work is planned in a read, and the change only checks
-// that the plan still suits the calendar. If it doesn't, the request starts over.
+// Other writers wait for a change, so slow work is planned in a read, and the change does only
+// what's quick to bring the plan up to date. If that isn't enough, the request starts over.
 import error
 import tasks
 import server/http { Response }

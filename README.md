@@ -171,8 +171,8 @@ The numbers are those of the rules in [NOTES.md](NOTES.md).
   worked out. It's refused only if the test is unknown, has ended, is stopped, would be too long or
   past its deadline, or lacks a forecast, if the planner finds no room for a move, or if the digest
   is stale. (6)
-- A search of the whole forecast, for a booking or for moves, is made where it holds up no other
-  write. Its answer is saved only if all of the above holds of the calendar as it then is.
+- A booking or a move is first planned where that holds up no other write, and is saved only if all
+  of the above holds of the calendar as it then is.
 - If the calendar and the week haven't changed, nothing has to be planned again, and a booking gets
   the place that was quoted, or is refused if there was none.
 - A stop is refused for its dates only if the test isn't running. (5)
@@ -220,7 +220,8 @@ The numbers are those of the rules in [NOTES.md](NOTES.md).
 - That after other writes, a booking or an extension still does exactly what a new quote or preview
   would show. That's compared on drawn calendars, as is which edits leave an extension's plan good.
   (14)
-- Planning again, the 503 when that goes on, and the refusal of unknown query parameters.
+- That a booking searches at most 12 more weeks while other writes wait. Planning again, the 503 when
+  that goes on, and the refusal of unknown query parameters.
 - That an extension raises `searches` by exactly its formula, and that a stop moves no other booking.
 - Which error a refused part gets.
 - Listing the members, and changing a password.

@@ -84,6 +84,7 @@ fn soonest_between(
   latest_first = by_latest_rest_end(others)
   related = find_related(needs.parts, others)
   for final_week in first_week..=last_week {
+    // So the first booking that's found is the soonest.
     invariant has_no_room_before(final_week, needs, earliest, supply, others)
 
     if not needs.allows_end(final_week + 1) { return none }

@@ -58,9 +58,6 @@ fn Quote.first_hopeful_week(self, others: [Booking]) -> Week? {
   gone = @others.filter(other => not remaining.has(other))
   var hopeful = gone.map(other => max(other.start - @needs.rest_weeks, @earliest))
   if @found is some(found) { hopeful.push(found.end() - 1) }
-  prove every other in @others {
-    others.has(other) or hopeful.has(max(other.start - @needs.rest_weeks, @earliest))
-  }
 
   prove every rival: Booking {
     if planner.is_unshared_plan(rival, @needs, @earliest, @supply, others)

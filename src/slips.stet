@@ -67,10 +67,6 @@ pub fn Plan.outcomes_for(
   back = others[front..].map(other => other.booking)
   if back.any(booked => booked.start < rested) { return none }
   for turn in 0..front {
-    invariant every done in 0..turn {
-      is_as_planned(@others[done], others[done], @outcomes[done], @supply)
-    }
-
     if not has_same_outcome(@others[turn], others[turn], @outcomes[turn], @supply) { return none }
   }
 
@@ -82,8 +78,6 @@ pub fn Plan.outcomes_for(
 
   outcomes = @outcomes[..front] + back.map(booked => some(booked))
   proof {
-    prove @outcomes.size == @others.size
-    prove every turn in 0..front { outcomes[turn] == @outcomes[turn] }
     prove every turn in front..others.size { outcomes[turn] == others[turn].booking }
     prove @is_carried_to(others, outcomes, front, rested)
     if may_push {

@@ -107,7 +107,6 @@ proof fn line_outlasts_edits(
   prove every turn in 0..front {
     is_fair_turn(plan.extended, others, outcomes[..turn], outcomes[turn], plan.supply)
   } by {
-    prove outcomes[..turn] == plan.outcomes[..turn]
     prove is_fair_turn(plan.extended, plan.others, outcomes[..turn], outcomes[turn], plan.supply)
     prove can_stay(plan.extended, others, outcomes[..turn], others[turn].booking)
       == can_stay(plan.extended, plan.others, outcomes[..turn], others[turn].booking)
@@ -116,8 +115,6 @@ proof fn line_outlasts_edits(
   prove every turn in front..others.size {
     can_stay(plan.extended, others, outcomes[..turn], others[turn].booking)
   }
-
-  fair_turns_add_no_clash(plan.extended, others, plan.supply, outcomes)
 }
 
 proof fn gaps_outlast_edits(

@@ -152,9 +152,9 @@ The numbers are those of the rules in [NOTES.md](NOTES.md).
   that clash with the longer booking, or with the new place of one ahead of them in line. (6)
 - No booking ends after its deadline. (10)
 - A test's parts change only by gaining one at the end, before its rest is over. A change that does
-  that changes nothing else about the test, and no other experiment. (11, 12)
+  that changes nothing else about the test, and no other experiment. (11)
 - A new test's `bucket_changes` is 0. It rises by one with each change to the test's buckets, and
-  nothing else changes it. (13)
+  nothing else changes it. (12)
 
 **Proved of booking, extending, stopping, deadlines, added parts and forecasting**
 - A proposal is saved with the parts, searches, limits and deadline that it asked for and the current
@@ -185,7 +185,7 @@ The numbers are those of the rules in [NOTES.md](NOTES.md).
   by id.
 - `short` has exactly the booked or running tests that aren't stopped and are forecast fewer searches
   than they need, sorted by id.
-- The checks on each save for rules 1 to 6, 8, 10, 11 and 13 never refuse what a route has worked out.
+- The checks on each save for rules 1 to 6, 8, 10, 11 and 12 never refuse what a route has worked out.
   A role or a quota still can.
 
 **Where the proofs stop**
@@ -202,11 +202,11 @@ The numbers are those of the rules in [NOTES.md](NOTES.md).
 
 **Checked on every save,** which is refused if one is broken
 - The change is one that its maker's role allows, so only its owner or a reviewer stops a test,
-  changes its deadline or adds a part to it. That isn't proved. (5, 7, 12)
+  changes its deadline or adds a part to it. That isn't proved. (7)
 - The quotas, that a part stays registered, and that the number of buckets stays fixed.
 - Most of what's proved above is checked again: clashes, buckets that exist, searches, the past,
   stops, deadlines, added parts, an extension's moves and `bucket_changes`. The check for clashes is
-  proved to miss none. (1, 3, 4, 5, 6, 8, 10, 11, 12, 13)
+  proved to miss none. (1, 3, 4, 5, 6, 8, 10, 11, 12)
 
 **Only tested**
 - That the planner finds room where buckets have to be shared, and prefers the earliest finish and
@@ -216,10 +216,10 @@ The numbers are those of the rules in [NOTES.md](NOTES.md).
   The step that settles the line is proved to spare them where unshared buckets would do, but that
   proof doesn't reach what's saved.
 - The routes: turning weeks into dates, what they show, quotes, canceling, who may read, and that an
-  extension matches its preview. (6, 14)
+  extension matches its preview. (13)
 - That after other writes, a booking or an extension still does exactly what a new quote or preview
   would show. That's compared on drawn calendars, as is which edits leave an extension's plan good.
-  (14)
+  (13)
 - That a booking searches at most 12 more weeks while other writes wait. Planning again, the 503 when
   that goes on, and the refusal of unknown query parameters.
 - That an extension raises `searches` by exactly its formula, and that a stop moves no other booking.
@@ -229,7 +229,7 @@ The numbers are those of the rules in [NOTES.md](NOTES.md).
   one which slips keeps its own extension.
 - Drawn histories of bookings, extensions, stops, deadlines, added parts, cancellations, restarts
   and changes to the forecast and the rest length, as weeks pass. After each step, the served
-  calendar is judged by rules 1 to 6, 8 to 11 and 13, with none of the server's code.
+  calendar is judged by rules 1 to 6, and 8 to 12, with none of the server's code.
 - Races, crashes and retries, and full calendars of 2,000 experiments on the built server.
 - That experiments with many parts don't multiply the planner's work.
 

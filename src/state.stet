@@ -365,7 +365,7 @@ fn guard_extensions(before: State, after: State, edit tx: Tx) {
   proved require kept_fair
 }
 
-// Rule 13. The comparison group follows from the treatment group, so the two change together.
+// Rule 12. The comparison group follows from the treatment group, so the two change together.
 fn guard_bucket_changes(before: State, after: State, edit tx: Tx) {
   is_counted = after.experiments.all_changes(before.experiments, (_, was, now) => {
     saved = now else return true

@@ -4,7 +4,8 @@ import random
 import time { Date }
 import server/scenarios { TestClient, day, kill, start, wait }
 import ./judge { Forecast, Served, Slot, Terms, weeks_after }
-import ./team { expect_refusal }
+import ./scenes/helpers/replies { expect_refusal }
+import ./scenes/helpers/team
 
 const part_choices: List<List<Text>> = [["links"], ["spelling"], ["links", "spelling"]]
 
@@ -39,7 +40,7 @@ type History {
   calendar: List<Served> = [],
 }
 
-// Starts from `team.open_calendar`. A seed gives a busier history than a generated list would.
+// Starts from `with_calendar`. A seed gives a busier history than a generated list would.
 pub fn play(seed: u64, steps: Int) {
   today = time.date(Clock.now())
   var history = History { rng: random.new(seed), root: team.log_in("root"), today }

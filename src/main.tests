@@ -4,47 +4,42 @@ import tasks
 import server/access_test { Customer }
 import server/request_search
 import server/scenarios {
-  Reply, TestClient, anonymous, as_user, day, kill, move_clock, set_disk_fault, start, wait,
+  Reply, anonymous, as_user, day, kill, move_clock, set_disk_fault, start, wait,
 }
 import ./history
-import ./team { book, expect_refusal, forecast, hire, log_in, monday, path_of, saturday, sunday }
+import ./scenes/helpers/calendars {
+  forecast, forecast_steadily, register_parts, with_calendar, with_four_parts, with_large_calendar,
+  with_server,
+}
+import ./scenes/helpers/calls {
+  add_part, book, book_four, extend, finish_by, forecast_week, not_before, path_of, preview,
+  preview_without_pushing, proposal, set_deadline, stop,
+}
+import ./scenes/helpers/dates { monday, saturday, sunday }
+import ./scenes/helpers/replies {
+  delays_of, expect_moves, expect_refusal, expect_unknown_name, expect_unknown_part, has_slipped,
+  weeks_of,
+}
+import ./scenes/helpers/team { change_password, hire, join, log_in, set_role }
 
 with scenarios
 
-fn with_server(scene: fn()) { scenarios.run(main, settings: team.admin_settings, scene) }
-
-fn with_calendar(scene: fn()) {
-  with_server(() => {
-    team.open_calendar()
-    scene()
-  })
-}
-
-// Its 8 buckets each see 100,000 searches a week in weeks 1 to 20, and rest for two weeks.
-fn with_large_calendar(scene: fn()) {
-  with_calendar(() => {
-    expect log_in("root").put("/settings", `{"buckets":8,"rest_weeks":2}`).status() == 200
-    _ = forecast(1, 20, 800_000)
-    scene()
-  })
-}
-
 test "only an admin lets someone in, and can shut them out again" {
   with_server(() => {
-    joined = team.join("ann")
+    joined = join("ann")
     (ann, id) = (as_user("ann").with_login(joined), joined.text_at("id"))
     expect anonymous().get("/parts").status() == 401
     expect ann.get("/parts").status() == 403
-    expect team.set_role(ann, id, "engineer").status() == 403
-    expect team.set_role(hire("rita", "reviewer"), id, "engineer").status() == 403
+    expect set_role(ann, id, "engineer").status() == 403
+    expect set_role(hire("rita", "reviewer"), id, "engineer").status() == 403
 
     root = log_in("root")
-    expect team.set_role(root, "nobody", "engineer").status() == 404
-    expect team.set_role(root, id, "engineer").status() == 200
+    expect set_role(root, "nobody", "engineer").status() == 404
+    expect set_role(root, id, "engineer").status() == 200
     expect ann.get("/parts").status() == 200
     expect ann.post("/parts", `{"name":"spelling"}`).status() == 403
 
-    expect team.set_role(root, id, "outsider").status() == 200
+    expect set_role(root, id, "outsider").status() == 200
     expect ann.get("/parts").status() == 403
   })
 }
@@ -55,11 +50,11 @@ fn member(id: Str, name: Str, role: Str) -> Text {
 
 test "only an admin lists the members, with their ids and roles, in pages" {
   with_server(() => {
-    (root, joined) = (log_in("root"), team.join("ann"))
+    (root, joined) = (log_in("root"), join("ann"))
     (ann, id) = (as_user("ann").with_login(joined), joined.text_at("id"))
     admin = member(root.get("/members").text_at("members.0.id"), "root", "admin")
     for role in ["outsider", "engineer", "reviewer"] {
-      expect team.set_role(root, id, role).status() == 200
+      expect set_role(root, id, role).status() == 200
       expect root.get("/members").body
         == "\{\"members\":[{admin},{member(id, "ann", role)}],\"next\":null}"
       expect ann.get("/members").status() == 403
@@ -74,10 +69,6 @@ test "only an admin lists the members, with their ids and roles, in pages" {
     expect root.get("/members?limit=1&from=nonsense").body == first.body
     for limit in [0, 201] { expect root.get("/members?limit={limit}").status() == 400 }
   })
-}
-
-fn change_password(by: TestClient, from: Str, to: Str) -> Reply {
-  by.post("/password", json.object().put("old_password", from).put("new_password", to).finish())
 }
 
 fn send_credentials(path: Str, name: Str, password: Str) -> Reply {
@@ -155,10 +146,6 @@ test "a part has one spelling, is registered once, and survives a crash" {
     expect rita.post("/parts", `{"name":"spelling"}`).status() == 200
     expect rita.get("/parts").body == `{"parts":["spelling"]}`
   })
-}
-
-fn forecast_week(by: TestClient, week: Str, searches: Int) -> Int {
-  by.patch("/forecast", "\{\"weeks\":[\{\"week\":\"{week}\",\"searches\":{searches}}]}").status()
 }
 
 test "a reviewer forecasts whole weeks, up to the horizon" {
@@ -266,7 +253,7 @@ test "engineers who book one part at the same time get it in turn" {
 test "bookings that outdate each other's plans are all made, and a retry repeats none" {
   with_calendar(() => {
     ann = hire("ann", "engineer")
-    team.forecast_steadily(60)
+    forecast_steadily(60)
     keyed = List.filled_by(4, i => ann.with_header("idempotency-key", "key-{i}"))
 
     // Each puts the next off by 14 weeks, which is too far to search inside a change.
@@ -288,7 +275,7 @@ test "bookings that outdate each other's plans are all made, and a retry repeats
 test "a quote is what a booking would get, and reserves nothing" {
   with_calendar(() => {
     ann = hire("ann", "engineer")
-    quote = ann.post("/quotes", team.proposal("links", 400))
+    quote = ann.post("/quotes", proposal("links", 400))
     expect ann.get("/experiments").int_at("experiments.size") == 0
     expect book(ann, "links", 400).json_at("booking") == quote.body
   })
@@ -297,11 +284,11 @@ test "a quote is what a booking would get, and reserves nothing" {
 test "a quote starts no sooner than asked, as its booking does" {
   with_large_calendar(() => {
     ann = hire("ann", "engineer")
-    proposal = team.proposal("links", 400_000, ["\"not_before\":\"{monday(5)}\""])
-    quote = ann.post("/quotes", proposal)
+    wanted = proposal("links", 400_000, ["\"not_before\":\"{monday(5)}\""])
+    quote = ann.post("/quotes", wanted)
     expect quote.text_at("starts_on") == monday(5)
     expect quote.int_at("treatment.size") == 4 and quote.int_at("comparison.size") == 4
-    expect ann.post("/experiments", proposal).json_at("booking") == quote.body
+    expect ann.post("/experiments", wanted).json_at("booking") == quote.body
   })
 }
 
@@ -316,12 +303,12 @@ test "experiments are listed in pages, and by the weeks in which they run or res
 
     expect ann.get("/calendar/2027-03-01").int_at("experiments.size") == 0
     expect ann.get("/calendar/2027-03-09").status() == 404
-    for (monday, booked, phase) in [
+    for (week, booked, phase) in [
       ("2027-03-08", first, "running"),
       ("2027-03-15", first, "resting"),
       ("2027-03-22", second, "running"),
     ] {
-      expect ann.get("/calendar/{monday}").json_at("experiments")
+      expect ann.get("/calendar/{week}").json_at("experiments")
         == "[{booked.body.replace("booked", phase)}]"
     }
   })
@@ -347,32 +334,6 @@ test "its owner or a reviewer can cancel a booking until it starts, which frees 
   })
 }
 
-fn preview(by: TestClient, booked: Reply, weeks: Int) -> Reply {
-  by.get("{path_of(booked)}/extension?weeks={weeks}")
-}
-
-fn extend(by: TestClient, booked: Reply, weeks: Int, digest: Text? = none) -> Reply {
-  by.post(
-    "{path_of(booked)}/extension",
-    json.object().put("weeks", weeks).put("digest", digest).finish(),
-  )
-}
-
-fn weeks_of(experiment: Reply) -> (Text, Int) {
-  (experiment.text_at("booking.starts_on"), experiment.int_at("booking.weeks"))
-}
-
-fn delays_of(extension: Reply) -> (Int, Int) {
-  (extension.int_at("delayed"), extension.int_at("worst_delay_weeks"))
-}
-
-// Whether an experiment now shows that it has slipped this far, and last for the test `by`.
-fn has_slipped(booked: Reply, weeks: Int, by: Reply?) -> Bool {
-  shown = log_in("root").get(path_of(booked))
-  shown.int_at("slipped_weeks") == weeks
-    and shown.json_at("slipped_by") == (by.map(cause => cause.json_at("id")) else "null")
-}
-
 test "a reviewer sees who would slip, and extending a running test does just that" {
   with_calendar(() => {
     (ann, rita) = (hire("ann", "engineer"), hire("rita", "reviewer"))
@@ -393,28 +354,6 @@ test "a reviewer sees who would slip, and extending a running test does just tha
     expect ann.get(path_of(first)).json_at("booking") == seen.json_at("booking")
     expect ann.get(path_of(second)).json_at("booking") == seen.json_at("moves.0.to")
   })
-}
-
-// Books four that each need every bucket, and so get weeks 1, 4, 7 and 10.
-fn book_four(by: TestClient, third_limits: [Str] = []) -> (Reply, Reply, Reply, Reply) {
-  (a, b) = (book(by, "links", 400_000), book(by, "links", 400_000))
-  (a, b, book(by, "links", 400_000, third_limits), book(by, "links", 400_000))
-}
-
-fn not_before(week: Int) -> Text { "\"not_before\":\"{monday(week)}\"" }
-
-// Each of `moves` is an experiment, the week that it goes to, and the one that it moves because of.
-fn expect_moves(extension: Reply, moves: [(Reply, Int?, Reply)]) {
-  expect extension.int_at("moves.size") == moves.size
-  for index, (booked, week, cause) in moves {
-    expect extension.text_at("moves.{index}.id") == booked.text_at("id")
-    expect extension.text_at("moves.{index}.because_of") == cause.text_at("id")
-    if week is some(first) {
-      expect extension.text_at("moves.{index}.to.starts_on") == monday(first)
-    } else {
-      expect extension.json_at("moves.{index}.to") == "null"
-    }
-  }
 }
 
 test "a queue keeps its order as it slips, and its slips add up and survive a restart" {
@@ -438,10 +377,6 @@ test "a queue keeps its order as it slips, and its slips add up and survive a re
   })
 }
 
-fn preview_without_pushing(by: TestClient, booked: Reply, weeks: Int) -> Reply {
-  by.get("{path_of(booked)}/extension?weeks={weeks}&push=false")
-}
-
 test "with pushing off, a slip goes to the back, and that preview is stale with pushing on" {
   with_large_calendar(() => {
     rita = hire("rita", "reviewer")
@@ -456,10 +391,6 @@ test "with pushing off, a slip goes to the back, and that preview is stale with 
     made = rita.post("{path_of(a)}/extension", order)
     expect made.status() == 200 and made.body == seen.body
   })
-}
-
-fn expect_unknown_name(reply: Reply) {
-  expect reply.status() == 400 and reply.text_at("error") == "unknown_name"
 }
 
 test "a query parameter that would be ignored is refused, once the caller has been checked" {
@@ -733,7 +664,7 @@ test "a test can be extended to 156 weeks, and no further" {
     rita = hire("rita", "reviewer")
     booked = book(rita, "links", 400)
     wait(day * 7)
-    team.forecast_steadily(156)
+    forecast_steadily(156)
     expect extend(rita, booked, 156).text_at("error") == "too_long"
     expect extend(rita, booked, 155).int_at("booking.weeks") == 156
     expect preview(rita, booked, 1).text_at("error") == "too_long"
@@ -903,8 +834,6 @@ test "short tests are listed in the order of booking, until they end" {
   })
 }
 
-fn stop(by: TestClient, booked: Reply) -> Reply { by.post("{path_of(booked)}/stop", "") }
-
 test "its owner stops a running test, which rests in full and frees the weeks after that" {
   with_large_calendar(() => {
     (ann, bo, rita) = (hire("ann", "engineer"), hire("bo", "engineer"), hire("rita", "reviewer"))
@@ -991,18 +920,12 @@ test "a test that's stopped and extended at the same time ends this week" {
   })
 }
 
-fn finish_by(date: Str) -> Text { "\"finish_by\":\"{date}\"" }
-
-fn set_deadline(by: TestClient, booked: Reply, date: Text?) -> Reply {
-  by.put("{path_of(booked)}/deadline", "\{\"finish_by\":{json.encode(date)}}")
-}
-
 test "a test is neither booked nor extended to end after its deadline, though it may rest then" {
   with_large_calendar(() => {
     rita = hire("rita", "reviewer")
     expect book(rita, "links", 400_000).json_at("finish_by") == "null"
     for date in [saturday(4), "1969-12-27", "0001-01-01"] {
-      too_soon = team.proposal("links", 400_000, [finish_by(date)])
+      too_soon = proposal("links", 400_000, [finish_by(date)])
       expect_refusal(rita.post("/quotes", too_soon), "no_room")
       expect_refusal(rita.post("/experiments", too_soon), "no_room")
     }
@@ -1131,7 +1054,7 @@ test "an extension's other refusals come before its deadline" {
     booked = book(rita, "links", 400, [finish_by(sunday(1))])
     expect_refusal(extend(rita, booked, 12), "no_forecast")
     move_clock(day * 7)
-    team.forecast_steadily(156)
+    forecast_steadily(156)
     expect_refusal(extend(rita, booked, 156), "too_long")
     expect stop(rita, booked).status() == 200
     expect_refusal(extend(rita, booked, 1), "already_stopped")
@@ -1152,29 +1075,6 @@ test "a booking slips as far as its deadline, and no further" {
   })
 }
 
-fn add_part(by: TestClient, booked: Reply, name: Str) -> Reply {
-  by.post("{path_of(booked)}/parts", json.object().put("name", name).finish())
-}
-
-fn register_parts(names: [Text]) {
-  root = log_in("root")
-  for name in names {
-    expect root.post("/parts", json.object().put("name", name).finish()).status() == 201
-  }
-}
-
-// The large calendar, with two more parts and the engineer Ann.
-fn with_four_parts(scene: fn(TestClient)) {
-  with_large_calendar(() => {
-    register_parts(["snippets", "images"])
-    scene(hire("ann", "engineer"))
-  })
-}
-
-fn expect_unknown_part(reply: Reply) {
-  expect reply.status() == 400 and reply.text_at("error") == "unknown_part"
-}
-
 fn expect_conflicts(reply: Reply, blockers: [Reply]) {
   expect_refusal(reply, "part_conflict")
   expect reply.json_at("conflicts") == json.encode(blockers.map(other => other.text_at("id")))
@@ -1182,19 +1082,19 @@ fn expect_conflicts(reply: Reply, blockers: [Reply]) {
 
 test "an added part goes last and keeps later tests off its buckets, even after a restart" {
   with_four_parts(ann => {
-    (a, proposal) = (book(ann, "spelling", 400_000), team.proposal("links", 400_000))
+    (a, wanted) = (book(ann, "spelling", 400_000), proposal("links", 400_000))
     expect weeks_of(a) == (monday(1), 1)
-    expect ann.post("/quotes", proposal).text_at("starts_on") == monday(1)
+    expect ann.post("/quotes", wanted).text_at("starts_on") == monday(1)
 
     added = add_part(ann, a, "links")
     expect added.status() == 200 and added.json_at("parts") == `["spelling","links"]`
     expect added.body == a.body.replace(`["spelling"]`, `["spelling","links"]`)
-    expect ann.post("/quotes", proposal).text_at("starts_on") == monday(4)
+    expect ann.post("/quotes", wanted).text_at("starts_on") == monday(4)
 
     kill()
     start([])
     expect ann.get(path_of(a)).body == added.body
-    expect ann.post("/quotes", proposal).text_at("starts_on") == monday(4)
+    expect ann.post("/quotes", wanted).text_at("starts_on") == monday(4)
   })
 }
 
@@ -1244,7 +1144,7 @@ test "an added part goes with a test that slips, and adding one keeps its deadli
     slipped = ann.get(path_of(b))
     expect slipped.json_at("parts") == `["links","spelling"]`
     expect slipped.text_at("finish_by") == sunday(6)
-    quote = ann.post("/quotes", team.proposal("spelling", 400_000, [not_before(5)]))
+    quote = ann.post("/quotes", proposal("spelling", 400_000, [not_before(5)]))
     expect quote.text_at("starts_on") == monday(8)
 
     expect add_part(ann, b, "snippets").body
@@ -1281,8 +1181,8 @@ test "a test can be given a 20th part, and no more" {
   with_four_parts(ann => {
     names = List.filled_by(21, index => "part-{index + 1}")
     register_parts(names)
-    proposal = json.object().put("name", "A").put("parts", names[..19]).put("searches", 400_000)
-    a = ann.post("/experiments", proposal.finish())
+    wanted = json.object().put("name", "A").put("parts", names[..19]).put("searches", 400_000)
+    a = ann.post("/experiments", wanted.finish())
     expect add_part(ann, a, "part-20").status() == 200
     expect_refusal(add_part(ann, a, "part-21"), "too_many_parts")
     expect_unknown_part(add_part(ann, a, "prices"))
@@ -1401,7 +1301,7 @@ test "an extension loses no part that's added while it's planned" {
     (longer, slipped) = (ann.get(path_of(a)), ann.get(path_of(b)))
     expect weeks_of(longer) == (monday(1), 2) and weeks_of(slipped) == (monday(5), 1)
     expect [longer, slipped].all(shown => shown.json_at("parts") == `["links","images"]`)
-    expect ann.post("/quotes", team.proposal("images", 400_000)).text_at("starts_on") == monday(8)
+    expect ann.post("/quotes", proposal("images", 400_000)).text_at("starts_on") == monday(8)
   })
 }
 
@@ -1417,7 +1317,7 @@ fn set_up_people(name: Str) -> Customer {
   (reviewer, engineer) = (hire("{name}-reviewer", "reviewer"), hire("{name}-engineer", "engineer"))
   (newcomer, password) = (hire("{name}-outsider", "outsider"), "{name}-outsider password")
   outsider = as_user("{name}-outsider").with_login(change_password(newcomer, password, password))
-  _ = engineer.post("/quotes", team.proposal("links", 200, [finish_by(sunday(12))]))
+  _ = engineer.post("/quotes", proposal("links", 200, [finish_by(sunday(12))]))
   first = book(engineer, "links", 300)
   _ = book(engineer, "links", 200)
   _ = book(engineer, "spelling", 300, [finish_by(sunday(12))])

@@ -40,7 +40,7 @@ type History {
   calendar: List<Served> = [],
 }
 
-// Starts from `with_calendar`. A seed gives a busier history than a generated list would.
+// Starts from `with_quiet_calendar`. A seed gives a busier history than a generated list would.
 pub fn play(seed: u64, steps: Int) {
   today = time.date(Clock.now())
   var history = History { rng: random.new(seed), root: team.log_in("root"), today }
@@ -141,8 +141,8 @@ fn History.book(edit self) {
   reply = @root.post("/experiments", proposal)
   earliest = if terms.not_before > @today { terms.not_before } else { weeks_after(@today, 1) }
   if reply.status() != 201 {
-    expect_refusal(quote, "no_room")
-    expect_refusal(reply, "no_room")
+    expect_refusal(quote, 409, "no_room")
+    expect_refusal(reply, 409, "no_room")
     return @expect_well_placed(none, terms, earliest, @calendar)
   }
 
@@ -164,10 +164,10 @@ fn History.extend(edit self) {
   seen = @root.get("{path}?weeks={extra}&push={may_push}")
   made = @root.post(path, json.object().put("weeks", extra).put("push", may_push).finish())
 
-  if was.ends_on < @today { return expect_refusal(made, "already_ended") }
-  if extended.stopped { return expect_refusal(made, "already_stopped") }
+  if was.ends_on < @today { return expect_refusal(made, 409, "already_ended") }
+  if extended.stopped { return expect_refusal(made, 409, "already_stopped") }
   per_bucket = judge.searches_in(@forecast, was.starts_on, was.weeks + extra)
-    else return expect_refusal(made, "no_forecast")
+    else return expect_refusal(made, 409, "no_forecast")
 
   extended.booking = Slot {
     ..was,
@@ -178,8 +178,8 @@ fn History.extend(edit self) {
   }
 
   if not @terms[extended.id].is_in_time(extended.booking.ends_on) {
-    expect_refusal(seen, "past_deadline")
-    return expect_refusal(made, "past_deadline")
+    expect_refusal(seen, 409, "past_deadline")
+    return expect_refusal(made, 409, "past_deadline")
   }
 
   preview = json.decode<Preview>(seen.body)
@@ -189,7 +189,7 @@ fn History.extend(edit self) {
   expect preview.delayed == late.size
   expect preview.worst_delay_weeks == (late.filter_map(move => move.end_delay_weeks).max() else 0)
   expect preview.is_possible == (after.size == @calendar.size)
-  if not preview.is_possible { return expect_refusal(made, "no_room") }
+  if not preview.is_possible { return expect_refusal(made, 409, "no_room") }
 
   expect made.status() == 200 and made.body == seen.body
   @calendar = after.sorted_by(each => each.id)
@@ -257,7 +257,7 @@ fn History.cancel(edit self) {
   if @calendar.is_empty() { return }
   index = @rng.below(@calendar.size)
   reply = @root.delete("/experiments/{@calendar[index].id}")
-  if @calendar[index].phase != "booked" { return expect_refusal(reply, "already_started") }
+  if @calendar[index].phase != "booked" { return expect_refusal(reply, 409, "already_started") }
 
   expect reply.status() == 204
   _ = @calendar.remove(index)
@@ -271,8 +271,8 @@ fn History.stop(edit self) {
   reply = @root.post("/experiments/{id}/stop", "")
 
   edit slot = (@calendar.first_where(each => each.id == id) else panic("it's listed")).booking
-  if @today < slot.starts_on { return expect_refusal(reply, "not_started") }
-  if slot.ends_on < @today { return expect_refusal(reply, "already_ended") }
+  if @today < slot.starts_on { return expect_refusal(reply, 409, "not_started") }
+  if slot.ends_on < @today { return expect_refusal(reply, 409, "already_ended") }
 
   expect reply.status() == 200
   @terms[id].is_stopped = true
@@ -289,8 +289,8 @@ fn History.set_deadline(edit self) {
   ends_on = chosen.booking.ends_on
   date = if @rng.below(4) == 0 { none } else { ends_on.plus_days(@rng.below(24) - 3) }
   reply = @root.put("/experiments/{chosen.id}/deadline", "\{\"finish_by\":{json.encode(date)}}")
-  if ends_on < @today { return expect_refusal(reply, "already_ended") }
-  if (date else ends_on) < ends_on { return expect_refusal(reply, "past_deadline") }
+  if ends_on < @today { return expect_refusal(reply, 409, "already_ended") }
+  if (date else ends_on) < ends_on { return expect_refusal(reply, 409, "past_deadline") }
 
   expect reply.status() == 200
   @terms[chosen.id].finish_by = date
@@ -301,7 +301,7 @@ fn History.add_part(edit self) {
   var chosen = copy (@rng.choice(@calendar) else return)
   part = ["links", "spelling", "images"][@rng.below(3)]
   reply = @root.post("/experiments/{chosen.id}/parts", json.object().put("name", part).finish())
-  if chosen.booking.rests_through < @today { return expect_refusal(reply, "already_finished") }
+  if chosen.booking.rests_through < @today { return expect_refusal(reply, 409, "already_finished") }
 
   if not chosen.parts.has(part) { chosen.parts.push(part) }
   blockers = @calendar.filter(other => other.id != chosen.id and judge.clash(other, chosen))
@@ -309,7 +309,7 @@ fn History.add_part(edit self) {
     // The calendar is in the order of booking, which the sort keeps for ties.
     in_order = blockers.sorted_by(other => other.booking.starts_on).map(other => other.id)
     expect reply.json_at("conflicts") == json.encode(in_order)
-    return expect_refusal(reply, "part_conflict")
+    return expect_refusal(reply, 409, "part_conflict")
   }
 
   expect reply.status() == 200 and json.decode<Served>(reply.body) == chosen

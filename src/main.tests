@@ -8,18 +8,15 @@ import server/scenarios {
 }
 import ./history
 import ./scenes/helpers/calendars {
-  forecast, forecast_steadily, register_parts, with_calendar, with_four_parts, with_large_calendar,
-  with_server,
+  forecast, forecast_steadily, register_parts, with_busy_calendar, with_four_parts,
+  with_quiet_calendar, with_server,
 }
 import ./scenes/helpers/calls {
   add_part, book, book_four, extend, finish_by, forecast_week, not_before, path_of, preview,
   preview_without_pushing, proposal, set_deadline, stop,
 }
 import ./scenes/helpers/dates { monday, saturday, sunday }
-import ./scenes/helpers/replies {
-  delays_of, expect_moves, expect_refusal, expect_unknown_name, expect_unknown_part, has_slipped,
-  weeks_of,
-}
+import ./scenes/helpers/replies { delays_of, expect_moves, expect_refusal, has_slipped, weeks_of }
 import ./scenes/helpers/team { change_password, hire, join, log_in, set_role }
 
 with scenarios
@@ -191,7 +188,7 @@ test "an admin sets an even number of buckets, and their rest" {
 }
 
 test "a booking has two equal groups for whole weeks, and then the buckets are fixed" {
-  with_calendar(() => {
+  with_quiet_calendar(() => {
     ann = hire("ann", "engineer")
     booked = book(ann, "links", 450)
     expect booked.status() == 201 and booked.text_at("phase") == "booked"
@@ -212,36 +209,30 @@ test "a booking has two equal groups for whole weeks, and then the buckets are f
 }
 
 test "a proposal that can't be booked is told why" {
-  with_calendar(() => {
+  with_quiet_calendar(() => {
     ann = hire("ann", "engineer")
     expect book(ann, "speling", 1).text_at("error") == "unknown_part"
     expect book(ann, "links", 0).status() == 400
     expect book(ann, "links", 4_801).text_at("error") == "no_room"
-    for (fields, status) in [
-      (`"parts":[]`, 400),
-      (`"parts":["links"],"min_weeks":3,"max_weeks":2`, 400),
-      (`"parts":["links"],"not_before":"2027-03-10"`, 400),
-      (`"parts":["links"],"not_before":"9999-12-27"`, 409),
-      (`"parts":["links"],"max_buckets":1,"max_weeks":1`, 409),
-    ] {
-      expect ann.post("/experiments", `{"name":"a","searches":200,` + fields + "}").status()
-        == status
-    }
+    expect ann.post("/experiments", `{"name":"a","searches":200,"parts":[]}`).status() == 400
+    expect book(ann, "links", 200, [`"min_weeks":3`, `"max_weeks":2`]).status() == 400
+    expect book(ann, "links", 200, [not_before("2027-03-10")]).status() == 400
+    expect book(ann, "links", 200, [not_before("9999-12-27")]).status() == 409
+    expect book(ann, "links", 200, [`"max_buckets":1`, `"max_weeks":1`]).status() == 409
   })
 }
 
 test "a booking starts no sooner than asked, and never before next Monday" {
-  with_calendar(() => {
+  with_quiet_calendar(() => {
     ann = hire("ann", "engineer")
     for (asked, given) in [("2027-04-05", "2027-04-05"), ("2020-01-06", "2027-03-08")] {
-      body = `{"name":"a","parts":["links"],"searches":1,"not_before":"` + asked + `"}`
-      expect ann.post("/experiments", body).text_at("booking.starts_on") == given
+      expect book(ann, "links", 1, [not_before(asked)]).text_at("booking.starts_on") == given
     }
   })
 }
 
 test "engineers who book one part at the same time get it in turn" {
-  with_calendar(() => {
+  with_quiet_calendar(() => {
     engineers = ["ann", "bo", "cy"].map(name => hire(name, "engineer"))
     replies = simulate(only: [], () => tasks.map_index(3, i => book(engineers[i], "links", 400)))
     starts = replies.map(reply => reply.text_at("booking.starts_on"))
@@ -251,7 +242,7 @@ test "engineers who book one part at the same time get it in turn" {
 }
 
 test "bookings that outdate each other's plans are all made, and a retry repeats none" {
-  with_calendar(() => {
+  with_quiet_calendar(() => {
     ann = hire("ann", "engineer")
     forecast_steadily(60)
     keyed = List.filled_by(4, i => ann.with_header("idempotency-key", "key-{i}"))
@@ -263,7 +254,7 @@ test "bookings that outdate each other's plans are all made, and a retry repeats
     starts = replies.map(reply => reply.text_at("booking.starts_on"))
     expect starts.sorted() == [monday(1), monday(15), monday(29), monday(43)]
 
-    expect_refusal(book(ann, "links", 5_200, long), "no_room")
+    expect_refusal(book(ann, "links", 5_200, long), 409, "no_room")
     for i, reply in replies {
       expect book(keyed[i], "links", 5_200, long).body == reply.body
     }
@@ -273,7 +264,7 @@ test "bookings that outdate each other's plans are all made, and a retry repeats
 }
 
 test "a quote is what a booking would get, and reserves nothing" {
-  with_calendar(() => {
+  with_quiet_calendar(() => {
     ann = hire("ann", "engineer")
     quote = ann.post("/quotes", proposal("links", 400))
     expect ann.get("/experiments").int_at("experiments.size") == 0
@@ -282,9 +273,9 @@ test "a quote is what a booking would get, and reserves nothing" {
 }
 
 test "a quote starts no sooner than asked, as its booking does" {
-  with_large_calendar(() => {
+  with_busy_calendar(() => {
     ann = hire("ann", "engineer")
-    wanted = proposal("links", 400_000, ["\"not_before\":\"{monday(5)}\""])
+    wanted = proposal("links", 400_000, [not_before(monday(5))])
     quote = ann.post("/quotes", wanted)
     expect quote.text_at("starts_on") == monday(5)
     expect quote.int_at("treatment.size") == 4 and quote.int_at("comparison.size") == 4
@@ -293,7 +284,7 @@ test "a quote starts no sooner than asked, as its booking does" {
 }
 
 test "experiments are listed in pages, and by the weeks in which they run or rest" {
-  with_calendar(() => {
+  with_quiet_calendar(() => {
     ann = hire("ann", "engineer")
     (first, second) = (book(ann, "links", 400), book(ann, "links", 400))
     page = ann.get("/experiments?limit=1")
@@ -315,7 +306,7 @@ test "experiments are listed in pages, and by the weeks in which they run or res
 }
 
 test "its owner or a reviewer can cancel a booking until it starts, which frees its buckets" {
-  with_calendar(() => {
+  with_quiet_calendar(() => {
     (ann, bo, rita) = (hire("ann", "engineer"), hire("bo", "engineer"), hire("rita", "reviewer"))
     for canceler in [ann, rita] {
       path = path_of(book(ann, "links", 400))
@@ -335,7 +326,7 @@ test "its owner or a reviewer can cancel a booking until it starts, which frees 
 }
 
 test "a reviewer sees who would slip, and extending a running test does just that" {
-  with_calendar(() => {
+  with_quiet_calendar(() => {
     (ann, rita) = (hire("ann", "engineer"), hire("rita", "reviewer"))
     (first, second) = (book(ann, "links", 400), book(ann, "links", 400))
     _ = book(ann, "spelling", 400)
@@ -357,7 +348,7 @@ test "a reviewer sees who would slip, and extending a running test does just tha
 }
 
 test "a queue keeps its order as it slips, and its slips add up and survive a restart" {
-  with_large_calendar(() => {
+  with_busy_calendar(() => {
     rita = hire("rita", "reviewer")
     (a, b, c, d) = book_four(rita)
     move_clock(day * 7)
@@ -378,7 +369,7 @@ test "a queue keeps its order as it slips, and its slips add up and survive a re
 }
 
 test "with pushing off, a slip goes to the back, and that preview is stale with pushing on" {
-  with_large_calendar(() => {
+  with_busy_calendar(() => {
     rita = hire("rita", "reviewer")
     (a, b, _, _) = book_four(rita)
     seen = preview_without_pushing(rita, a, 1)
@@ -386,7 +377,7 @@ test "with pushing off, a slip goes to the back, and that preview is stale with 
     expect delays_of(seen) == (1, 9)
 
     digest = seen.text_at("digest")
-    expect_refusal(extend(rita, a, 1, digest), "stale_preview")
+    expect_refusal(extend(rita, a, 1, digest), 409, "stale_preview")
     order = json.object().put("weeks", 1).put("digest", digest).put("push", false).finish()
     made = rita.post("{path_of(a)}/extension", order)
     expect made.status() == 200 and made.body == seen.body
@@ -394,7 +385,7 @@ test "with pushing off, a slip goes to the back, and that preview is stale with 
 }
 
 test "a query parameter that would be ignored is refused, once the caller has been checked" {
-  with_large_calendar(() => {
+  with_busy_calendar(() => {
     (ann, rita) = (hire("ann", "engineer"), hire("rita", "reviewer"))
     (a, b, _, _) = book_four(ann)
     (path, before) = ("{path_of(a)}/extension", ann.get("/experiments").body)
@@ -405,7 +396,7 @@ test "a query parameter that would be ignored is refused, once the caller has be
       ("POST", "digest=abc", `{"weeks":1}`),
       ("POST", "weeks=1", `{}`),
     ] {
-      expect_unknown_name(rita.call(method, "{path}?{query}", body))
+      expect_refusal(rita.call(method, "{path}?{query}", body), 400, "unknown_name")
       expect ann.call(method, "{path}?{query}", body).status() == 403
       expect anonymous().call(method, "{path}?{query}", body).status() == 401
     }
@@ -421,16 +412,16 @@ test "a preview takes no parameter but weeks and push, and an extension takes no
   drawn: [Text; 4],
   value: Text,
 ) {
-  with_calendar(() => {
+  with_quiet_calendar(() => {
     root = log_in("root")
     booked = book(root, "links", 400)
     path = "{path_of(booked)}/extension"
     for name in drawn[..] + ["weeks", "push", "digest", "Push", "push ", "push[]", ""] {
       param = "{name.first_bytes(100).percent_encode()}={value.first_bytes(100).percent_encode()}"
-      expect_unknown_name(root.post("{path}?{param}", `{"weeks":1}`))
+      expect_refusal(root.post("{path}?{param}", `{"weeks":1}`), 400, "unknown_name")
       if name is "weeks" | "push" { continue }
-      expect_unknown_name(root.get("{path}?weeks=1&{param}"))
-      expect_unknown_name(root.get("{path}?{param}&push=false&weeks=1"))
+      expect_refusal(root.get("{path}?weeks=1&{param}"), 400, "unknown_name")
+      expect_refusal(root.get("{path}?{param}&push=false&weeks=1"), 400, "unknown_name")
     }
 
     expect root.get(path_of(booked)).body == booked.body
@@ -438,9 +429,9 @@ test "a preview takes no parameter but weeks and push, and an extension takes no
 }
 
 test "the line is in the order of starts, and a slip only pushes those that it reaches" {
-  with_large_calendar(() => {
+  with_busy_calendar(() => {
     rita = hire("rita", "reviewer")
-    (a, c) = (book(rita, "links", 400_000), book(rita, "links", 400_000, [not_before(8)]))
+    (a, c) = (book(rita, "links", 400_000), book(rita, "links", 400_000, [not_before(monday(8))]))
     b = book(rita, "links", 400_000)
     expect_moves(preview(rita, a, 1), [(b, 5, a)])
     expect_moves(preview(rita, a, 2), [(b, 6, a), (c, 9, b)])
@@ -448,9 +439,9 @@ test "the line is in the order of starts, and a slip only pushes those that it r
 }
 
 test "a slip displaces nobody if it can finish as soon without" {
-  with_large_calendar(() => {
+  with_busy_calendar(() => {
     rita = hire("rita", "reviewer")
-    (a, c) = (book(rita, "links", 400_000), book(rita, "links", 200_000, [not_before(5)]))
+    (a, c) = (book(rita, "links", 400_000), book(rita, "links", 200_000, [not_before(monday(5))]))
     b = book(rita, "links", 200_000)
     made = extend(rita, a, 1)
     expect_moves(made, [(b, 5, a)])
@@ -460,11 +451,11 @@ test "a slip displaces nobody if it can finish as soon without" {
 }
 
 test "a slip takes no extra buckets to spare one that has to move anyway" {
-  with_large_calendar(() => {
+  with_busy_calendar(() => {
     rita = hire("rita", "reviewer")
     a = book(rita, "links", 200_000)
-    u = book(rita, "spelling", 100_000, [not_before(4)])
-    b = book(rita, "links", 300_000, [not_before(4)])
+    u = book(rita, "spelling", 100_000, [not_before(monday(4))])
+    b = book(rita, "links", 300_000, [not_before(monday(4))])
     made = extend(rita, a, 1)
     expect_moves(made, [(u, 4, a), (b, 5, a)])
     expect made.int_at("moves.0.to.treatment.size") == 1
@@ -472,13 +463,13 @@ test "a slip takes no extra buckets to spare one that has to move anyway" {
 }
 
 test "a slip spares one that could still stay, though another has been pushed already" {
-  with_large_calendar(() => {
+  with_busy_calendar(() => {
     rita = hire("rita", "reviewer")
     (a, b) = (book(rita, "links", 400_000), book(rita, "links", 200_000))
     c = book(rita, "links", 400_000, [`"min_weeks":4`])
     (d, e) = (
-      book(rita, "links", 300_000, [not_before(7)]),
-      book(rita, "links", 300_000, [not_before(10)]),
+      book(rita, "links", 300_000, [not_before(monday(7))]),
+      book(rita, "links", 300_000, [not_before(monday(10))]),
     )
     expect d.json_at("booking.treatment") == "[0,2,6]"
       and e.json_at("booking.treatment") == "[0,2,4]"
@@ -490,7 +481,7 @@ test "a slip spares one that could still stay, though another has been pushed al
 }
 
 test "one that's pushed by two moves because of the first in line" {
-  with_large_calendar(() => {
+  with_busy_calendar(() => {
     rita = hire("rita", "reviewer")
     (a, b) = (book(rita, "links", 400_000), book(rita, "links", 200_000))
     (c, d) = (book(rita, "links", 200_000), book(rita, "links", 400_000))
@@ -499,7 +490,7 @@ test "one that's pushed by two moves because of the first in line" {
 }
 
 test "of two that were to start together, the one that was booked first chooses first" {
-  with_large_calendar(() => {
+  with_busy_calendar(() => {
     rita = hire("rita", "reviewer")
     a = book(rita, "links", 400_000)
     (b, c) = (book(rita, "links", 200_000), book(rita, "links", 200_000))
@@ -511,11 +502,11 @@ test "of two that were to start together, the one that was booked first chooses 
 }
 
 test "an uneven overlap is pushed too, onto more buckets if it may have them" {
-  with_large_calendar(() => {
+  with_busy_calendar(() => {
     rita = hire("rita", "reviewer")
     (a, b) = (book(rita, "links", 400_000), book(rita, "links", 400_000))
     (max_buckets, week, size) = each((500, 7, 2), (1, 8, 1))
-    u = book(rita, "spelling", 100_000, [not_before(7), "\"max_buckets\":{max_buckets}"])
+    u = book(rita, "spelling", 100_000, [not_before(monday(7)), "\"max_buckets\":{max_buckets}"])
     expect u.int_at("booking.treatment.size") == 1
 
     made = extend(rita, a, 1)
@@ -530,14 +521,14 @@ test "an uneven overlap is pushed too, onto more buckets if it may have them" {
 }
 
 test "a deadline stops an extension that would push its test past it, until it's put back" {
-  with_large_calendar(() => {
+  with_busy_calendar(() => {
     (ann, bo, rita) = (hire("ann", "engineer"), hire("bo", "engineer"), hire("rita", "reviewer"))
     (a, b, c, d) = book_four(ann, [finish_by(sunday(7))])
     before = ann.get("/experiments").body
     seen = preview(rita, a, 1)
     expect_moves(seen, [(b, 5, a), (c, none, b)])
     expect delays_of(seen) == (1, 1) and seen.json_at("is_possible") == "false"
-    expect_refusal(extend(rita, a, 1), "no_room")
+    expect_refusal(extend(rita, a, 1), 409, "no_room")
     expect ann.get("/experiments").body == before
 
     unpushed = preview_without_pushing(rita, a, 1)
@@ -545,14 +536,14 @@ test "a deadline stops an extension that would push its test past it, until it's
     expect_moves(unpushed, [(b, 13, a)])
 
     expect set_deadline(bo, c, sunday(8)).status() == 403
-    expect_refusal(set_deadline(ann, c, saturday(7)), "past_deadline")
+    expect_refusal(set_deadline(ann, c, saturday(7)), 409, "past_deadline")
     expect set_deadline(ann, c, sunday(8)).status() == 200
     expect_moves(extend(rita, a, 1), [(b, 5, a), (c, 8, b), (d, 11, c)])
   })
 }
 
 test "a booking that slips into quieter weeks has its end delayed by more than its start" {
-  with_large_calendar(() => {
+  with_busy_calendar(() => {
     rita = hire("rita", "reviewer")
     (first, second) = (book(rita, "links", 400_000), book(rita, "links", 400_000))
     expect weeks_of(second) == (monday(4), 1)
@@ -567,7 +558,7 @@ test "a booking that slips into quieter weeks has its end delayed by more than i
 }
 
 test "a booking that's made after a preview isn't moved unseen" {
-  with_calendar(() => {
+  with_quiet_calendar(() => {
     (ann, rita) = (hire("ann", "engineer"), hire("rita", "reviewer"))
     first = book(ann, "links", 400)
     digest = preview(rita, first, 1).text_at("digest")
@@ -583,7 +574,7 @@ test "a booking that's made after a preview isn't moved unseen" {
 }
 
 test "extensions that are planned at the same time as other changes are all made" {
-  with_calendar(() => {
+  with_quiet_calendar(() => {
     rita = hire("rita", "reviewer")
     first = book(rita, "links", 400)
     _ = book(rita, "links", 400)
@@ -604,7 +595,7 @@ test "extensions that are planned at the same time as other changes are all made
 }
 
 test "a retry gets its first reply, even if the test can't be extended again" {
-  with_calendar(() => {
+  with_quiet_calendar(() => {
     rita = hire("rita", "reviewer")
     booked = book(rita, "links", 400)
     retrying = rita.with_header("idempotency-key", "once")
@@ -615,7 +606,7 @@ test "a retry gets its first reply, even if the test can't be extended again" {
 }
 
 test "a retry is safe for a day, and a session lasts 30 days" {
-  with_calendar(() => {
+  with_quiet_calendar(() => {
     ann = hire("ann", "engineer")
     retrying = ann.with_header("idempotency-key", "once")
     booked = book(retrying, "links", 400)
@@ -632,7 +623,7 @@ test "a retry is safe for a day, and a session lasts 30 days" {
 }
 
 test "an extension that would leave a booking without room changes nothing" {
-  with_calendar(() => {
+  with_quiet_calendar(() => {
     rita = hire("rita", "reviewer")
     booked = [400, 400, 400].map(searches => book(rita, "links", searches))
     before = rita.get("/experiments").body
@@ -649,7 +640,7 @@ test "an extension that would leave a booking without room changes nothing" {
 }
 
 test "a test can't be extended past the forecast, or once it has ended" {
-  with_calendar(() => {
+  with_quiet_calendar(() => {
     rita = hire("rita", "reviewer")
     booked = book(rita, "links", 400)
     expect extend(rita, booked, 0).status() == 400
@@ -660,7 +651,7 @@ test "a test can't be extended past the forecast, or once it has ended" {
 }
 
 test "a test can be extended to 156 weeks, and no further" {
-  with_calendar(() => {
+  with_quiet_calendar(() => {
     rita = hire("rita", "reviewer")
     booked = book(rita, "links", 400)
     wait(day * 7)
@@ -676,7 +667,7 @@ test "a test can be extended to 156 weeks, and no further" {
 }
 
 test "a test that slips keeps its own extension" {
-  with_calendar(() => {
+  with_quiet_calendar(() => {
     rita = hire("rita", "reviewer")
     (first, second) = (book(rita, "links", 400), book(rita, "links", 400))
     expect extend(rita, second, 1).status() == 200 and extend(rita, first, 1).status() == 200
@@ -689,7 +680,7 @@ test "a test that slips keeps its own extension" {
 }
 
 test "a small test that was extended still fits when it slips into quieter weeks" {
-  with_large_calendar(() => {
+  with_busy_calendar(() => {
     rita = hire("rita", "reviewer")
     first = book(rita, "links", 400_000)
     small = book(rita, "links", 10, [`"max_buckets":1`, `"max_weeks":1`])
@@ -706,7 +697,7 @@ test "a small test that was extended still fits when it slips into quieter weeks
 }
 
 test "an extension raises the searches with the length, rounded up, as far as the forecast" {
-  with_large_calendar(() => {
+  with_busy_calendar(() => {
     rita = hire("rita", "reviewer")
     _ = forecast(2, 2, 400_000)
     capped = book(rita, "links", 400_000)
@@ -721,7 +712,7 @@ test "an extension raises the searches with the length, rounded up, as far as th
 }
 
 test "a booking that's in the way keeps its dates if other buckets are free" {
-  with_calendar(() => {
+  with_quiet_calendar(() => {
     rita = hire("rita", "reviewer")
     booked = [200, 200, 200].map(searches => book(rita, "links", searches))
     made = extend(rita, booked[0], 1)
@@ -739,9 +730,9 @@ fn place_of(booked: Reply) -> (Text, Text, Int) {
 }
 
 test "a test counts each move to other buckets, whether or not its dates change" {
-  with_large_calendar(() => {
+  with_busy_calendar(() => {
     rita = hire("rita", "reviewer")
-    (a, b) = (book(rita, "links", 200_000), book(rita, "links", 200_000, [not_before(4)]))
+    (a, b) = (book(rita, "links", 200_000), book(rita, "links", 200_000, [not_before(monday(4))]))
     expect preview(rita, a, 1).status() == 200
     expect place_of(a) == (monday(1), "[0,2]", 0) and place_of(b) == (monday(4), "[0,2]", 0)
 
@@ -761,7 +752,7 @@ test "a test counts each move to other buckets, whether or not its dates change"
 }
 
 test "a move to other dates on the same buckets isn't a change of buckets" {
-  with_large_calendar(() => {
+  with_busy_calendar(() => {
     rita = hire("rita", "reviewer")
     booked = [400_000, 400_000, 400_000].map(searches => book(rita, "links", searches))
     (a, b) = (booked[0], booked[1])
@@ -771,7 +762,7 @@ test "a move to other dates on the same buckets isn't a change of buckets" {
 }
 
 test "a slip that ends sooner counts as negative, and its cause is kept once that's canceled" {
-  with_large_calendar(() => {
+  with_busy_calendar(() => {
     rita = hire("rita", "reviewer")
     (a, b) = (book(rita, "links", 400_000), book(rita, "links", 1_200_000))
     expect weeks_of(b) == (monday(4), 3) and has_slipped(b, 0, none)
@@ -786,7 +777,7 @@ test "a slip that ends sooner counts as negative, and its cause is kept once tha
 }
 
 test "whatever fails, an extension is saved with its slips, and a retry doesn't repeat it" {
-  with_calendar(() => {
+  with_quiet_calendar(() => {
     rita = hire("rita", "reviewer")
     (first, second) = (book(rita, "links", 400), book(rita, "links", 400))
     retrying = rita.with_header("idempotency-key", "once")
@@ -804,7 +795,7 @@ test "whatever fails, an extension is saved with its slips, and a retry doesn't 
 }
 
 test "a lower forecast shows a shortfall, until an extension and a higher one make it up" {
-  with_large_calendar(() => {
+  with_busy_calendar(() => {
     rita = hire("rita", "reviewer")
     booked = book(rita, "links", 400_000)
     expect booked.int_at("shortfall") == 0 and booked.json_at("stopped") == "false"
@@ -822,9 +813,9 @@ test "a lower forecast shows a shortfall, until an extension and a higher one ma
 }
 
 test "short tests are listed in the order of booking, until they end" {
-  with_calendar(() => {
+  with_quiet_calendar(() => {
     ann = hire("ann", "engineer")
-    later = book(ann, "links", 400, ["\"not_before\":\"{monday(5)}\""]).json_at("id")
+    later = book(ann, "links", 400, [not_before(monday(5))]).json_at("id")
     sooner = book(ann, "links", 400).json_at("id")
     expect forecast(1, 5, 799).json_at("short") == "[{later},{sooner}]"
     wait(day * 7)
@@ -835,7 +826,7 @@ test "short tests are listed in the order of booking, until they end" {
 }
 
 test "its owner stops a running test, which rests in full and frees the weeks after that" {
-  with_large_calendar(() => {
+  with_busy_calendar(() => {
     (ann, bo, rita) = (hire("ann", "engineer"), hire("bo", "engineer"), hire("rita", "reviewer"))
     (long, next) = (book(ann, "links", 4_000_000), book(ann, "links", 400_000))
     expect weeks_of(long) == (monday(1), 10) and weeks_of(next) == (monday(13), 1)
@@ -862,21 +853,21 @@ test "its owner stops a running test, which rests in full and frees the weeks af
     again = stop(ann, long)
     expect again.status() == 200 and again.body == stopped.body
     expect stop(bo, long).status() == 403
-    expect_refusal(preview(rita, long, 1), "already_stopped")
-    expect_refusal(extend(rita, long, 1), "already_stopped")
-    expect_refusal(stop(ann, next), "not_started")
+    expect_refusal(preview(rita, long, 1), 409, "already_stopped")
+    expect_refusal(extend(rita, long, 1), 409, "already_stopped")
+    expect_refusal(stop(ann, next), 409, "not_started")
     expect ann.post("/experiments/nothing/stop", "").status() == 404
     expect forecast(20, 20, 800_000).json_at("short") == "[]"
 
     wait(day * 7)
     for refused in [stop(ann, long), preview(rita, long, 1), extend(rita, long, 1)] {
-      expect_refusal(refused, "already_ended")
+      expect_refusal(refused, 409, "already_ended")
     }
   })
 }
 
 test "a reviewer stops a test below its least length, and it keeps the rest that it was given" {
-  with_large_calendar(() => {
+  with_busy_calendar(() => {
     (ann, rita) = (hire("ann", "engineer"), hire("rita", "reviewer"))
     booked = book(ann, "links", 2_000_000, [`"min_weeks":5`])
     expect log_in("root").put("/settings", `{"buckets":8,"rest_weeks":0}`).status() == 200
@@ -887,7 +878,7 @@ test "a reviewer stops a test below its least length, and it keeps the rest that
 }
 
 test "a stop in the last week changes no date" {
-  with_calendar(() => {
+  with_quiet_calendar(() => {
     ann = hire("ann", "engineer")
     booked = book(ann, "links", 800)
     wait(day * 20)
@@ -898,7 +889,7 @@ test "a stop in the last week changes no date" {
 }
 
 test "a test that's stopped and extended at the same time ends this week" {
-  with_calendar(() => {
+  with_quiet_calendar(() => {
     (ann, rita) = (hire("ann", "engineer"), hire("rita", "reviewer"))
     (first, second) = (book(ann, "links", 800), book(ann, "links", 400))
     move_clock(day * 7)
@@ -915,25 +906,25 @@ test "a test that's stopped and extended at the same time ends this week" {
     expect replies[1].body == shown.body and replies[2].body == shown.body
 
     is_extended = replies[0].status() == 200
-    if not is_extended { expect_refusal(replies[0], "already_stopped") }
+    if not is_extended { expect_refusal(replies[0], 409, "already_stopped") }
     expect weeks_of(ann.get(path_of(second))) == (monday(if is_extended { 5 } else { 4 }), 1)
   })
 }
 
 test "a test is neither booked nor extended to end after its deadline, though it may rest then" {
-  with_large_calendar(() => {
+  with_busy_calendar(() => {
     rita = hire("rita", "reviewer")
     expect book(rita, "links", 400_000).json_at("finish_by") == "null"
     for date in [saturday(4), "1969-12-27", "0001-01-01"] {
       too_soon = proposal("links", 400_000, [finish_by(date)])
-      expect_refusal(rita.post("/quotes", too_soon), "no_room")
-      expect_refusal(rita.post("/experiments", too_soon), "no_room")
+      expect_refusal(rita.post("/quotes", too_soon), 409, "no_room")
+      expect_refusal(rita.post("/experiments", too_soon), 409, "no_room")
     }
 
     b = book(rita, "links", 400_000, [finish_by(sunday(4))])
     expect weeks_of(b) == (monday(4), 1) and b.text_at("finish_by") == sunday(4)
-    expect_refusal(preview(rita, b, 1), "past_deadline")
-    expect_refusal(extend(rita, b, 1), "past_deadline")
+    expect_refusal(preview(rita, b, 1), 409, "past_deadline")
+    expect_refusal(extend(rita, b, 1), 409, "past_deadline")
     expect set_deadline(rita, b, none).json_at("finish_by") == "null"
     expect extend(rita, b, 1).status() == 200
 
@@ -943,11 +934,11 @@ test "a test is neither booked nor extended to end after its deadline, though it
 }
 
 test "its owner or a reviewer sets a deadline that a test meets, until it has ended" {
-  with_large_calendar(() => {
+  with_busy_calendar(() => {
     (ann, bo, rita) = (hire("ann", "engineer"), hire("bo", "engineer"), hire("rita", "reviewer"))
     a = book(ann, "links", 400_000)
     expect set_deadline(bo, a, sunday(1)).status() == 403
-    expect_refusal(set_deadline(ann, a, saturday(1)), "past_deadline")
+    expect_refusal(set_deadline(ann, a, saturday(1)), 409, "past_deadline")
     expect ann.put("/experiments/nothing/deadline", `{"finish_by":null}`).status() == 404
 
     set = set_deadline(ann, a, sunday(1))
@@ -966,13 +957,13 @@ test "its owner or a reviewer sets a deadline that a test meets, until it has en
     move_clock(day * 7)
     expect set_deadline(bo, a, none).status() == 403
     for date in [some(sunday(9)), some(saturday(1)), none] {
-      expect_refusal(set_deadline(ann, a, date), "already_ended")
+      expect_refusal(set_deadline(ann, a, date), 409, "already_ended")
     }
   })
 }
 
 test "of a deadline and an extension that would break it, at the same time, one is made" {
-  with_large_calendar(() => {
+  with_busy_calendar(() => {
     (ann, rita) = (hire("ann", "engineer"), hire("rita", "reviewer"))
     (a, b) = (book(ann, "links", 400_000), book(ann, "links", 400_000))
     replies = simulate(only: [], () => tasks.map_index(2, i => {
@@ -1007,7 +998,7 @@ fn amid_writes(write: fn(Int), call: fn() -> Reply) -> Reply {
 }
 
 test "a deadline that its moves still meet doesn't hold off an extension, or a booking" {
-  with_large_calendar(() => {
+  with_busy_calendar(() => {
     rita = hire("rita", "reviewer")
     (a, _, _, d) = book_four(rita)
     seen = preview(rita, a, 1)
@@ -1031,7 +1022,7 @@ test "a deadline that its moves still meet doesn't hold off an extension, or a b
 }
 
 test "a booking that starts once its moves have rested doesn't hold off an extension" {
-  with_large_calendar(() => {
+  with_busy_calendar(() => {
     rita = hire("rita", "reviewer")
     _ = forecast(21, 156, 800_000)
     (a, _, _, _) = book_four(rita)
@@ -1039,7 +1030,8 @@ test "a booking that starts once its moves have rested doesn't hold off an exten
     expect seen.text_at("moves.2.to.rests_through") == sunday(13)
     made = amid_writes(
       count => {
-        expect book(rita, ["links", "spelling"][count % 2], 1, [not_before(14)]).status() == 201
+        expect book(rita, ["links", "spelling"][count % 2], 1, [not_before(monday(14))]).status()
+          == 201
       },
       () => extend(rita, a, 1, seen.text_at("digest")),
     )
@@ -1049,34 +1041,34 @@ test "a booking that starts once its moves have rested doesn't hold off an exten
 }
 
 test "an extension's other refusals come before its deadline" {
-  with_calendar(() => {
+  with_quiet_calendar(() => {
     rita = hire("rita", "reviewer")
     booked = book(rita, "links", 400, [finish_by(sunday(1))])
-    expect_refusal(extend(rita, booked, 12), "no_forecast")
+    expect_refusal(extend(rita, booked, 12), 409, "no_forecast")
     move_clock(day * 7)
     forecast_steadily(156)
-    expect_refusal(extend(rita, booked, 156), "too_long")
+    expect_refusal(extend(rita, booked, 156), 409, "too_long")
     expect stop(rita, booked).status() == 200
-    expect_refusal(extend(rita, booked, 1), "already_stopped")
+    expect_refusal(extend(rita, booked, 1), 409, "already_stopped")
     move_clock(day * 7)
-    expect_refusal(extend(rita, booked, 1), "already_ended")
+    expect_refusal(extend(rita, booked, 1), 409, "already_ended")
   })
 }
 
 test "a booking slips as far as its deadline, and no further" {
-  with_large_calendar(() => {
+  with_busy_calendar(() => {
     rita = hire("rita", "reviewer")
     a = book(rita, "links", 400_000)
     b = book(rita, "links", 400_000, [finish_by(saturday(6))])
     expect preview(rita, a, 2).json_at("moves.0.to") == "null"
-    expect_refusal(extend(rita, a, 2), "no_room")
+    expect_refusal(extend(rita, a, 2), 409, "no_room")
     expect extend(rita, a, 1).status() == 200
     expect weeks_of(rita.get(path_of(b))) == (monday(5), 1)
   })
 }
 
 fn expect_conflicts(reply: Reply, blockers: [Reply]) {
-  expect_refusal(reply, "part_conflict")
+  expect_refusal(reply, 409, "part_conflict")
   expect reply.json_at("conflicts") == json.encode(blockers.map(other => other.text_at("id")))
 }
 
@@ -1106,7 +1098,10 @@ test "its owner or a reviewer adds a registered part to a test, and a repeat cha
       expect bo.post("/experiments/nothing/parts", "\{\"name\":\"{name}\"}").status() == 404
     }
 
-    for name in ["prices", "Links", ""] { expect_unknown_part(add_part(ann, a, name)) }
+    for name in ["prices", "Links", ""] {
+      expect_refusal(add_part(ann, a, name), 400, "unknown_part")
+    }
+
     expect ann.post("{path_of(a)}/parts", `{}`).status() == 400
     again = add_part(ann, a, "links")
     expect again.status() == 200 and again.body == a.body
@@ -1120,14 +1115,14 @@ test "its owner or a reviewer adds a registered part to a test, and a repeat cha
 test "an added part counts when its test is extended, so an earlier preview is stale" {
   with_four_parts(ann => {
     rita = hire("rita", "reviewer")
-    (a, b) = (book(ann, "links", 400_000), book(ann, "spelling", 400_000, [not_before(4)]))
+    (a, b) = (book(ann, "links", 400_000), book(ann, "spelling", 400_000, [not_before(monday(4))]))
     expect weeks_of(a) == (monday(1), 1) and weeks_of(b) == (monday(4), 1)
     seen = preview(rita, a, 1)
     expect_moves(seen, [(b, 4, a)])
     expect seen.int_at("delayed") == 0
 
     expect add_part(ann, a, "spelling").status() == 200 and ann.get(path_of(b)).body == b.body
-    expect_refusal(extend(rita, a, 1, seen.text_at("digest")), "stale_preview")
+    expect_refusal(extend(rita, a, 1, seen.text_at("digest")), 409, "stale_preview")
     anew = preview(rita, a, 1)
     expect_moves(anew, [(b, 5, a)])
     expect anew.int_at("delayed") == 1
@@ -1144,7 +1139,7 @@ test "an added part goes with a test that slips, and adding one keeps its deadli
     slipped = ann.get(path_of(b))
     expect slipped.json_at("parts") == `["links","spelling"]`
     expect slipped.text_at("finish_by") == sunday(6)
-    quote = ann.post("/quotes", proposal("spelling", 400_000, [not_before(5)]))
+    quote = ann.post("/quotes", proposal("spelling", 400_000, [not_before(monday(5))]))
     expect quote.text_at("starts_on") == monday(8)
 
     expect add_part(ann, b, "snippets").body
@@ -1170,7 +1165,7 @@ test "a part can be added while a test runs or rests, even if it was stopped, an
     move_clock(day * 7)
     expect add_part(bo, a, "images").status() == 403
     for name in ["images", "links", "prices", "Links"] {
-      expect_refusal(add_part(ann, a, name), "already_finished")
+      expect_refusal(add_part(ann, a, name), 409, "already_finished")
     }
 
     expect ann.get(path_of(a)).json_at("parts") == `["links","spelling","snippets"]`
@@ -1184,28 +1179,29 @@ test "a test can be given a 20th part, and no more" {
     wanted = json.object().put("name", "A").put("parts", names[..19]).put("searches", 400_000)
     a = ann.post("/experiments", wanted.finish())
     expect add_part(ann, a, "part-20").status() == 200
-    expect_refusal(add_part(ann, a, "part-21"), "too_many_parts")
-    expect_unknown_part(add_part(ann, a, "prices"))
+    expect_refusal(add_part(ann, a, "part-21"), 409, "too_many_parts")
+    expect_refusal(add_part(ann, a, "prices"), 400, "unknown_part")
     expect add_part(ann, a, "part-20").status() == 200
     expect ann.get(path_of(a)).json_at("parts") == json.encode(names[..20])
 
     // The limit comes before a conflict.
     expect weeks_of(book(ann, "part-21", 400_000)) == (monday(1), 1)
-    expect_refusal(add_part(ann, a, "part-21"), "too_many_parts")
+    expect_refusal(add_part(ann, a, "part-21"), 409, "too_many_parts")
   })
 }
 
 test "a part is refused while a test that alters it has the same buckets, even just in a rest" {
   with_four_parts(ann => {
     week = each(1, 3)
-    (a, b) = (book(ann, "links", 400_000), book(ann, "spelling", 400_000, [not_before(week)]))
+    (a, b) =
+      (book(ann, "links", 400_000), book(ann, "spelling", 400_000, [not_before(monday(week))]))
     expect weeks_of(b) == (monday(week), 1)
-    expect_refusal(add_part(ann, a, "spelling"), "part_conflict")
-    expect_refusal(add_part(ann, b, "links"), "part_conflict")
+    expect_refusal(add_part(ann, a, "spelling"), 409, "part_conflict")
+    expect_refusal(add_part(ann, b, "links"), 409, "part_conflict")
     expect ann.get("/experiments").json_at("experiments") == "[{a.body},{b.body}]"
 
     expect add_part(ann, a, "images").status() == 200
-    expect_refusal(add_part(ann, b, "images"), "part_conflict")
+    expect_refusal(add_part(ann, b, "images"), 409, "part_conflict")
     expect ann.delete(path_of(b)).status() == 204
     expect add_part(ann, a, "spelling").status() == 200
   })
@@ -1214,8 +1210,9 @@ test "a part is refused while a test that alters it has the same buckets, even j
 test "a refused part lists the tests in its way, by start, and a retry sees who's left" {
   with_four_parts(ann => {
     a = book(ann, "links", 4_000_000)
-    (b, c) = (book(ann, "spelling", 400_000, [not_before(4)]), book(ann, "spelling", 400_000))
-    _ = book(ann, "spelling", 400_000, [not_before(13)])
+    (b, c) =
+      (book(ann, "spelling", 400_000, [not_before(monday(4))]), book(ann, "spelling", 400_000))
+    _ = book(ann, "spelling", 400_000, [not_before(monday(13))])
     (retrying, before) = (ann.with_header("idempotency-key", "once"), ann.get("/experiments").body)
     refused = add_part(retrying, a, "spelling")
     expect refused.status() == 409 and ann.get("/experiments").body == before
@@ -1267,7 +1264,7 @@ test "of two tests on the same buckets that are given one part at the same time,
     expect replies.count(reply => reply.status() == 200) == 1
     for i, reply in replies {
       is_added = reply.status() == 200
-      if not is_added { expect_refusal(reply, "part_conflict") }
+      if not is_added { expect_refusal(reply, 409, "part_conflict") }
       expect ann.get(path_of(booked[i])).int_at("parts.size") == if is_added { 2 } else { 1 }
     }
   })
@@ -1309,7 +1306,7 @@ test "whatever is booked, extended, stopped, canceled and revised as weeks pass,
   seed: u64,
 ) {
   set_time_limit(120s)
-  with_calendar(() => history.play(seed, steps: 50))
+  with_quiet_calendar(() => history.play(seed, steps: 50))
 }
 
 // Gives the next two tests someone in each role, and a request that works for each hard route.
@@ -1342,10 +1339,10 @@ fn set_up_people(name: Str) -> Customer {
 
 test "each route refuses the roles that it isn't for" {
   set_time_limit(5m)
-  access_test.run(with_calendar, set_up_people, [:shared("/*")])
+  access_test.run(with_quiet_calendar, set_up_people, [:shared("/*")])
 }
 
 test "no sequence of requests breaks a rule" (seed: request_search.Seed) {
   set_time_limit(120s)
-  request_search.run(with_calendar, seed, set_up_people)
+  request_search.run(with_quiet_calendar, seed, set_up_people)
 }

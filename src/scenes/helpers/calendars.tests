@@ -9,28 +9,36 @@ const admin_settings: [Str; 2] = ["ADMIN_NAME=root", "ADMIN_PASSWORD=root passwo
 
 pub fn with_server(scene: fn()) { scenarios.run(main.main, settings: admin_settings, scene) }
 
-pub fn with_calendar(scene: fn()) {
+// Each bucket sees 100 searches a week in weeks 1 to 12, and rests for one week.
+pub fn with_quiet_calendar(scene: fn()) {
   with_server(() => {
-    open_calendar()
+    open_calendar(rest_weeks: 1, last_week: 12, searches: 800)
     scene()
   })
 }
 
-// Its 8 buckets each see 100,000 searches a week in weeks 1 to 20, and rest for two weeks.
-pub fn with_large_calendar(scene: fn()) {
-  with_calendar(() => {
-    expect log_in("root").put("/settings", `{"buckets":8,"rest_weeks":2}`).status() == 200
-    _ = forecast(1, 20, 800_000)
+// Each bucket sees 100,000 searches a week in weeks 1 to 20, and rests for two weeks.
+pub fn with_busy_calendar(scene: fn()) {
+  with_server(() => {
+    open_calendar(rest_weeks: 2, last_week: 20, searches: 800_000)
     scene()
   })
 }
 
-// The large calendar, with two more parts and the engineer Ann.
+// The busy calendar, with two more parts and the engineer Ann.
 pub fn with_four_parts(scene: fn(TestClient)) {
-  with_large_calendar(() => {
+  with_busy_calendar(() => {
     register_parts(["snippets", "images"])
     scene(hire("ann", "engineer"))
   })
+}
+
+// Every calendar has 8 buckets, and the parts "links" and "spelling".
+fn open_calendar(rest_weeks: Int, last_week: Int, searches: Int) {
+  settings = json.object().put("buckets", 8).put("rest_weeks", rest_weeks).finish()
+  expect log_in("root").put("/settings", settings).status() == 200
+  register_parts(["links", "spelling"])
+  _ = forecast(1, last_week, searches)
 }
 
 pub fn register_parts(names: [Text]) {
@@ -38,18 +46,6 @@ pub fn register_parts(names: [Text]) {
   for name in names {
     expect root.post("/parts", json.object().put("name", name).finish()).status() == 201
   }
-}
-
-// Sets up 8 buckets that each see 100 searches a week, for 12 weeks from 2027-03-08. They rest for
-// one week.
-fn open_calendar() {
-  root = log_in("root")
-  expect root.put("/settings", `{"buckets":8,"rest_weeks":1}`).status() == 200
-  for part in ["links", "spelling"] {
-    expect root.post("/parts", json.object().put("name", part).finish()).status() == 201
-  }
-
-  forecast_steadily(12)
 }
 
 // Forecasts 800 searches for each of the next `count` weeks.

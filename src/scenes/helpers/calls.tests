@@ -1,7 +1,6 @@
 // The requests that the scenes send.
 import json
 import server/scenarios { Reply, TestClient }
-import ./dates { monday }
 
 // `limits` are more fields, as in `"min_weeks":2`.
 pub fn proposal(part: Str, searches: Int, limits: [Str] = []) -> Text {
@@ -9,7 +8,7 @@ pub fn proposal(part: Str, searches: Int, limits: [Str] = []) -> Text {
   "\{\"name\":\"A test\",\"parts\":[\"{part}\"],\"searches\":{searches}{more}}"
 }
 
-pub fn not_before(week: Int) -> Text { "\"not_before\":\"{monday(week)}\"" }
+pub fn not_before(date: Str) -> Text { "\"not_before\":\"{date}\"" }
 
 pub fn finish_by(date: Str) -> Text { "\"finish_by\":\"{date}\"" }
 

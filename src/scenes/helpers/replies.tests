@@ -4,16 +4,8 @@ import ./calls { path_of }
 import ./dates { monday }
 import ./team { log_in }
 
-pub fn expect_refusal(reply: Reply, code: Str) {
-  expect reply.status() == 409 and reply.text_at("error") == code
-}
-
-pub fn expect_unknown_name(reply: Reply) {
-  expect reply.status() == 400 and reply.text_at("error") == "unknown_name"
-}
-
-pub fn expect_unknown_part(reply: Reply) {
-  expect reply.status() == 400 and reply.text_at("error") == "unknown_part"
+pub fn expect_refusal(reply: Reply, status: Int, code: Str) {
+  expect reply.status() == status and reply.text_at("error") == code
 }
 
 pub fn weeks_of(experiment: Reply) -> (Text, Int) {

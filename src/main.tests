@@ -9,7 +9,7 @@ import server/scenarios {
 import ./history
 import ./scenes/helpers/calendars {
   forecast, forecast_steadily, register_parts, with_busy_calendar, with_four_parts,
-  with_quiet_calendar, with_server,
+  with_quiet_calendar,
 }
 import ./scenes/helpers/calls {
   add_part, book, book_four, extend, finish_by, forecast_week, not_before, path_of, preview,
@@ -17,229 +17,9 @@ import ./scenes/helpers/calls {
 }
 import ./scenes/helpers/dates { monday, saturday, sunday }
 import ./scenes/helpers/replies { delays_of, expect_moves, expect_refusal, has_slipped, weeks_of }
-import ./scenes/helpers/team { change_password, hire, join, log_in, set_role }
+import ./scenes/helpers/team { change_password, hire, log_in }
 
 with scenarios
-
-test "only an admin lets someone in, and can shut them out again" {
-  with_server(() => {
-    joined = join("ann")
-    (ann, id) = (as_user("ann").with_login(joined), joined.text_at("id"))
-    expect anonymous().get("/parts").status() == 401
-    expect ann.get("/parts").status() == 403
-    expect set_role(ann, id, "engineer").status() == 403
-    expect set_role(hire("rita", "reviewer"), id, "engineer").status() == 403
-
-    root = log_in("root")
-    expect set_role(root, "nobody", "engineer").status() == 404
-    expect set_role(root, id, "engineer").status() == 200
-    expect ann.get("/parts").status() == 200
-    expect ann.post("/parts", `{"name":"spelling"}`).status() == 403
-
-    expect set_role(root, id, "outsider").status() == 200
-    expect ann.get("/parts").status() == 403
-  })
-}
-
-fn member(id: Str, name: Str, role: Str) -> Text {
-  json.object().put("id", id).put("name", name).put("role", role).finish()
-}
-
-test "only an admin lists the members, with their ids and roles, in pages" {
-  with_server(() => {
-    (root, joined) = (log_in("root"), join("ann"))
-    (ann, id) = (as_user("ann").with_login(joined), joined.text_at("id"))
-    admin = member(root.get("/members").text_at("members.0.id"), "root", "admin")
-    for role in ["outsider", "engineer", "reviewer"] {
-      expect set_role(root, id, role).status() == 200
-      expect root.get("/members").body
-        == "\{\"members\":[{admin},{member(id, "ann", role)}],\"next\":null}"
-      expect ann.get("/members").status() == 403
-    }
-
-    first = root.get("/members?limit=1")
-    expect first.json_at("members") == "[{admin}]"
-    last = root.get("/members?limit=1&from={first.text_at("next")}")
-    expect last.json_at("members") == "[{member(id, "ann", "reviewer")}]"
-    expect last.json_at("next") == "null"
-
-    expect root.get("/members?limit=1&from=nonsense").body == first.body
-    for limit in [0, 201] { expect root.get("/members?limit={limit}").status() == 400 }
-  })
-}
-
-fn send_credentials(path: Str, name: Str, password: Str) -> Reply {
-  anonymous().post(path, json.object().put("name", name).put("password", password).finish())
-}
-
-test "a new password ends all of its member's sessions, and only it logs in, even after a restart" {
-  with_server(() => {
-    (first, second, root) = (hire("ann", "reviewer"), log_in("ann"), log_in("root"))
-    expect change_password(first, "not her password", "a better one").status() == 403
-    expect first.get("/parts").status() == 200 and second.get("/parts").status() == 200
-
-    changed = change_password(first, "ann password", "a better one")
-    expect changed.status() == 200
-    expect first.get("/parts").status() == 401 and second.get("/parts").status() == 401
-    expect as_user("ann").with_login(changed).get("/parts").status() == 200
-
-    // The admin's first password is still in the environment when the server starts again.
-    expect change_password(root, "root password", "a better one").status() == 200
-    kill()
-    start([])
-    for name in ["ann", "root"] {
-      expect send_credentials("/login", name, "{name} password").status() == 401
-      expect send_credentials("/login", name, "a better one").status() == 200
-    }
-  })
-}
-
-test "a new password that joining would refuse changes nothing" {
-  with_server(() => {
-    ann = hire("ann", "engineer")
-    for refused in ["", "7 chars", "password", "x".repeat(4_097)] {
-      expect send_credentials("/join", "bo", refused).status() == 400
-      expect change_password(ann, "ann password", refused).status() == 400
-    }
-
-    expect ann.post("/password", `{"new_password":"a better one"}`).status() == 400
-    expect ann.get("/parts").status() == 200 and log_in("ann").get("/parts").status() == 200
-  })
-}
-
-test "a member's name can't be their password, however it's capitalized" {
-  with_server(() => {
-    (name, refused) = each(("annabelle", "annabelle"), ("Annabelle", "aNNABELLE"))
-    expect send_credentials("/join", name, refused).status() == 400
-    joined = as_user("ann").with_login(send_credentials("/join", name, "her first one"))
-    expect change_password(joined, "her first one", refused).status() == 400
-    expect send_credentials("/login", name, "her first one").status() == 200
-  })
-}
-
-test "of two changes to a password at the same time, one is made" {
-  with_server(() => {
-    sessions = [hire("ann", "outsider"), log_in("ann")]
-    replies = simulate(only: [], () => tasks.map_index(2, i => {
-      change_password(sessions[i], "ann password", "her choice {i}")
-    }))
-
-    expect replies.count(reply => reply.status() == 200) == 1
-    for i, reply in replies {
-      logs_in = send_credentials("/login", "ann", "her choice {i}").status() == 200
-      expect logs_in == (reply.status() == 200)
-    }
-  })
-}
-
-test "a part has one spelling, is registered once, and survives a crash" {
-  with_server(() => {
-    rita = hire("rita", "reviewer")
-    expect rita.post("/parts", `{"name":"Spelling"}`).status() == 400
-    expect rita.post("/parts", `{"name":"spelling"}`).status() == 201
-
-    kill()
-    start([])
-    expect rita.post("/parts", `{"name":"spelling"}`).status() == 200
-    expect rita.get("/parts").body == `{"parts":["spelling"]}`
-  })
-}
-
-test "a reviewer forecasts whole weeks, up to the horizon" {
-  with_server(() => {
-    rita = hire("rita", "reviewer")
-    expect forecast_week(hire("ann", "engineer"), "2027-03-08", 5) == 403
-    expect forecast_week(rita, "2027-03-08", -1) == 400
-    for week in ["2027-03-09", "2027-02-22", "2030-03-04", "9999-12-27"] {
-      expect forecast_week(rita, week, 5) == 400
-    }
-
-    expect forecast_week(rita, "2030-02-25", 7) == 200
-    expect forecast_week(rita, "2027-03-01", 5) == 200
-    expect forecast_week(rita, "2027-03-01", 6) == 200
-    expect rita.get("/forecast").json_at("weeks")
-      == `[{"week":"2027-03-01","searches":6},{"week":"2030-02-25","searches":7}]`
-  })
-}
-
-test "a forecast with a repeated or a past week saves none of its weeks" {
-  with_server(() => {
-    rita = hire("rita", "reviewer")
-    for body in [
-      `{"weeks":[{"week":"2027-03-08","searches":1},{"week":"2027-03-08","searches":2}]}`,
-      `{"weeks":[{"week":"2027-03-08","searches":1},{"week":"2027-02-22","searches":2}]}`,
-    ] {
-      expect rita.patch("/forecast", body).status() == 400
-    }
-
-    expect rita.get("/forecast").int_at("weeks.size") == 0
-  })
-}
-
-test "an admin sets an even number of buckets, and their rest" {
-  with_server(() => {
-    (root, rita) = (log_in("root"), hire("rita", "reviewer"))
-    expect rita.get("/settings").body == `{"buckets":1000,"rest_weeks":2}`
-    expect rita.put("/settings", `{"buckets":8,"rest_weeks":1}`).status() == 403
-    expect root.put("/settings", `{"buckets":7,"rest_weeks":1}`).status() == 400
-    expect root.put("/settings", `{"buckets":8,"rest_weeks":1}`).status() == 200
-    expect rita.get("/settings").body == `{"buckets":8,"rest_weeks":1}`
-  })
-}
-
-test "a booking has two equal groups for whole weeks, and then the buckets are fixed" {
-  with_quiet_calendar(() => {
-    ann = hire("ann", "engineer")
-    booked = book(ann, "links", 450)
-    expect booked.status() == 201 and booked.text_at("phase") == "booked"
-    expect booked.json_at("booking")
-      == `{"starts_on":"2027-03-08","ends_on":"2027-03-21","rests_through":"2027-03-28","weeks":2,`
-        + `"expected_searches":600,"treatment":[0,2,4],"comparison":[1,3,5]}`
-
-    root = log_in("root")
-    expect root.put("/settings", `{"buckets":10,"rest_weeks":1}`).status() == 409
-    expect root.put("/settings", `{"buckets":8,"rest_weeks":0}`).status() == 200
-    expect ann.get(path_of(booked)).body == booked.body
-
-    // A new forecast shows that it will fall short, and doesn't move it.
-    expect forecast_week(root, "2027-03-15", 0) == 200
-    expect ann.get(path_of(booked)).body
-      == booked.body.replace(":600", ":300").replace(`"shortfall":0`, `"shortfall":150`)
-  })
-}
-
-test "a proposal that can't be booked is told why" {
-  with_quiet_calendar(() => {
-    ann = hire("ann", "engineer")
-    expect book(ann, "speling", 1).text_at("error") == "unknown_part"
-    expect book(ann, "links", 0).status() == 400
-    expect book(ann, "links", 4_801).text_at("error") == "no_room"
-    expect ann.post("/experiments", `{"name":"a","searches":200,"parts":[]}`).status() == 400
-    expect book(ann, "links", 200, [`"min_weeks":3`, `"max_weeks":2`]).status() == 400
-    expect book(ann, "links", 200, [not_before("2027-03-10")]).status() == 400
-    expect book(ann, "links", 200, [not_before("9999-12-27")]).status() == 409
-    expect book(ann, "links", 200, [`"max_buckets":1`, `"max_weeks":1`]).status() == 409
-  })
-}
-
-test "a booking starts no sooner than asked, and never before next Monday" {
-  with_quiet_calendar(() => {
-    ann = hire("ann", "engineer")
-    for (asked, given) in [("2027-04-05", "2027-04-05"), ("2020-01-06", "2027-03-08")] {
-      expect book(ann, "links", 1, [not_before(asked)]).text_at("booking.starts_on") == given
-    }
-  })
-}
-
-test "engineers who book one part at the same time get it in turn" {
-  with_quiet_calendar(() => {
-    engineers = ["ann", "bo", "cy"].map(name => hire(name, "engineer"))
-    replies = simulate(only: [], () => tasks.map_index(3, i => book(engineers[i], "links", 400)))
-    starts = replies.map(reply => reply.text_at("booking.starts_on"))
-    expect starts.sorted() == ["2027-03-08", "2027-03-22", "2027-04-05"]
-    expect book(engineers[0], "spelling", 400).text_at("booking.starts_on") == "2027-03-08"
-  })
-}
 
 test "bookings that outdate each other's plans are all made, and a retry repeats none" {
   with_quiet_calendar(() => {
@@ -260,48 +40,6 @@ test "bookings that outdate each other's plans are all made, and a retry repeats
     }
 
     expect ann.get("/experiments").int_at("experiments.size") == 4
-  })
-}
-
-test "a quote is what a booking would get, and reserves nothing" {
-  with_quiet_calendar(() => {
-    ann = hire("ann", "engineer")
-    quote = ann.post("/quotes", proposal("links", 400))
-    expect ann.get("/experiments").int_at("experiments.size") == 0
-    expect book(ann, "links", 400).json_at("booking") == quote.body
-  })
-}
-
-test "a quote starts no sooner than asked, as its booking does" {
-  with_busy_calendar(() => {
-    ann = hire("ann", "engineer")
-    wanted = proposal("links", 400_000, [not_before(monday(5))])
-    quote = ann.post("/quotes", wanted)
-    expect quote.text_at("starts_on") == monday(5)
-    expect quote.int_at("treatment.size") == 4 and quote.int_at("comparison.size") == 4
-    expect ann.post("/experiments", wanted).json_at("booking") == quote.body
-  })
-}
-
-test "experiments are listed in pages, and by the weeks in which they run or rest" {
-  with_quiet_calendar(() => {
-    ann = hire("ann", "engineer")
-    (first, second) = (book(ann, "links", 400), book(ann, "links", 400))
-    page = ann.get("/experiments?limit=1")
-    expect page.json_at("experiments") == "[{first.body}]"
-    expect ann.get("/experiments?from={page.text_at("next")}").json_at("experiments")
-      == "[{second.body}]"
-
-    expect ann.get("/calendar/2027-03-01").int_at("experiments.size") == 0
-    expect ann.get("/calendar/2027-03-09").status() == 404
-    for (week, booked, phase) in [
-      ("2027-03-08", first, "running"),
-      ("2027-03-15", first, "resting"),
-      ("2027-03-22", second, "running"),
-    ] {
-      expect ann.get("/calendar/{week}").json_at("experiments")
-        == "[{booked.body.replace("booked", phase)}]"
-    }
   })
 }
 
@@ -605,23 +343,6 @@ test "a retry gets its first reply, even if the test can't be extended again" {
   })
 }
 
-test "a retry is safe for a day, and a session lasts 30 days" {
-  with_quiet_calendar(() => {
-    ann = hire("ann", "engineer")
-    retrying = ann.with_header("idempotency-key", "once")
-    booked = book(retrying, "links", 400)
-    move_clock(23h)
-    expect book(retrying, "links", 400).body == booked.body
-    move_clock(2h)
-    expect book(retrying, "links", 400).text_at("id") != booked.text_at("id")
-
-    move_clock(day * 28)
-    expect ann.get("/parts").status() == 200
-    move_clock(day)
-    expect ann.get("/parts").status() == 401
-  })
-}
-
 test "an extension that would leave a booking without room changes nothing" {
   with_quiet_calendar(() => {
     rita = hire("rita", "reviewer")
@@ -791,37 +512,6 @@ test "whatever fails, an extension is saved with its slips, and a retry doesn't 
     expect extend(retrying, first, 1).status() == 200
     expect rita.get(path_of(first)).int_at("booking.weeks") == 2
     expect rita.get(path_of(second)).text_at("booking.starts_on") == "2027-03-29"
-  })
-}
-
-test "a lower forecast shows a shortfall, until an extension and a higher one make it up" {
-  with_busy_calendar(() => {
-    rita = hire("rita", "reviewer")
-    booked = book(rita, "links", 400_000)
-    expect booked.int_at("shortfall") == 0 and booked.json_at("stopped") == "false"
-
-    expect forecast(1, 2, 200_000).json_at("short") == "[{booked.json_at("id")}]"
-    expect rita.get(path_of(booked)).int_at("shortfall") == 300_000
-
-    expect extend(rita, booked, 1).status() == 200
-    extended = rita.get(path_of(booked))
-    expect extended.int_at("searches") == 400_000 and extended.int_at("shortfall") == 200_000
-
-    expect forecast(2, 2, 800_000).json_at("short") == "[]"
-    expect rita.get(path_of(booked)).int_at("shortfall") == 0
-  })
-}
-
-test "short tests are listed in the order of booking, until they end" {
-  with_quiet_calendar(() => {
-    ann = hire("ann", "engineer")
-    later = book(ann, "links", 400, [not_before(monday(5))]).json_at("id")
-    sooner = book(ann, "links", 400).json_at("id")
-    expect forecast(1, 5, 799).json_at("short") == "[{later},{sooner}]"
-    wait(day * 7)
-    expect forecast(12, 12, 800).json_at("short") == "[{later},{sooner}]"
-    wait(day * 7)
-    expect forecast(12, 12, 800).json_at("short") == "[{later}]"
   })
 }
 

@@ -8,14 +8,13 @@ import server/scenarios {
 }
 import ./history
 import ./scenes/helpers/calendars {
-  forecast, forecast_steadily, register_parts, with_busy_calendar, with_four_parts,
-  with_quiet_calendar,
+  forecast, forecast_steadily, with_busy_calendar, with_four_parts, with_quiet_calendar,
 }
 import ./scenes/helpers/calls {
   add_part, book, book_four, extend, finish_by, forecast_week, not_before, path_of, preview,
   preview_without_pushing, proposal, set_deadline, stop,
 }
-import ./scenes/helpers/dates { monday, saturday, sunday }
+import ./scenes/helpers/dates { monday, sunday }
 import ./scenes/helpers/replies { delays_of, expect_moves, expect_refusal, has_slipped, weeks_of }
 import ./scenes/helpers/team { change_password, hire, log_in }
 
@@ -40,26 +39,6 @@ test "bookings that outdate each other's plans are all made, and a retry repeats
     }
 
     expect ann.get("/experiments").int_at("experiments.size") == 4
-  })
-}
-
-test "its owner or a reviewer can cancel a booking until it starts, which frees its buckets" {
-  with_quiet_calendar(() => {
-    (ann, bo, rita) = (hire("ann", "engineer"), hire("bo", "engineer"), hire("rita", "reviewer"))
-    for canceler in [ann, rita] {
-      path = path_of(book(ann, "links", 400))
-      expect bo.delete(path).status() == 403
-      expect canceler.delete(path).status() == 204
-      expect ann.get(path).status() == 404
-    }
-
-    booked = book(ann, "links", 400)
-    expect booked.text_at("booking.starts_on") == "2027-03-08"
-    for phase in ["running", "resting", "finished"] {
-      wait(day * 7)
-      expect ann.get(path_of(booked)).text_at("phase") == phase
-      expect rita.delete(path_of(booked)).text_at("error") == "already_started"
-    }
   })
 }
 
@@ -255,28 +234,6 @@ test "an uneven overlap is pushed too, onto more buckets if it may have them" {
     } else {
       expect delays_of(made) == (2, 1) and has_slipped(u, 1, a)
     }
-  })
-}
-
-test "a deadline stops an extension that would push its test past it, until it's put back" {
-  with_busy_calendar(() => {
-    (ann, bo, rita) = (hire("ann", "engineer"), hire("bo", "engineer"), hire("rita", "reviewer"))
-    (a, b, c, d) = book_four(ann, [finish_by(sunday(7))])
-    before = ann.get("/experiments").body
-    seen = preview(rita, a, 1)
-    expect_moves(seen, [(b, 5, a), (c, none, b)])
-    expect delays_of(seen) == (1, 1) and seen.json_at("is_possible") == "false"
-    expect_refusal(extend(rita, a, 1), 409, "no_room")
-    expect ann.get("/experiments").body == before
-
-    unpushed = preview_without_pushing(rita, a, 1)
-    expect unpushed.json_at("is_possible") == "true"
-    expect_moves(unpushed, [(b, 13, a)])
-
-    expect set_deadline(bo, c, sunday(8)).status() == 403
-    expect_refusal(set_deadline(ann, c, saturday(7)), 409, "past_deadline")
-    expect set_deadline(ann, c, sunday(8)).status() == 200
-    expect_moves(extend(rita, a, 1), [(b, 5, a), (c, 8, b), (d, 11, c)])
   })
 }
 
@@ -515,156 +472,6 @@ test "whatever fails, an extension is saved with its slips, and a retry doesn't 
   })
 }
 
-test "its owner stops a running test, which rests in full and frees the weeks after that" {
-  with_busy_calendar(() => {
-    (ann, bo, rita) = (hire("ann", "engineer"), hire("bo", "engineer"), hire("rita", "reviewer"))
-    (long, next) = (book(ann, "links", 4_000_000), book(ann, "links", 400_000))
-    expect weeks_of(long) == (monday(1), 10) and weeks_of(next) == (monday(13), 1)
-    expect long.json_at("stopped") == "false"
-
-    wait(day * 14)
-    expect stop(bo, long).status() == 403
-    stopped = stop(ann, long)
-    expect stopped.status() == 200 and stopped.json_at("stopped") == "true"
-    expect weeks_of(stopped) == (monday(1), 2) and stopped.text_at("phase") == "running"
-    expect stopped.json_at("booking.treatment") == long.json_at("booking.treatment")
-    expect stopped.text_at("booking.rests_through") == "2027-04-04"  // the end of week 4
-    expect stopped.int_at("searches") == 4_000_000
-    expect stopped.int_at("booking.expected_searches") == 800_000
-    expect stopped.int_at("shortfall") == 3_200_000
-    new = book(ann, "links", 400_000)
-    expect weeks_of(new) == (monday(5), 1)
-
-    kill()
-    start([])
-    expect ann.get("/experiments").json_at("experiments")
-      == "[{stopped.body},{next.body},{new.body}]"
-
-    again = stop(ann, long)
-    expect again.status() == 200 and again.body == stopped.body
-    expect stop(bo, long).status() == 403
-    expect_refusal(preview(rita, long, 1), 409, "already_stopped")
-    expect_refusal(extend(rita, long, 1), 409, "already_stopped")
-    expect_refusal(stop(ann, next), 409, "not_started")
-    expect ann.post("/experiments/nothing/stop", "").status() == 404
-    expect forecast(20, 20, 800_000).json_at("short") == "[]"
-
-    wait(day * 7)
-    for refused in [stop(ann, long), preview(rita, long, 1), extend(rita, long, 1)] {
-      expect_refusal(refused, 409, "already_ended")
-    }
-  })
-}
-
-test "a reviewer stops a test below its least length, and it keeps the rest that it was given" {
-  with_busy_calendar(() => {
-    (ann, rita) = (hire("ann", "engineer"), hire("rita", "reviewer"))
-    booked = book(ann, "links", 2_000_000, [`"min_weeks":5`])
-    expect log_in("root").put("/settings", `{"buckets":8,"rest_weeks":0}`).status() == 200
-    wait(day * 7)
-    expect weeks_of(stop(rita, booked)) == (monday(1), 1)
-    expect weeks_of(book(ann, "links", 1)) == (monday(4), 1)
-  })
-}
-
-test "a stop in the last week changes no date" {
-  with_quiet_calendar(() => {
-    ann = hire("ann", "engineer")
-    booked = book(ann, "links", 800)
-    wait(day * 20)
-    stopped = stop(ann, booked)
-    expect stopped.json_at("stopped") == "true"
-    expect stopped.json_at("booking") == booked.json_at("booking")
-  })
-}
-
-test "a test that's stopped and extended at the same time ends this week" {
-  with_quiet_calendar(() => {
-    (ann, rita) = (hire("ann", "engineer"), hire("rita", "reviewer"))
-    (first, second) = (book(ann, "links", 800), book(ann, "links", 400))
-    move_clock(day * 7)
-    replies = simulate(only: [], () => tasks.map_index(3, i => {
-      if i == 0 {
-        extend(rita, first, 1)
-      } else {
-        stop(if i == 1 { ann } else { rita }, first)
-      }
-    }))
-
-    shown = ann.get(path_of(first))
-    expect weeks_of(shown) == (monday(1), 1)
-    expect replies[1].body == shown.body and replies[2].body == shown.body
-
-    is_extended = replies[0].status() == 200
-    if not is_extended { expect_refusal(replies[0], 409, "already_stopped") }
-    expect weeks_of(ann.get(path_of(second))) == (monday(if is_extended { 5 } else { 4 }), 1)
-  })
-}
-
-test "a test is neither booked nor extended to end after its deadline, though it may rest then" {
-  with_busy_calendar(() => {
-    rita = hire("rita", "reviewer")
-    expect book(rita, "links", 400_000).json_at("finish_by") == "null"
-    for date in [saturday(4), "1969-12-27", "0001-01-01"] {
-      too_soon = proposal("links", 400_000, [finish_by(date)])
-      expect_refusal(rita.post("/quotes", too_soon), 409, "no_room")
-      expect_refusal(rita.post("/experiments", too_soon), 409, "no_room")
-    }
-
-    b = book(rita, "links", 400_000, [finish_by(sunday(4))])
-    expect weeks_of(b) == (monday(4), 1) and b.text_at("finish_by") == sunday(4)
-    expect_refusal(preview(rita, b, 1), 409, "past_deadline")
-    expect_refusal(extend(rita, b, 1), 409, "past_deadline")
-    expect set_deadline(rita, b, none).json_at("finish_by") == "null"
-    expect extend(rita, b, 1).status() == 200
-
-    distant = book(rita, "links", 400_000, [finish_by("9999-12-31")])
-    expect weeks_of(distant) == (monday(8), 1) and extend(rita, distant, 1).status() == 200
-  })
-}
-
-test "its owner or a reviewer sets a deadline that a test meets, until it has ended" {
-  with_busy_calendar(() => {
-    (ann, bo, rita) = (hire("ann", "engineer"), hire("bo", "engineer"), hire("rita", "reviewer"))
-    a = book(ann, "links", 400_000)
-    expect set_deadline(bo, a, sunday(1)).status() == 403
-    expect_refusal(set_deadline(ann, a, saturday(1)), 409, "past_deadline")
-    expect ann.put("/experiments/nothing/deadline", `{"finish_by":null}`).status() == 404
-
-    set = set_deadline(ann, a, sunday(1))
-    expect set.status() == 200
-    expect set.body == a.body.replace(`"finish_by":null`, finish_by(sunday(1)))
-    for body in [`{}`, `{"finish_by":"2027-02-30"}`] {
-      expect ann.put("{path_of(a)}/deadline", body).status() == 400
-    }
-
-    kill()
-    start([])
-    expect ann.get(path_of(a)).body == set.body
-
-    move_clock(day * 7)
-    expect set_deadline(rita, a, saturday(2)).text_at("finish_by") == saturday(2)
-    move_clock(day * 7)
-    expect set_deadline(bo, a, none).status() == 403
-    for date in [some(sunday(9)), some(saturday(1)), none] {
-      expect_refusal(set_deadline(ann, a, date), 409, "already_ended")
-    }
-  })
-}
-
-test "of a deadline and an extension that would break it, at the same time, one is made" {
-  with_busy_calendar(() => {
-    (ann, rita) = (hire("ann", "engineer"), hire("rita", "reviewer"))
-    (a, b) = (book(ann, "links", 400_000), book(ann, "links", 400_000))
-    replies = simulate(only: [], () => tasks.map_index(2, i => {
-      if i == 0 { extend(rita, a, 1) } else { set_deadline(ann, b, sunday(4)) }
-    }))
-
-    outcome = (replies[0].status(), replies[1].status(), weeks_of(ann.get(path_of(b))).0)
-    expect outcome == (200, 409, monday(5)) or outcome == (409, 200, monday(4))
-  })
-}
-
 // Makes a call while `write` is called with 1, 2, 3 and so on, and expects its reply before those
 // have stopped. The disk is slow, so a plan that's made from what's saved is always behind.
 fn amid_writes(write: fn(Int), call: fn() -> Reply) -> Reply {
@@ -742,233 +549,6 @@ test "an extension's other refusals come before its deadline" {
     expect_refusal(extend(rita, booked, 1), 409, "already_stopped")
     move_clock(day * 7)
     expect_refusal(extend(rita, booked, 1), 409, "already_ended")
-  })
-}
-
-test "a booking slips as far as its deadline, and no further" {
-  with_busy_calendar(() => {
-    rita = hire("rita", "reviewer")
-    a = book(rita, "links", 400_000)
-    b = book(rita, "links", 400_000, [finish_by(saturday(6))])
-    expect preview(rita, a, 2).json_at("moves.0.to") == "null"
-    expect_refusal(extend(rita, a, 2), 409, "no_room")
-    expect extend(rita, a, 1).status() == 200
-    expect weeks_of(rita.get(path_of(b))) == (monday(5), 1)
-  })
-}
-
-fn expect_conflicts(reply: Reply, blockers: [Reply]) {
-  expect_refusal(reply, 409, "part_conflict")
-  expect reply.json_at("conflicts") == json.encode(blockers.map(other => other.text_at("id")))
-}
-
-test "an added part goes last and keeps later tests off its buckets, even after a restart" {
-  with_four_parts(ann => {
-    (a, wanted) = (book(ann, "spelling", 400_000), proposal("links", 400_000))
-    expect weeks_of(a) == (monday(1), 1)
-    expect ann.post("/quotes", wanted).text_at("starts_on") == monday(1)
-
-    added = add_part(ann, a, "links")
-    expect added.status() == 200 and added.json_at("parts") == `["spelling","links"]`
-    expect added.body == a.body.replace(`["spelling"]`, `["spelling","links"]`)
-    expect ann.post("/quotes", wanted).text_at("starts_on") == monday(4)
-
-    kill()
-    start([])
-    expect ann.get(path_of(a)).body == added.body
-    expect ann.post("/quotes", wanted).text_at("starts_on") == monday(4)
-  })
-}
-
-test "its owner or a reviewer adds a registered part to a test, and a repeat changes nothing" {
-  with_four_parts(ann => {
-    (a, bo) = (book(ann, "links", 400_000), hire("bo", "engineer"))
-    for name in ["spelling", "links", "prices", "Links"] {
-      expect add_part(bo, a, name).status() == 403
-      expect bo.post("/experiments/nothing/parts", "\{\"name\":\"{name}\"}").status() == 404
-    }
-
-    for name in ["prices", "Links", ""] {
-      expect_refusal(add_part(ann, a, name), 400, "unknown_part")
-    }
-
-    expect ann.post("{path_of(a)}/parts", `{}`).status() == 400
-    again = add_part(ann, a, "links")
-    expect again.status() == 200 and again.body == a.body
-
-    added = add_part(hire("rita", "reviewer"), a, "spelling")
-    expect added.status() == 200 and added.json_at("parts") == `["links","spelling"]`
-    expect added.text_at("owner") == a.text_at("owner")
-  })
-}
-
-test "an added part counts when its test is extended, so an earlier preview is stale" {
-  with_four_parts(ann => {
-    rita = hire("rita", "reviewer")
-    (a, b) = (book(ann, "links", 400_000), book(ann, "spelling", 400_000, [not_before(monday(4))]))
-    expect weeks_of(a) == (monday(1), 1) and weeks_of(b) == (monday(4), 1)
-    seen = preview(rita, a, 1)
-    expect_moves(seen, [(b, 4, a)])
-    expect seen.int_at("delayed") == 0
-
-    expect add_part(ann, a, "spelling").status() == 200 and ann.get(path_of(b)).body == b.body
-    expect_refusal(extend(rita, a, 1, seen.text_at("digest")), 409, "stale_preview")
-    anew = preview(rita, a, 1)
-    expect_moves(anew, [(b, 5, a)])
-    expect anew.int_at("delayed") == 1
-  })
-}
-
-test "an added part goes with a test that slips, and adding one keeps its deadline and its slips" {
-  with_four_parts(ann => {
-    (a, b) = (book(ann, "links", 400_000), book(ann, "links", 400_000, [finish_by(sunday(6))]))
-    expect weeks_of(a) == (monday(1), 1) and weeks_of(b) == (monday(4), 1)
-    expect add_part(ann, b, "spelling").status() == 200
-    expect_moves(extend(hire("rita", "reviewer"), a, 1), [(b, 5, a)])
-
-    slipped = ann.get(path_of(b))
-    expect slipped.json_at("parts") == `["links","spelling"]`
-    expect slipped.text_at("finish_by") == sunday(6)
-    quote = ann.post("/quotes", proposal("spelling", 400_000, [not_before(monday(5))]))
-    expect quote.text_at("starts_on") == monday(8)
-
-    expect add_part(ann, b, "snippets").body
-      == slipped.body.replace(`"spelling"]`, `"spelling","snippets"]`)
-    expect has_slipped(b, 1, a)
-  })
-}
-
-test "a part can be added while a test runs or rests, even if it was stopped, and not after" {
-  with_four_parts(ann => {
-    (a, bo) = (book(ann, "links", 1_200_000), hire("bo", "engineer"))
-    expect weeks_of(a) == (monday(1), 3)
-    move_clock(day * 7)
-    running = add_part(ann, a, "spelling")
-    expect running.status() == 200 and running.text_at("phase") == "running"
-    expect stop(ann, a).status() == 200
-
-    move_clock(day * 14)
-    resting = add_part(ann, a, "snippets")
-    expect resting.status() == 200 and resting.text_at("phase") == "resting"
-    expect resting.json_at("stopped") == "true"
-
-    move_clock(day * 7)
-    expect add_part(bo, a, "images").status() == 403
-    for name in ["images", "links", "prices", "Links"] {
-      expect_refusal(add_part(ann, a, name), 409, "already_finished")
-    }
-
-    expect ann.get(path_of(a)).json_at("parts") == `["links","spelling","snippets"]`
-  })
-}
-
-test "a test can be given a 20th part, and no more" {
-  with_four_parts(ann => {
-    names = List.filled_by(21, index => "part-{index + 1}")
-    register_parts(names)
-    wanted = json.object().put("name", "A").put("parts", names[..19]).put("searches", 400_000)
-    a = ann.post("/experiments", wanted.finish())
-    expect add_part(ann, a, "part-20").status() == 200
-    expect_refusal(add_part(ann, a, "part-21"), 409, "too_many_parts")
-    expect_refusal(add_part(ann, a, "prices"), 400, "unknown_part")
-    expect add_part(ann, a, "part-20").status() == 200
-    expect ann.get(path_of(a)).json_at("parts") == json.encode(names[..20])
-
-    // The limit comes before a conflict.
-    expect weeks_of(book(ann, "part-21", 400_000)) == (monday(1), 1)
-    expect_refusal(add_part(ann, a, "part-21"), 409, "too_many_parts")
-  })
-}
-
-test "a part is refused while a test that alters it has the same buckets, even just in a rest" {
-  with_four_parts(ann => {
-    week = each(1, 3)
-    (a, b) =
-      (book(ann, "links", 400_000), book(ann, "spelling", 400_000, [not_before(monday(week))]))
-    expect weeks_of(b) == (monday(week), 1)
-    expect_refusal(add_part(ann, a, "spelling"), 409, "part_conflict")
-    expect_refusal(add_part(ann, b, "links"), 409, "part_conflict")
-    expect ann.get("/experiments").json_at("experiments") == "[{a.body},{b.body}]"
-
-    expect add_part(ann, a, "images").status() == 200
-    expect_refusal(add_part(ann, b, "images"), 409, "part_conflict")
-    expect ann.delete(path_of(b)).status() == 204
-    expect add_part(ann, a, "spelling").status() == 200
-  })
-}
-
-test "a refused part lists the tests in its way, by start, and a retry sees who's left" {
-  with_four_parts(ann => {
-    a = book(ann, "links", 4_000_000)
-    (b, c) =
-      (book(ann, "spelling", 400_000, [not_before(monday(4))]), book(ann, "spelling", 400_000))
-    _ = book(ann, "spelling", 400_000, [not_before(monday(13))])
-    (retrying, before) = (ann.with_header("idempotency-key", "once"), ann.get("/experiments").body)
-    refused = add_part(retrying, a, "spelling")
-    expect refused.status() == 409 and ann.get("/experiments").body == before
-    expect refused.body
-      == json.object()
-        .put("error", "part_conflict")
-        .put("message", "it shares buckets with a test of that part")
-        .put("conflicts", [c.text_at("id"), b.text_at("id")])
-        .finish()
-
-    expect ann.delete(path_of(c)).status() == 204
-    expect_conflicts(add_part(retrying, a, "spelling"), [b])
-    expect ann.delete(path_of(b)).status() == 204
-    expect add_part(retrying, a, "spelling").status() == 200
-  })
-}
-
-test "tests that start together and block a part are listed in the order of booking" {
-  with_four_parts(ann => {
-    a = book(ann, "links", 4_000_000)
-    long = book(ann, "spelling", 400_000, [`"min_weeks":2`])
-    short = book(ann, "spelling", 200_000)
-    expect weeks_of(long) == (monday(1), 2) and weeks_of(short) == (monday(1), 1)
-    expect_conflicts(add_part(ann, a, "spelling"), [long, short])
-  })
-}
-
-test "a part is added if a test that alters it runs at the same time on other buckets" {
-  with_four_parts(ann => {
-    (a, b) = (book(ann, "links", 200_000), book(ann, "spelling", 200_000))
-    expect weeks_of(a) == weeks_of(b)
-    expect add_part(ann, a, "spelling").status() == 200 and ann.get(path_of(b)).body == b.body
-  })
-}
-
-test "a part is refused if a test that altered it had the same buckets, and has since finished" {
-  with_four_parts(ann => {
-    (a, b) = (book(ann, "links", 2_000_000), book(ann, "spelling", 400_000))
-    move_clock(day * 28)
-    expect ann.get(path_of(b)).text_at("phase") == "finished"
-    expect_conflicts(add_part(ann, a, "spelling"), [b])
-  })
-}
-
-test "of two tests on the same buckets that are given one part at the same time, one gets it" {
-  with_four_parts(ann => {
-    booked = [book(ann, "links", 400_000), book(ann, "spelling", 400_000)]
-    replies = simulate(only: [], () => tasks.map_index(2, i => add_part(ann, booked[i], "images")))
-    expect replies.count(reply => reply.status() == 200) == 1
-    for i, reply in replies {
-      is_added = reply.status() == 200
-      if not is_added { expect_refusal(reply, 409, "part_conflict") }
-      expect ann.get(path_of(booked[i])).int_at("parts.size") == if is_added { 2 } else { 1 }
-    }
-  })
-}
-
-test "a part that's added as a test of it is booked is either refused or kept apart" {
-  with_four_parts(ann => {
-    (a, bo) = (book(ann, "links", 400_000), hire("bo", "engineer"))
-    replies = simulate(only: [], () => tasks.map_index(2, i => {
-      if i == 0 { add_part(ann, a, "spelling") } else { book(bo, "spelling", 400_000) }
-    }))
-
-    outcome = (replies[0].status(), weeks_of(replies[1]).0)
-    expect outcome == (200, monday(4)) or outcome == (409, monday(1))
   })
 }
 

@@ -1,8 +1,7 @@
-// These tests run the real server on a simulated network, disk and clock.
+// The tests that call every route. src/scenes/ has those on one subject each.
 import server/access_test { Customer }
 import server/request_search
 import server/scenarios { as_user }
-import ./history
 import ./scenes/helpers/calendars { with_quiet_calendar }
 import ./scenes/helpers/calls {
   add_part, book, extend, finish_by, forecast_week, path_of, preview, proposal, set_deadline,
@@ -11,13 +10,6 @@ import ./scenes/helpers/dates { sunday }
 import ./scenes/helpers/team { change_password, hire, log_in }
 
 with scenarios
-
-test "whatever is booked, extended, stopped, canceled and revised as weeks pass, the spec holds" (
-  seed: u64,
-) {
-  set_time_limit(120s)
-  with_quiet_calendar(() => history.play(seed, steps: 50))
-}
 
 // Gives the next two tests someone in each role, and a request that works for each hard route.
 fn set_up_people(name: Str) -> Customer {

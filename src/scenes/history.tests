@@ -3,9 +3,12 @@ import json { Json }
 import random
 import time { Date }
 import server/scenarios { TestClient, day, kill, start, wait }
+import ./helpers/calendars { with_quiet_calendar }
+import ./helpers/replies { expect_refusal }
+import ./helpers/team
 import ./judge { Forecast, Served, Slot, Terms, weeks_after }
-import ./scenes/helpers/replies { expect_refusal }
-import ./scenes/helpers/team
+
+with scenarios
 
 const part_choices: List<List<Text>> = [["links"], ["spelling"], ["links", "spelling"]]
 
@@ -40,8 +43,8 @@ type History {
   calendar: List<Served> = [],
 }
 
-// Starts from `with_quiet_calendar`. A seed gives a busier history than a generated list would.
-pub fn play(seed: u64, steps: Int) {
+// Starts from the quiet calendar. A seed gives a busier history than a generated list would.
+fn play(seed: u64, steps: Int) {
   today = time.date(Clock.now())
   var history = History { rng: random.new(seed), root: team.log_in("root"), today }
   for week in 1..=12 { history.forecast[weeks_after(today, week)] = 100 }
@@ -342,4 +345,11 @@ fn History.pass_week(edit self) {
   @today = weeks_after(@today, 1)
   @root = team.log_in("root")  // A session doesn't last for the whole history.
   @revise_forecast(12)
+}
+
+test "whatever is booked, extended, stopped, canceled and revised as weeks pass, the spec holds" (
+  seed: u64,
+) {
+  set_time_limit(120s)
+  with_quiet_calendar(() => play(seed, steps: 50))
 }

@@ -1,22 +1,13 @@
 // These tests plan an extension, edit the calendar in every small way, and then use the plan.
-import ./samples { needing }
+import ./samples { Few, reserve, Wish }
 
 const last_week = 14
 
-type Few = Int where 0 <= it <= 2
-type Several = Int where 1 <= it <= 10
-data Wish { part: Few, size: Several, cap: Several, rest: Few, wait: Several }
-
 // Books it if it fits.
 fn book(edit state: State, id: Str, wish: Wish, earliest: Week) {
-  needs = Needs {
-    ..needing("part-{wish.part}", wish.size * 200),
-    max_buckets: 11 - wish.cap,
-    rest_weeks: wish.rest,
-  }
-
   others = state.experiments.all().values().map(other => other.booking)
-  found = planner.plan(needs, earliest, state.supply(0), others) else return
+  [Reservation { needs, booking: found }] =
+    reserve([(wish.needs(), earliest)], state.supply(0), others) else return
   state.experiments.put(id, Experiment { name: "A test", owner: "ann", needs, booking: found })
 }
 

@@ -1,18 +1,8 @@
-import ./samples { needing, steady }
+import ./samples { needing, reserve, steady, Wish }
 
-// Books these in turn, and leaves out any that don't fit.
 fn book_all(edit calendar: List<Booking>, wishes: [Wish], supply: Supply) {
-  for wish in wishes {
-    calendar.push(planner.plan(wish.needs(), 1 + wish.wait, supply, calendar) else continue)
-  }
-}
-
-type Few = Int where 0 <= it <= 2
-type Several = Int where 1 <= it <= 10
-data Wish { part: Few, size: Several, cap: Several, rest: Few, wait: Several }
-
-fn Wish.needs(self) -> Needs {
-  Needs { ..needing("part-{@part}", @size * 200), max_buckets: 11 - @cap, rest_weeks: @rest }
+  wanted = wishes.map(wish => (wish.needs(), 1 + wish.wait))
+  calendar += reserve(wanted, supply, calendar).map(reserved => reserved.booking)
 }
 
 test "whatever is booked or canceled meanwhile, a revised quote is what a new one would be" (

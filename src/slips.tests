@@ -1,17 +1,6 @@
 import ./booking { Part }
 import ./planner { SampleSize }
-import ./samples { needing, steady }
-
-// Books each of these in turn, and leaves out any that don't fit.
-fn reserve(wanted: [Needs], supply: Supply) -> List<Reservation> {
-  var reserved = List<Reservation>()
-  for needs in wanted {
-    found = planner.plan(needs, 1, supply, reserved.map(each => each.booking)) else continue
-    reserved.push(Reservation { needs, booking: found })
-  }
-
-  reserved
-}
+import ./samples { Few, needing, reserve, steady, Wish }
 
 // Adds a week to the first experiment, and returns when each of the others starts.
 fn starts_after_extension(
@@ -19,7 +8,7 @@ fn starts_after_extension(
   supply: Supply,
   may_push: Bool,
 ) -> List<Int?> {
-  reserved = reserve(wanted.map(((part, searches)) => needing(part, searches)), supply)
+  reserved = reserve(wanted.map(((part, searches)) => (needing(part, searches), 1)), supply)
   first = reserved[0].booking
   outcomes = make_way(Booking { ..first, weeks: first.weeks + 1 }, reserved[1..], supply, may_push)
   outcomes.map(outcome => outcome?.start)
@@ -38,19 +27,11 @@ test "a booking that slips pushes one that isn't in the way, or else goes behind
   expect starts_after_extension(wanted, steady(12), may_push: false) == [some(10), some(7)]
 }
 
-type Few = Int where 0 <= it <= 2
-type Several = Int where 1 <= it <= 10
-data Wish { part: Few, size: Several, cap: Several, rest: Few }
-
 test "after any extension, every two bookings suit each other" (wishes: [Wish; 14], extra: Few) {
   (supply, may_push) = (steady(16), each(true, false))
-  wanted = wishes.map(wish => Needs {
-    ..needing("part-{wish.part}", wish.size * 200),
-    max_buckets: 11 - wish.cap,
-    rest_weeks: wish.rest,
-  })
 
-  reserved = reserve(wanted, supply)
+  // None of them waits, so the calendar is as crowded as it can be.
+  reserved = reserve(wishes.map(wish => (wish.needs(), 1)), supply)
   for chosen in 0..reserved.size {
     var others = copy reserved
     original = others.remove(chosen).booking

@@ -1,34 +1,18 @@
-// Makes an extension that's slow to plan on the built server, while someone else keeps writing.
-// It's too slow for the gate, so run it after `stet build`:
+// Tries an extension that's slow to plan on the built server, while someone else keeps writing. It
+// has to get 503 while the forecast keeps changing, and has to be made while parts are registered.
+// The 503 takes two minutes, which is too slow for the gate, so run this after `stet build`:
 //
 //   PROGRAM=tmp/main DATA=$(mktemp -d) PORT=8099 URL=http://127.0.0.1:8099 stet run slow/busy.stet
 import exec
-import json { Json }
 import tasks
-import time { Date }
 import web
-import /test/built { searches_per_bucket }
-
-data Proposal is Json {
-  name: Text = "A test",
-  parts: List<Text>,
-  searches: Int,
-  min_weeks: Int = 1,
-  not_before: Date? = none,
-}
-
-data Booked is Json { id: Text }
-data Extension is Json { moves: List<Booked> }
+import /test/built { book, Extension, Proposal, searches_per_bucket }
 
 const team_count = 100
 
 // The most parts that a proposal can name, with the longest names.
 fn parts_of(team: Int) -> List<Text> {
   List.filled_by(20, index => "team-{team}-part-{index}".pad_start(64, '-'))
-}
-
-fn book(api: web.Client, proposal: Proposal) -> Text {
-  api.post_json<Booked>("/experiments", json.encode(proposal)).id
 }
 
 // Returns a test that half of the others are waiting for. Two buckets stay free throughout, so no
@@ -55,14 +39,8 @@ fn fill_calendar(api: web.Client) -> Text {
     _ = book(api, Proposal { parts, searches: 160 * searches_per_bucket })
   }
 
-  _ = api.request("/experiments/{holdout}", web.Request { method: "DELETE" })
-  first
-}
-
-fn extend(api: web.Client, id: Str) -> Extension {
-  api.post_json<Extension>("/experiments/{id}/extension", `{"weeks":100}`) catch e {
-    panic("the extension wasn't made: {e}")
-  }
+  built.cancel(api, holdout.id)
+  first.id
 }
 
 // A new forecast for a week that its moves use does hold it off, so this takes two minutes.
@@ -91,7 +69,7 @@ fn main() {
   if unpushed.moves.size < 999 { panic("half of the calendar was meant to be in the way") }
 
   (extension, _) = tasks.race(
-    () => extend(api, first),
+    () => built.extend(api, first, 100),
     () => {
       built.keep_writing(count => built.register_part(api, "new-{count}"))
     },

@@ -13,6 +13,35 @@ data Part is Json { name: Text }
 data WeekForecast { week: Date, searches: Int }
 data Forecast is Json { weeks: List<WeekForecast> }
 
+// A limit that's none isn't sent.
+pub data Proposal is Json {
+  name: Text = "A test",
+  parts: List<Text>,
+  searches: Int,
+  not_before: Date? = none,
+  min_weeks: Int? = none,
+  max_weeks: Int? = none,
+}
+
+pub data Booking is Json {
+  starts_on: Date,
+  rests_through: Date,
+  weeks: Int,
+  treatment: List<Int>,
+  comparison: List<Int>,
+}
+
+pub data Experiment is Json {
+  id: Text,
+  parts: List<Text>,
+  searches: Int,
+  finish_by: Date?,
+  booking: Booking,
+}
+
+pub data Move { id: Text, to: Booking? }
+pub data Extension is Json { moves: List<Move>, digest: Text }
+
 pub const searches_per_bucket = 1_000_000_000
 
 // Starts the server, and waits until it says that it's ready.
@@ -74,6 +103,23 @@ pub fn open_calendar(api: web.Client, rest_weeks: Int) {
   forecast_steadily(api, per_bucket: 1_000_000)
   register_part(api, "core")
   for index in 0..100 { register_part(api, "part-{index}") }
+}
+
+pub fn book(api: web.Client, proposal: Proposal) -> Experiment {
+  api.post_json<Experiment>("/experiments", json.encode(proposal)) catch e {
+    panic("a booking was refused: {e}")
+  }
+}
+
+pub fn cancel(api: web.Client, id: Str) {
+  _ = api.request("/experiments/{id}", web.Request { method: "DELETE" })
+}
+
+pub fn extend(api: web.Client, id: Str, weeks: Int, digest: Text? = none) -> Extension {
+  body = json.object().put("weeks", weeks).put("digest", digest).finish()
+  api.post_json<Extension>("/experiments/{id}/extension", body) catch e {
+    panic("the extension wasn't made: {e}")
+  }
 }
 
 pub fn set_deadline(api: web.Client, id: Str, date: Date) {

@@ -3,25 +3,11 @@
 import exec
 import json { Json }
 import random
-import time { Date }
 import unix
 import web
-import ./built { searches_per_bucket }
+import ./built { book, Experiment, Proposal, searches_per_bucket }
 
-data Proposal is Json { name: Text, parts: List<Text>, searches: Int }
-
-data Booking {
-  starts_on: Date,
-  rests_through: Date,
-  weeks: Int,
-  treatment: Set<Int>,
-  comparison: Set<Int>,
-}
-
-data Experiment is Json { id: Text, parts: List<Text>, searches: Int, booking: Booking }
 data Page is Json { experiments: List<Experiment>, next: Text? }
-data Move { id: Text }
-data Extension is Json { moves: List<Move> }
 
 const quota = 2_000
 const part_count = 40
@@ -40,7 +26,7 @@ fn fill_calendar(api: web.Client) {
       searches: bucket_weeks * searches_per_bucket,
     }
 
-    _ = api.post_json<Experiment>("/experiments", json.encode(proposal))
+    _ = book(api, proposal)
   }
 }
 
@@ -71,25 +57,33 @@ fn add_parts(api: web.Client, experiments: [Experiment]) -> Int {
   added
 }
 
+data Groups { treatment: Set<Int>, comparison: Set<Int> }
+
 fn check_rules(experiments: [Experiment]) {
+  groups = experiments.map(each => Groups {
+    treatment: Set.of(each.booking.treatment),
+    comparison: Set.of(each.booking.comparison),
+  })
+
   for index, experiment in experiments {
-    ours = experiment.booking
+    ours = groups[index]
     if ours.treatment.size != ours.comparison.size or ours.treatment.has_any(ours.comparison) {
       panic("two groups aren't equal and apart")
     }
 
-    if ours.treatment.size * ours.weeks * searches_per_bucket < experiment.searches {
+    if ours.treatment.size * experiment.booking.weeks * searches_per_bucket < experiment.searches {
       panic("a group is too small")
     }
 
-    for other in experiments[..index] { check_overlap(experiment, other) }
+    for earlier, other in experiments[..index] {
+      check_overlap(experiment, ours, other, groups[earlier])
+    }
   }
 }
 
-fn check_overlap(one: Experiment, other: Experiment) {
-  ours = one.booking
-  theirs = other.booking
-  if ours.rests_through < theirs.starts_on or theirs.rests_through < ours.starts_on { return }
+fn check_overlap(one: Experiment, ours: Groups, other: Experiment, theirs: Groups) {
+  if one.booking.rests_through < other.booking.starts_on { return }
+  if other.booking.rests_through < one.booking.starts_on { return }
 
   counts = [
     ours.treatment.intersection(theirs.treatment).size,
@@ -108,7 +102,7 @@ fn main() {
 
   fill_calendar(api)
   first = all_experiments(api)[0].id
-  extension = api.post_json<Extension>("/experiments/{first}/extension", `{"weeks":50}`)
+  extension = built.extend(api, first, 50)
   if extension.moves.size < 1_800 { panic("the extension was meant to push nearly all") }
 
   slipped = all_experiments(api)

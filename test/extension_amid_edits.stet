@@ -3,44 +3,21 @@
 import exec
 import json { Json }
 import tasks
-import time { Date }
 import web
-import ./built
+import ./built { book, Experiment, Extension, Proposal }
 
-data Proposal is Json {
-  name: Text = "A test",
-  parts: List<Text>,
-  searches: Int,
-  not_before: Date? = none,
-}
-
-data Booking { starts_on: Date, treatment: List<Int> }
-data Experiment is Json { id: Text, finish_by: Date?, booking: Booking }
 data Week is Json { experiments: List<Experiment> }
-data Move { id: Text, to: Booking }
-data Extension is Json { moves: List<Move>, digest: Text }
-
-fn book(api: web.Client, proposal: Proposal) -> Text {
-  api.post_json<Experiment>("/experiments", json.encode(proposal)).id
-}
 
 // Returns the ids of the first test, which has every bucket, and of the last.
 fn fill_calendar(api: web.Client) -> (Text, Text) {
   built.open_calendar(api, rest_weeks: 2)
-  first = book(api, Proposal { parts: ["core"], searches: 500_000_000 })
+  first = book(api, Proposal { parts: ["core"], searches: 500_000_000 }).id
   var last = ""
   for index in 0..1_500 {
-    last = book(api, Proposal { parts: ["part-{index % 100}"], searches: 64_000_000 })
+    last = book(api, Proposal { parts: ["part-{index % 100}"], searches: 64_000_000 }).id
   }
 
   (first, last)
-}
-
-fn extend(api: web.Client, id: Str, digest: Str) -> Extension {
-  order = json.object().put("weeks", 1).put("digest", digest).finish()
-  api.post_json<Extension>("/experiments/{id}/extension", order) catch e {
-    panic("the extension wasn't made: {e}")
-  }
 }
 
 fn make_small_edits(api: web.Client, last: Str, count: Int) {
@@ -57,7 +34,7 @@ fn main() {
   if seen.moves.size != 1_419 { panic("the extension was meant to move 1,419") }
 
   (made, edits) = tasks.race(
-    () => extend(api, first, seen.digest),
+    () => built.extend(api, first, 1, seen.digest),
     () => built.keep_writing(count => make_small_edits(api, last, count)),
   )
 

@@ -1,27 +1,10 @@
 // Books proposals that take a second or more to plan on the built server's full calendar, while
 // someone else keeps writing. Each has to get the answer that its quote gave.
 import exec
-import json { Json }
+import json
 import tasks
-import time { Date }
 import web
-import ./built
-
-data Proposal is Json {
-  name: Text = "A test",
-  parts: List<Text>,
-  searches: Int,
-  max_weeks: Int = 156,
-}
-
-data Booking is Json { starts_on: Date, weeks: Int, treatment: List<Int> }
-data Experiment is Json { id: Text, booking: Booking }
-
-fn book(api: web.Client, proposal: Proposal) -> Experiment {
-  api.post_json<Experiment>("/experiments", json.encode(proposal)) catch e {
-    panic("a booking was refused: {e}")
-  }
-}
+import ./built { book, Booking, Proposal }
 
 // Returns the id of the last test.
 fn fill_calendar(api: web.Client) -> Text {
@@ -55,7 +38,7 @@ fn check_booked_as_quoted(api: web.Client) {
 
   booked = book(api, proposal)
   if booked.booking != quoted { panic("a booking differs from its quote") }
-  _ = api.request("/experiments/{booked.id}", web.Request { method: "DELETE" })
+  built.cancel(api, booked.id)
 }
 
 fn main() {

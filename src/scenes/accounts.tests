@@ -2,8 +2,9 @@
 import json
 import tasks
 import server/scenarios { Reply, anonymous, as_user, day, kill, move_clock, start }
-import ./helpers/calendars { with_quiet_calendar, with_server }
+import ./helpers/calendars { with_busy_calendar, with_quiet_calendar, with_server }
 import ./helpers/calls { book }
+import ./helpers/replies { expect_refusal }
 import ./helpers/team { change_password, hire, join, log_in, set_role }
 
 with scenarios
@@ -56,6 +57,30 @@ test "only an admin lists the members, with their ids and roles, in pages" {
 
     expect root.get("/members?limit=1&from=nonsense").body == first.body
     for limit in [0, 201] { expect root.get("/members?limit={limit}").status() == 400 }
+  })
+}
+
+test "one admin can't change another's role" {
+  with_busy_calendar(() => {
+    (root, cy) = (log_in("root"), hire("cy", "admin"))
+    members = root.get("/members")
+    expect_refusal(set_role(root, members.text_at("members.1.id"), "engineer"), 403, "outranked")
+    expect_refusal(set_role(cy, members.text_at("members.0.id"), "engineer"), 403, "outranked")
+
+    after = cy.get("/members")
+    expect after.text_at("members.0.role") == "admin" and after.text_at("members.1.role") == "admin"
+  })
+}
+
+test "logging out ends just that session, even after a restart" {
+  with_busy_calendar(() => {
+    (first, second) = (hire("bo", "engineer"), log_in("bo"))
+    expect first.post("/logout", "").status() == 204
+    expect first.get("/parts").status() == 401 and second.get("/parts").status() == 200
+
+    kill()
+    start([])
+    expect first.get("/parts").status() == 401 and second.get("/parts").status() == 200
   })
 }
 

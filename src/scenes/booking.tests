@@ -1,12 +1,18 @@
 // Booking, quoting and listing experiments.
+import json
 import tasks
 import server/scenarios
 import ./helpers/calendars { with_busy_calendar, with_quiet_calendar }
 import ./helpers/calls { book, forecast_week, not_before, path_of, proposal }
 import ./helpers/dates { monday }
+import ./helpers/replies { expect_bad_field, expect_refusal }
 import ./helpers/team { hire, log_in }
 
 with scenarios
+
+fn proposal_of(name: Str, parts: [Str]) -> Text {
+  json.object().put("name", name).put("parts", parts).put("searches", 200_000).finish()
+}
 
 test "a booking has two equal groups for whole weeks, and then the buckets are fixed" {
   with_quiet_calendar(() => {
@@ -40,6 +46,42 @@ test "a proposal that can't be booked is told why" {
     expect book(ann, "links", 200, [not_before("2027-03-10")]).status() == 400
     expect book(ann, "links", 200, [not_before("9999-12-27")]).status() == 409
     expect book(ann, "links", 200, [`"max_buckets":1`, `"max_weeks":1`]).status() == 409
+  })
+}
+
+test "a proposal names 20 parts at most, and a part that it repeats is kept once" {
+  with_busy_calendar(() => {
+    ann = hire("ann", "engineer")
+    mixed = ann.post("/experiments", proposal_of("A", ["spelling", "links", "spelling"]))
+    expect mixed.status() == 201 and mixed.json_at("parts") == `["spelling","links"]`
+    most = ann.post("/experiments", proposal_of("A", ["links"; 20]))
+    expect most.status() == 201 and most.json_at("parts") == `["links"]`
+    expect ann.post("/experiments", proposal_of("A", ["links"; 21])).status() == 400
+  })
+}
+
+test "a proposal is told which part isn't registered, once its limits make sense" {
+  with_busy_calendar(() => {
+    ann = hire("ann", "engineer")
+    for path in ["/quotes", "/experiments"] {
+      refused = ann.post(path, proposal_of("A", ["links", "prices"]))
+      expect_refusal(refused, 400, "unknown_part")
+      expect refused.text_at("message") == "parts[1] isn't registered"
+    }
+
+    backward = book(ann, "prices", 200_000, [`"min_weeks":3`, `"max_weeks":2`])
+    expect_refusal(backward, 400, "bad_request")
+  })
+}
+
+test "a test's name has 200 bytes at most, and isn't blank" {
+  with_busy_calendar(() => {
+    (ann, longest) = (hire("ann", "engineer"), "é".repeat(100))
+    expect ann.post("/experiments", proposal_of(longest, ["links"])).status() == 201
+    for name in ["{longest}x", "", "  "] {
+      refused = ann.post("/experiments", proposal_of(name, ["links"]))
+      expect_bad_field(refused, "bad_request", "name")
+    }
   })
 }
 

@@ -5,7 +5,7 @@ import server/scenarios { anonymous, day, move_clock, wait }
 import ./helpers/calendars { forecast, forecast_steadily, with_busy_calendar, with_quiet_calendar }
 import ./helpers/calls { book, book_four, extend, finish_by, path_of, preview, stop }
 import ./helpers/dates { monday, sunday }
-import ./helpers/replies { expect_moves, expect_refusal, weeks_of }
+import ./helpers/replies { expect_bad_field, expect_moves, expect_refusal, weeks_of }
 import ./helpers/team { hire, log_in }
 
 with scenarios
@@ -222,5 +222,16 @@ test "a preview takes no parameter but weeks and push, and an extension takes no
     }
 
     expect root.get(path_of(booked)).body == booked.body
+  })
+}
+
+test "a test that's unknown can't be previewed or extended, but a bad query is refused first" {
+  with_busy_calendar(() => {
+    (rita, path) = (hire("rita", "reviewer"), "/experiments/nothing/extension")
+    expect_refusal(rita.get("{path}?weeks=1"), 404, "not_found")
+    expect_refusal(rita.post(path, `{"weeks":1}`), 404, "not_found")
+    expect_bad_field(rita.get("{path}?weeks=1&x=1"), "unknown_name", "x")
+    expect_bad_field(rita.post("{path}?x=1", `{"weeks":1}`), "unknown_name", "x")
+    expect_refusal(rita.get("{path}?weeks=0"), 400, "bad_request")
   })
 }

@@ -3,6 +3,7 @@ import server/scenarios { day, kill, start, wait }
 import ./helpers/calendars { forecast, with_busy_calendar, with_quiet_calendar, with_server }
 import ./helpers/calls { book, extend, forecast_week, not_before, path_of }
 import ./helpers/dates { monday }
+import ./helpers/replies { weeks_of }
 import ./helpers/team { hire, log_in }
 
 with scenarios
@@ -28,6 +29,21 @@ test "an admin sets an even number of buckets, and their rest" {
     expect root.put("/settings", `{"buckets":7,"rest_weeks":1}`).status() == 400
     expect root.put("/settings", `{"buckets":8,"rest_weeks":1}`).status() == 200
     expect rita.get("/settings").body == `{"buckets":8,"rest_weeks":1}`
+  })
+}
+
+test "the number of buckets can change again once the only test is canceled" {
+  with_busy_calendar(() => {
+    (ann, root) = (hire("ann", "engineer"), log_in("root"))
+    (a, ten) = (book(ann, "links", 400_000), `{"buckets":10,"rest_weeks":2}`)
+    expect root.put("/settings", ten).status() == 409
+    expect ann.delete(path_of(a)).status() == 204
+    expect root.put("/settings", ten).status() == 200
+
+    again = book(ann, "links", 400_000)
+    expect weeks_of(again) == (monday(1), 1)
+    expect again.json_at("booking.treatment") == "[0,2,4,6,8]"
+    expect again.json_at("booking.comparison") == "[1,3,5,7,9]"
   })
 }
 

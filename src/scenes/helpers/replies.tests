@@ -8,6 +8,11 @@ pub fn expect_refusal(reply: Reply, status: Int, code: Str) {
   expect reply.status() == status and reply.text_at("error") == code
 }
 
+pub fn expect_bad_field(reply: Reply, code: Str, field: Str) {
+  expect_refusal(reply, 400, code)
+  expect reply.text_at("field") == field
+}
+
 pub fn weeks_of(experiment: Reply) -> (Text, Int) {
   (experiment.text_at("booking.starts_on"), experiment.int_at("booking.weeks"))
 }

@@ -20,13 +20,8 @@ fn fill_calendar(api: web.Client) -> Text {
 
 fn check_no_room(api: web.Client) {
   proposal = Proposal { parts: ["core"], searches: 45_000_000_000 }
-  call = web.Request { method: "POST", body: :json(json.encode(proposal)) }
-  for route in ["quotes", "experiments"] {
-    :response(reply) = api.send("/{route}", call) else panic("there was no reply")
-    if reply.status != 409 or not reply.body.contains("no_room") {
-      panic("a proposal with no room got {reply.status}")
-    }
-  }
+  built.expect_refusal(api, "/quotes", proposal, "no_room")
+  built.expect_refusal(api, "/experiments", proposal, "no_room")
 }
 
 fn check_booked_as_quoted(api: web.Client) {

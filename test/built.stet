@@ -77,9 +77,13 @@ pub fn monday_in(weeks: Int) -> Date {
   time.date(Clock.now()).monday().plus_days(7 * weeks) else panic("it's a date")
 }
 
-// Gives each bucket `per_bucket` searches in every week that can be booked.
-pub fn forecast_steadily(api: web.Client, per_bucket: Int = searches_per_bucket) {
-  weeks = List.filled_by(156, index => WeekForecast {
+// Gives each bucket `per_bucket` searches in every week from the next through `last_week`.
+pub fn forecast_steadily(
+  api: web.Client,
+  per_bucket: Int = searches_per_bucket,
+  last_week: Size = 156,
+) {
+  weeks = List.filled_by(last_week, index => WeekForecast {
     week: monday_in(index + 1),
     searches: 1_000 * per_bucket,
   })
@@ -108,6 +112,15 @@ pub fn open_calendar(api: web.Client, rest_weeks: Int) {
 pub fn book(api: web.Client, proposal: Proposal) -> Experiment {
   api.post_json<Experiment>("/experiments", json.encode(proposal)) catch e {
     panic("a booking was refused: {e}")
+  }
+}
+
+// Panics unless posting `proposal` to `path` gets 409 with `reason` in its body.
+pub fn expect_refusal(api: web.Client, path: Url, proposal: Proposal, reason: Str) {
+  call = web.Request { method: "POST", body: :json(json.encode(proposal)) }
+  :response(reply) = api.send(path, call) else panic("there was no reply")
+  if reply.status != 409 or not reply.body.contains(reason) {
+    panic("a proposal that was meant to be refused got {reply.status}")
   }
 }
 

@@ -10,17 +10,17 @@ pub type Part = Text
   where 1 <= it.size <= 64 and it.bytes.all(c => c is 'a'..='z' | '0'..='9' | '-'),
     "must be 1 to 64 lower-case letters, digits or hyphens"
 
-pub const max_buckets = 1_000
+pub const max_bucket_count = 1_000
 pub const max_weekly_searches = 1_000_000_000_000
 
 pub type BucketCount = Int
-  where 2 <= it <= max_buckets and it % 2 == 0, "must be an even number from 2 to 1000"
+  where 2 <= it <= max_bucket_count and it % 2 == 0, "must be an even number from 2 to 1000"
 
 pub type Searches = Int where 0 <= it <= max_weekly_searches
 pub type RestWeeks = Int where 0 <= it <= 52
 pub type RunWeeks = Int where 1 <= it <= weeks.horizon
 
-pub type Bucket = Int where 0 <= it < max_buckets
+pub type Bucket = Int where 0 <= it < max_bucket_count
 
 pub fn twin(bucket: Bucket) -> Bucket {
   claim result != bucket and result / 2 == bucket / 2
@@ -92,7 +92,7 @@ fn count_shared(ours: [Bucket], theirs: [Bucket]) -> (Int, Int) {
   claim result.0 == in_both(ours, theirs) and result.0 == in_both(twins(ours), twins(theirs))
   claim result.1 == in_both(twins(ours), theirs) and result.1 == in_both(ours, twins(theirs))
 
-  var is_theirs = [false; max_buckets]
+  var is_theirs = [false; max_bucket_count]
   for bucket in theirs { is_theirs[bucket] = true }
 
   proof twins_mirror(ours, theirs)

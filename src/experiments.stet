@@ -27,19 +27,19 @@ pub fn add_routes(edit router: http.Router<Text>) {
   router.read("GET /calendar/:monday", show_week)
 }
 
-const max_parts = 20
+const max_parts_per_test = 20
 
-type PartList = List<Part> where 1 <= it.size <= max_parts, "must name 1 to 20 parts"
+type ProposedParts = List<Part> where 1 <= it.size <= max_parts_per_test, "must name 1 to 20 parts"
 
 data Proposal is Json {
   name: Name,
-  parts: PartList,
+  parts: ProposedParts,
   searches: SampleSize,
   not_before: Monday? = none,
   finish_by: Date? = none,
   min_weeks: RunWeeks = 1,
   max_weeks: RunWeeks = weeks.horizon,
-  max_buckets: GroupSize = booking.max_buckets / 2,
+  max_buckets: GroupSize = booking.max_bucket_count / 2,
 }
 
 fn Proposal.needs(self, state: State) -> Needs {
@@ -340,8 +340,11 @@ fn with_part(state: State, id: Str, was: Experiment, name: Text, this_week: Week
   error.check(state.parts.has(name), "that part isn't registered", code: "unknown_part")
   part = Part.of(name) else panic("only a well-formed name is registered")
   if was.needs.parts.has(part) { return was }
-  if was.needs.parts.size >= max_parts {
-    fail error.conflict("a test can have {max_parts} parts at most", code: "too_many_parts")
+  if was.needs.parts.size >= max_parts_per_test {
+    fail error.conflict(
+      "a test can have {max_parts_per_test} parts at most",
+      code: "too_many_parts",
+    )
   }
 
   // Buckets that it shares evenly with another would break rule 1 if the two became related.

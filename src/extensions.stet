@@ -249,15 +249,15 @@ fn allow_only_params(request: Request, names: [Str]) {
   }
 }
 
-data Trial is http.Query { weeks: RunWeeks, push: Bool = true }
+data PreviewQuery is http.Query { weeks: RunWeeks, push: Bool = true }
 
-fn preview(_: Reviewer, request: Request, id: Str, query: Later<Trial>) -> ExtensionView {
+fn preview(_: Reviewer, request: Request, id: Str, unread: Later<PreviewQuery>) -> ExtensionView {
   allow_only_params(request, ["weeks", "push"])
-  trial = query.read()
+  query = unread.read()
   this_week = weeks.at(Clock.now())
   database.read(request, state => {
-    plan = plan_moves(state, id, trial.weeks, trial.push, this_week)
-    extension = work_out(state, id, trial.weeks, trial.push, this_week, plan) catch Outdated(_) {
+    plan = plan_moves(state, id, query.weeks, query.push, this_week)
+    extension = work_out(state, id, query.weeks, query.push, this_week, plan) catch Outdated(_) {
       panic("the plan was made from this state")
     }
 
@@ -266,18 +266,17 @@ fn preview(_: Reviewer, request: Request, id: Str, query: Later<Trial>) -> Exten
 }
 
 // With a preview's `digest`, the extension is made only if it still does what that showed.
-data Order is Json { weeks: RunWeeks, push: Bool = true, digest: Text? = none }
+data ExtensionBody is Json { weeks: RunWeeks, push: Bool = true, digest: Text? = none }
 
-fn extend(reviewer: Reviewer, request: Request, id: Str, body: Later<Order>) -> Response {
+fn extend(reviewer: Reviewer, request: Request, id: Str, unread: Later<ExtensionBody>) -> Response {
   allow_only_params(request, [])
-  order = body.read()
+  body = unread.read()
   replanning.until_current(() => {
     this_week = weeks.at(Clock.now())
-    plan =
-      database.read(request, state => plan_moves(state, id, order.weeks, order.push, this_week))
+    plan = database.read(request, state => plan_moves(state, id, body.weeks, body.push, this_week))
 
     database.write(request, reviewer.caller, (state, tx) => {
-      view = order.carry_out(edit state, id, weeks.at(tx.now), plan) catch Outdated(_) {
+      view = body.carry_out(edit state, id, weeks.at(tx.now), plan) catch Outdated(_) {
         fail replanning.start_over(edit tx)
       }
 
@@ -286,7 +285,7 @@ fn extend(reviewer: Reviewer, request: Request, id: Str, body: Later<Order>) -> 
   })
 }
 
-fn Order.carry_out(
+fn ExtensionBody.carry_out(
   self,
   edit state: State,
   id: Str,

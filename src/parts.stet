@@ -12,10 +12,10 @@ pub fn add_routes(edit router: http.Router<Text>) {
   router.write("POST /parts", register)
 }
 
-data PartList is Json { parts: List<Text> }
+data RegisteredParts is Json { parts: List<Text> }
 
-fn list(_: Engineer, request: Request) -> PartList {
-  database.read(request, state => PartList { parts: state.parts.all().keys() })
+fn list(_: Engineer, request: Request) -> RegisteredParts {
+  database.read(request, state => RegisteredParts { parts: state.parts.all().keys() })
 }
 
 data NewPart is Json { name: Part }

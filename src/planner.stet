@@ -7,7 +7,7 @@ import ./room as rooms { Room }
 import ./weeks { Week }
 
 pub type SampleSize = Int where 1 <= it <= booking.max_weekly_searches * weeks.horizon
-pub type GroupSize = Int where 1 <= it <= booking.max_buckets / 2
+pub type GroupSize = Int where 1 <= it <= booking.max_bucket_count / 2
 
 // What any booking for an experiment has to give it. `searches` and `max_buckets` are for each of
 // its two groups.

@@ -12,7 +12,7 @@ import ./booking { Booking, Bucket, BucketCount, Group, Part, twin }
 type Pair = free | barred | held(class: Int, lead: Bucket)
 
 pub type Room { pub readonly parts: [Part], pairs: List<Pair>, tally: Tally }
-  claim @pairs.size <= booking.max_buckets / 2
+  claim @pairs.size <= booking.max_bucket_count / 2
   claim @tally.free_count == @pairs.count(pair => pair is :free)
   claim every class, size in @tally.class_sizes { size == @pairs.count(pair => is_in(pair, class)) }
   claim every index, pair in @pairs { fits(pair, index, @tally.class_sizes.size) }

@@ -9,7 +9,7 @@ import ./booking { Booking, BucketCount, can_both_stand, end_of, rest_end_of, Re
 import ./planner { Needs, Supply }
 import ./weeks { Week }
 
-const max_parts = 10_000
+const max_registered_parts = 10_000
 const max_unfinished = 2_000
 
 pub data PartRecord { added_by: Text }
@@ -123,7 +123,7 @@ pub State is saved_state.Stored {
 
     tx.guard_rule(
       "the parts are within their quota",
-      parts.size() <= max_parts,
+      parts.size() <= max_registered_parts,
       message: "There are too many parts.",
     )
 

@@ -10,6 +10,7 @@ pub type Part = Text
   where 1 <= it.size <= 64 and it.bytes.all(c => c is 'a'..='z' | '0'..='9' | '-'),
     "must be 1 to 64 lower-case letters, digits or hyphens"
 
+pub const max_parts_per_test = 20
 pub const max_bucket_count = 1_000
 pub const max_weekly_searches = 1_000_000_000_000
 

@@ -15,6 +15,7 @@ import ./experiments
 import ./extensions
 import ./parts
 import ./planner
+import ./proposals
 import ./slips
 import ./state { database }
 import ./traffic
@@ -28,6 +29,7 @@ fn add_routes(edit router: http.Router<Text>) {
   accounts.add_routes(edit router)
   parts.add_routes(edit router)
   traffic.add_routes(edit router)
+  proposals.add_routes(edit router)
   experiments.add_routes(edit router)
   extensions.add_routes(edit router)
   router.health("/healthz", () => true)

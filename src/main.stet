@@ -11,6 +11,7 @@ import server/members
 import server/saved_state
 import ./access { Role }
 import ./accounts
+import ./edits
 import ./experiments
 import ./extensions
 import ./parts
@@ -31,6 +32,7 @@ fn add_routes(edit router: http.Router<Text>) {
   traffic.add_routes(edit router)
   proposals.add_routes(edit router)
   experiments.add_routes(edit router)
+  edits.add_routes(edit router)
   extensions.add_routes(edit router)
   router.health("/healthz", () => true)
 }

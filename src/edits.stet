@@ -4,12 +4,13 @@ import error
 import json { Json }
 import time { Date }
 import server/http { Request, Response }
+import server/saved_state { Tx }
 import server/verbs { Verbs }
 import ./access { Engineer }
 import ./added_parts { PartConflict, with_part }
 import ./booking { Booking, end_of }
 import ./planner { Needs }
-import ./state as stored { database, Experiment }
+import ./state { database, Experiment, State }
 import ./views
 import ./weeks { Week }
 
@@ -20,13 +21,24 @@ pub fn add_routes(edit router: http.Router<Text>) {
   router.write("POST /experiments/:id/parts", add_part)
 }
 
+// Returns the experiment if the caller may manage it. `action` says what they were trying to do.
+fn find_to_manage(state: State, tx: Tx, id: Str, action: Literal) -> Experiment {
+  experiment = error.found(state.experiments.get(id))
+  if not access.may_manage(tx.user_id, tx.role, experiment.owner) {
+    fail error.forbidden("only its owner or a reviewer can {action}")
+  }
+
+  experiment
+}
+
+fn save_and_show(edit state: State, tx: Tx, id: Str, edited: Experiment) -> Response {
+  state.experiments.put(id, edited)
+  http.json_of(200, views.of_experiment(state, id, edited, weeks.at(tx.now)))
+}
+
 fn cancel(engineer: Engineer, request: Request, id: Str) -> Response {
   database.write(request, engineer.caller, (state, tx) => {
-    experiment = error.found(state.experiments.get(id))
-    if not access.may_manage(tx.user_id, tx.role, experiment.owner) {
-      fail error.forbidden("only its owner or a reviewer can cancel an experiment")
-    }
-
+    experiment = find_to_manage(state, tx, id, "cancel an experiment")
     if experiment.booking.phase(weeks.at(tx.now)) is not :booked {
       fail error.conflict("it has started, so its buckets have to rest", code: "already_started")
     }
@@ -38,15 +50,8 @@ fn cancel(engineer: Engineer, request: Request, id: Str) -> Response {
 
 fn stop(engineer: Engineer, request: Request, id: Str) -> Response {
   database.write(request, engineer.caller, (state, tx) => {
-    experiment = error.found(state.experiments.get(id))
-    if not access.may_manage(tx.user_id, tx.role, experiment.owner) {
-      fail error.forbidden("only its owner or a reviewer can stop an experiment")
-    }
-
-    this_week = weeks.at(tx.now)
-    stopped = stopped_in(experiment, this_week)
-    state.experiments.put(id, stopped)
-    http.json_of(200, views.of_experiment(state, id, stopped, this_week))
+    experiment = find_to_manage(state, tx, id, "stop an experiment")
+    save_and_show(edit state, tx, id, stopped_in(experiment, weeks.at(tx.now)))
   })
 }
 
@@ -73,15 +78,8 @@ data Deadline is Json { finish_by: Date?? }
 fn set_deadline(engineer: Engineer, request: Request, id: Str, deadline: Deadline) -> Response {
   finish_by = error.check_field("finish_by", deadline.finish_by, "is needed")
   database.write(request, engineer.caller, (state, tx) => {
-    experiment = error.found(state.experiments.get(id))
-    if not access.may_manage(tx.user_id, tx.role, experiment.owner) {
-      fail error.forbidden("only its owner or a reviewer can change an experiment's deadline")
-    }
-
-    this_week = weeks.at(tx.now)
-    changed = with_deadline(experiment, finish_by, this_week)
-    state.experiments.put(id, changed)
-    http.json_of(200, views.of_experiment(state, id, changed, this_week))
+    experiment = find_to_manage(state, tx, id, "change an experiment's deadline")
+    save_and_show(edit state, tx, id, with_deadline(experiment, finish_by, weeks.at(tx.now)))
   })
 }
 
@@ -111,19 +109,17 @@ data ForgottenPart is Json { name: Text }
 
 fn add_part(engineer: Engineer, request: Request, id: Str, forgotten: ForgottenPart) -> Response {
   database.write(request, engineer.caller, (state, tx) => {
-    experiment = error.found(state.experiments.get(id))
-    if not access.may_manage(tx.user_id, tx.role, experiment.owner) {
-      fail error.forbidden("only its owner or a reviewer can add a part to an experiment")
-    }
-
-    this_week = weeks.at(tx.now)
+    experiment = find_to_manage(state, tx, id, "add a part to an experiment")
     changed = with_part(
-      state, id, experiment, forgotten.name, this_week,
+      state,
+      id,
+      experiment,
+      forgotten.name,
+      weeks.at(tx.now),
     ) catch PartConflict(refusal) {
       return http.json(409, json.encode(refusal))
     }
 
-    state.experiments.put(id, changed)
-    http.json_of(200, views.of_experiment(state, id, changed, this_week))
+    save_and_show(edit state, tx, id, changed)
   })
 }

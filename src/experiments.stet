@@ -5,7 +5,7 @@ import server/http { Request }
 import server/verbs { Verbs }
 import ./access { Engineer }
 import ./paging { PageWanted }
-import ./state as stored { database }
+import ./state { database }
 import ./views { ExperimentView }
 import ./weeks { Monday }
 

@@ -12,7 +12,7 @@ fn book(edit state: State, id: Str, wish: Wish, earliest: Week) {
 }
 
 // An extension of the test "first" in week 0, as it was planned and previewed.
-data Planned { before: State, extra: RunWeeks, may_push: Bool, plan: Plan?, moves: List<Move> }
+data Planned { before: State, wanted: ExtensionRequest, plan: Plan?, moves: List<Move> }
 
 fn plan_among(wishes: [Wish], extra: RunWeeks, may_push: Bool) -> Planned {
   var before = State { settings: stored.Settings { buckets: 20, rest_weeks: 2 } }
@@ -20,18 +20,19 @@ fn plan_among(wishes: [Wish], extra: RunWeeks, may_push: Bool) -> Planned {
   book(edit before, "first", Wish { part: 0, size: 5, cap: 1, rest: 1, wait: 1 }, 1)
   for index, wish in wishes { book(edit before, "{index}", wish, wish.wait) }
 
-  plan = plan_moves(before, "first", extra, may_push, 0)
-  moves = work_out(before, "first", extra, may_push, 0, plan).moves
-  Planned { before, extra, may_push, plan, moves }
+  wanted = ExtensionRequest { id: "first", extra, may_push }
+  plan = wanted.plan(before, 0)
+  moves = wanted.work_out(before, 0, plan).moves
+  Planned { before, wanted, plan, moves }
 }
 
 // Returns whether the plan is still used after an edit. If so, it has to do what a new one would.
 fn Planned.survives(self, make_edit: fn(edit State)) -> Bool {
   var after = copy @before
   make_edit(edit after)
-  made = work_out(after, "first", @extra, @may_push, 0, @plan) catch Outdated(_) { return false }
-  new_plan = plan_moves(after, "first", @extra, @may_push, 0)
-  expect made == work_out(after, "first", @extra, @may_push, 0, new_plan)
+  made = @wanted.work_out(after, 0, @plan) catch Outdated(_) { return false }
+  new_plan = @wanted.plan(after, 0)
+  expect made == @wanted.work_out(after, 0, new_plan)
   true
 }
 
@@ -62,7 +63,7 @@ test "a plan that a deadline left without room is made again if that's put back"
   var planned = plan_among(wishes, 1 + 2 * extra, each(true, false))
   for move in copy planned.moves {
     set_deadline(edit planned.before, move.id, move.experiment.booking.end())
-    planned.plan = plan_moves(planned.before, "first", planned.extra, planned.may_push, 0)
+    planned.plan = planned.wanted.plan(planned.before, 0)
     _ = planned.survives(state => set_deadline(edit state, move.id, none))
     for end in move.experiment.booking.end()..=last_week + 2 {
       _ = planned.survives(state => set_deadline(edit state, move.id, end))
@@ -77,7 +78,7 @@ test "a plan is used only if it's what a preview would show, and outlasts any bo
 ) {
   planned = plan_among(wishes, 1 + 2 * extra, each(true, false))
   var rest_ends = planned.moves.filter_map(move => move.to?.booking.rest_end())
-  rest_ends.push(3 + planned.extra)  // The first test has week 1, and rests for one.
+  rest_ends.push(3 + planned.wanted.extra)  // The first test has week 1, and rests for one.
   for earliest in 1..=last_week {
     is_used = planned.survives(state => book(edit state, "late", late, earliest))
     if rest_ends.all(rest_end => rest_end <= earliest) { expect is_used }

@@ -1,5 +1,5 @@
 // Carries what `slips.make_way` claims of a list over to the stored experiments.
-part of extensions
+part of extending
 
 spec fn are_the_others(
   others: [(Text, Experiment)],

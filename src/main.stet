@@ -23,7 +23,7 @@ import ./traffic
 
 // Searching a full calendar takes over a second for one booking, and many for an extension's moves.
 // Every other writer waits for a change, so no route or job does that inside one.
-claim before planner.plan(_, _, _, _) inside saved_state.Database.read { true }
+claim before planner.find_booking(_, _, _, _) inside saved_state.Database.read { true }
 claim before slips.make_way(_, _, _, _) inside saved_state.Database.read { true }
 
 fn add_routes(edit router: http.Router<Text>) {

@@ -36,8 +36,8 @@ pub data Supply { buckets: BucketCount, forecast: Map<Week, Searches> }
 pub data Outdated {}
 
 // Returns the booking that ends soonest, starts no sooner than `earliest` and suits `others`.
-pub fn plan(needs: Needs, earliest: Week, supply: Supply, others: [Booking]) -> Booking? {
-  claim is_best_plan(result, needs, earliest, supply, others)
+pub fn find_booking(needs: Needs, earliest: Week, supply: Supply, others: [Booking]) -> Booking? {
+  claim is_best_booking(result, needs, earliest, supply, others)
 
   last_week = try supply.forecast.keys().max()
   soonest_between(earliest, last_week, needs, earliest, supply, others)
@@ -46,9 +46,9 @@ pub fn plan(needs: Needs, earliest: Week, supply: Supply, others: [Booking]) -> 
 // Trying this many weeks takes well under a second on any calendar, so a change can afford it.
 const resumed_weeks = 12
 
-// Does the rest of `plan`'s search, when it's known that no final week before `first_week` will do.
-// It fails if that would take more than a few weeks.
-pub fn resume_plan(
+// Does the rest of `find_booking`'s search, when it's known that no final week before `first_week`
+// will do. It fails if that would take more than a few weeks.
+pub fn resume_search(
   first_week: Week,
   needs: Needs,
   earliest: Week,
@@ -56,7 +56,7 @@ pub fn resume_plan(
   others: [Booking],
 ) -> Booking? {
   proved require has_no_room_before(first_week, needs, earliest, supply, others)
-  claim if succeeds { is_best_plan(result, needs, earliest, supply, others) }
+  claim if succeeds { is_best_booking(result, needs, earliest, supply, others) }
 
   last_week = first_week + resumed_weeks - 1
   found = soonest_between(first_week, last_week, needs, earliest, supply, others)
@@ -78,7 +78,7 @@ fn soonest_between(
   claim if result is none {
     has_no_room_before(last_week + 1, needs, earliest, supply, others)
   } else {
-    is_best_plan(result, needs, earliest, supply, others)
+    is_best_booking(result, needs, earliest, supply, others)
   }
 
   latest_first = by_latest_rest_end(others)
@@ -96,9 +96,9 @@ fn soonest_between(
   none
 }
 
-// Returns a booking that ends as soon as `plan`'s does. If it can, it also suits `everyone`, which
-// is `others` along with those that it may displace.
-pub fn plan_sparing(
+// Returns a booking that ends as soon as `find_booking`'s does. If it can, it also suits
+// `everyone`, which is `others` along with those that it may displace.
+pub fn find_sparing(
   needs: Needs,
   earliest: Week,
   supply: Supply,
@@ -106,15 +106,15 @@ pub fn plan_sparing(
   everyone: [Booking],
 ) -> Booking? {
   proved require every other in others { everyone.has(other) }
-  claim if result is some(found) { is_valid_plan(found, needs, earliest, supply, others) }
+  claim if result is some(found) { is_valid_booking(found, needs, earliest, supply, others) }
   claim every rival: Booking {
-    if is_unshared_plan(rival, needs, earliest, supply, others) {
+    if is_unshared_booking(rival, needs, earliest, supply, others) {
       result is some(found) and is_preferred(found, rival, everyone)
     }
   }
 
   // So those that it may displace have no say in when it ends.
-  claim if plan(needs, earliest, supply, others) returns alone {
+  claim if find_booking(needs, earliest, supply, others) returns alone {
     if alone is some(first) {
       result is some(found) and end_of(found) == end_of(first)
     } else {
@@ -122,7 +122,7 @@ pub fn plan_sparing(
     }
   }
 
-  soonest = try plan(needs, earliest, supply, others)
+  soonest = try find_booking(needs, earliest, supply, others)
   latest_first = by_latest_rest_end(everyone)
   related = find_related(needs.parts, everyone)
   smallest_ending_at(soonest.end(), needs, earliest, supply, everyone, latest_first, related)
@@ -162,10 +162,10 @@ fn smallest_ending_at(
 ) -> Booking? {
   proved require is_latest_first(latest_first, others), marks_related(related, needs.parts, others)
   proved require weeks.ends_by(end, needs.finish_by)
-  claim if result is some(found) { is_valid_plan(found, needs, earliest, supply, others) }
+  claim if result is some(found) { is_valid_booking(found, needs, earliest, supply, others) }
   claim if result is some(found) { end_of(found) == end }
   claim every rival: Booking {
-    if is_unshared_plan(rival, needs, earliest, supply, others) and end_of(rival) == end {
+    if is_unshared_booking(rival, needs, earliest, supply, others) and end_of(rival) == end {
       result is some(found) and found.treatment.size <= rival.treatment.size
     }
   }
@@ -176,11 +176,11 @@ fn smallest_ending_at(
     invariant traffic == total_traffic(supply, start, end) and is_forecast(supply, start, end)
     invariant room.parts == needs.parts and room.bucket_count() == supply.buckets
     invariant if best is some(found) {
-      is_valid_plan(found, needs, earliest, supply, others) and end_of(found) == end
+      is_valid_booking(found, needs, earliest, supply, others) and end_of(found) == end
     }
 
     invariant every rival: Booking {
-      if is_unshared_plan(rival, needs, earliest, supply, others) and end_of(rival) == end {
+      if is_unshared_booking(rival, needs, earliest, supply, others) and end_of(rival) == end {
         if rival.start < start {
           room.has_free(rival.treatment)
         } else {
@@ -198,7 +198,7 @@ fn smallest_ending_at(
     while met < latest_first.size {
       invariant has_met(room, others, latest_first, met, end + needs.rest_weeks)
       invariant every rival: Booking {
-        if is_unshared_plan(rival, needs, earliest, supply, others)
+        if is_unshared_booking(rival, needs, earliest, supply, others)
             and end_of(rival) == end
             and rival.start <= start {
           room.has_free(rival.treatment)
@@ -249,7 +249,7 @@ fn buckets_needed(searches: SampleSize, traffic: Int, buckets: BucketCount) -> I
 
 // The terms that the claims above are written in.
 
-pub spec fn is_valid_plan(
+pub spec fn is_valid_booking(
   found: Booking,
   needs: Needs,
   earliest: Week,
@@ -262,16 +262,16 @@ pub spec fn is_valid_plan(
 }
 
 // It's valid, and as good as any on unshared buckets. It's none only if there are no such.
-pub spec fn is_best_plan(
+pub spec fn is_best_booking(
   outcome: Booking?,
   needs: Needs,
   earliest: Week,
   supply: Supply,
   others: [Booking],
 ) -> Bool {
-  (if outcome is some(found) { is_valid_plan(found, needs, earliest, supply, others) })
+  (if outcome is some(found) { is_valid_booking(found, needs, earliest, supply, others) })
     and every rival: Booking {
-      if is_unshared_plan(rival, needs, earliest, supply, others) {
+      if is_unshared_booking(rival, needs, earliest, supply, others) {
         outcome is some(found) and is_as_good(found, rival)
       }
     }
@@ -286,12 +286,12 @@ pub spec fn has_no_room_before(
   others: [Booking],
 ) -> Bool {
   every rival: Booking {
-    if is_unshared_plan(rival, needs, earliest, supply, others) { end_of(rival) > week }
+    if is_unshared_booking(rival, needs, earliest, supply, others) { end_of(rival) > week }
   }
 }
 
 // A booking that would do, and that uses no bucket while another experiment holds it.
-pub spec fn is_unshared_plan(
+pub spec fn is_unshared_booking(
   rival: Booking,
   needs: Needs,
   earliest: Week,

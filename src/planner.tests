@@ -9,42 +9,42 @@ fn shape(found: Booking?) -> (Int, Int, Int)? {
 }
 
 test "it takes just enough buckets, and more weeks only when it has to" {
-  expect shape(plan(needing("links", 300), 1, steady(9), [])) == (1, 1, 3)
-  expect shape(plan(needing("links", 301), 1, steady(9), [])) == (1, 1, 4)
-  expect shape(plan(needing("links", 1_001), 1, steady(9), [])) == (1, 2, 6)
+  expect shape(find_booking(needing("links", 300), 1, steady(9), [])) == (1, 1, 3)
+  expect shape(find_booking(needing("links", 301), 1, steady(9), [])) == (1, 1, 4)
+  expect shape(find_booking(needing("links", 1_001), 1, steady(9), [])) == (1, 2, 6)
 }
 
 test "limits trade the audience against the length" {
   needs = needing("links", 900)
-  expect shape(plan(Needs { ..needs, max_buckets: 2 }, 1, steady(9), [])) == (1, 5, 2)
-  expect shape(plan(Needs { ..needs, min_weeks: 3 }, 1, steady(9), [])) == (1, 3, 3)
-  expect plan(Needs { ..needs, max_buckets: 2, max_weeks: 4 }, 1, steady(9), []) is none
+  expect shape(find_booking(Needs { ..needs, max_buckets: 2 }, 1, steady(9), [])) == (1, 5, 2)
+  expect shape(find_booking(Needs { ..needs, min_weeks: 3 }, 1, steady(9), [])) == (1, 3, 3)
+  expect find_booking(Needs { ..needs, max_buckets: 2, max_weeks: 4 }, 1, steady(9), []) is none
 }
 
 test "it follows the forecast, and never books a week without one" {
-  expect shape(plan(needing("links", 500), 1, supply_of([0, 0, 10_000]), [])) == (3, 1, 1)
-  expect plan(needing("links", 1), 1, steady(0), []) is none
-  expect plan(needing("links", 1), 400_000, steady(9), []) is none
+  expect shape(find_booking(needing("links", 500), 1, supply_of([0, 0, 10_000]), [])) == (3, 1, 1)
+  expect find_booking(needing("links", 1), 1, steady(0), []) is none
+  expect find_booking(needing("links", 1), 400_000, steady(9), []) is none
 
   var with_gap = steady(4)
   _ = with_gap.forecast.swap_remove(2)
-  expect shape(plan(needing("links", 2_000), 1, with_gap, [])) == (3, 2, 10)
+  expect shape(find_booking(needing("links", 2_000), 1, with_gap, [])) == (3, 2, 10)
 }
 
 test "the same part waits out the rest, and another part overlaps at once" {
-  first = plan(needing("links", 1_000), 1, steady(9), []) else panic("it fits")
-  expect shape(plan(needing("links", 100), 1, steady(9), [first])) == (4, 1, 1)
-  expect shape(plan(needing("spelling", 1_000), 1, steady(9), [first])) == (1, 1, 10)
+  first = find_booking(needing("links", 1_000), 1, steady(9), []) else panic("it fits")
+  expect shape(find_booking(needing("links", 100), 1, steady(9), [first])) == (4, 1, 1)
+  expect shape(find_booking(needing("spelling", 1_000), 1, steady(9), [first])) == (1, 1, 10)
 }
 
 test "a booking goes ahead of another only if its own rest fits too" {
   (later_start, expected) = each((4, 1), (3, 6))
-  later = plan(needing("links", 1_000), later_start, steady(9), []) else panic("it fits")
-  expect shape(plan(needing("links", 100), 1, steady(9), [later])) == (expected, 1, 1)
+  later = find_booking(needing("links", 1_000), later_start, steady(9), []) else panic("it fits")
+  expect shape(find_booking(needing("links", 100), 1, steady(9), [later])) == (expected, 1, 1)
 }
 
 // Tries every end, size and length in order of preference. It shares nothing with the planner.
-fn slow_plan(
+fn slow_search(
   needs: Needs,
   earliest: Week,
   traffic: [Searches],
@@ -126,7 +126,7 @@ fn Wish.needs(self) -> Needs {
   }
 }
 
-test "each plan is the best that a slow search finds, and suits every other" (
+test "each booking is the best that a slow search finds, and suits every other" (
   wishes: [Wish; 12],
   levels: [Few; 10],
 ) {
@@ -134,15 +134,15 @@ test "each plan is the best that a slow search finds, and suits every other" (
   var calendar = List<Booking>()
   for wish in wishes {
     needs = wish.needs()
-    found = plan(needs, 1 + wish.wait, supply_of(traffic), calendar)
-    expect shape(found) == slow_plan(needs, 1 + wish.wait, traffic, calendar)
+    found = find_booking(needs, 1 + wish.wait, supply_of(traffic), calendar)
+    expect shape(found) == slow_search(needs, 1 + wish.wait, traffic, calendar)
     new = found else continue
     expect calendar.all(other => booking.are_compatible(new, other))
     calendar.push(new)
   }
 }
 
-test "a plan spares those that it may displace, if a slow search can without ending later" (
+test "a booking spares those that it may displace, if a slow search can without ending later" (
   wishes: [Wish; 10],
   levels: [Few; 10],
   fixed: Few,
@@ -151,9 +151,9 @@ test "a plan spares those that it may displace, if a slow search can without end
   var calendar = List<Booking>()
   for wish in wishes {
     (needs, earliest, others) = (wish.needs(), 1 + wish.wait, calendar.first_items(fixed))
-    found = plan_sparing(needs, earliest, supply_of(traffic), others, calendar)
-    soonest = slow_plan(needs, earliest, traffic, others)
-    sparing = slow_plan(needs, earliest, traffic, calendar)
+    found = find_sparing(needs, earliest, supply_of(traffic), others, calendar)
+    soonest = slow_search(needs, earliest, traffic, others)
+    sparing = slow_search(needs, earliest, traffic, calendar)
     can_spare = sparing.map(each => each.0 + each.1) == soonest.map(each => each.0 + each.1)
     expect shape(found) == if can_spare { sparing } else { soonest }
 
@@ -168,7 +168,7 @@ test "a plan spares those that it may displace, if a slow search can without end
   }
 }
 
-test "a plan takes more buckets to spare another, but no more time" {
+test "a booking takes more buckets to spare another, but no more time" {
   held = Booking {
     parts: ["links"],
     treatment: [0, 2, 4, 6, 8, 10, 12, 14, 16, 18],
@@ -177,8 +177,8 @@ test "a plan takes more buckets to spare another, but no more time" {
     rest_weeks: 2,
   }
 
-  expect shape(plan_sparing(needing("spelling", 100), 1, steady(9), [], [held])) == (1, 1, 2)
-  expect shape(plan_sparing(needing("links", 100), 1, steady(9), [], [held])) == (1, 1, 1)
+  expect shape(find_sparing(needing("spelling", 100), 1, steady(9), [], [held])) == (1, 1, 2)
+  expect shape(find_sparing(needing("links", 100), 1, steady(9), [], [held])) == (1, 1, 1)
 }
 
 fn long_parts(team: Int, count: Size) -> List<Part> {
@@ -186,12 +186,12 @@ fn long_parts(team: Int, count: Size) -> List<Part> {
 }
 
 // A test counts CPU time in steps, so the limit means the same on every machine.
-fn plan_quickly(take parts: List<Part>, others: [Booking]) -> Booking? {
+fn find_quickly(take parts: List<Part>, others: [Booking]) -> Booking? {
   // It needs every bucket, so each of the 52 weeks has to be tried against `others`.
   needs = Needs { ..needing("links", 1_000), parts, max_weeks: 1, max_buckets: 500 }
   supply = Supply { ..steady(52), buckets: 1_000 }
   limits = tasks.Limits { cpu: :total(3ms) }
-  tasks.isolated(limits: limits, () => plan(needs, 1, supply, others))
+  tasks.isolated(limits: limits, () => find_booking(needs, 1, supply, others))
 }
 
 fn all_year(take parts: List<Part>, pair: Int) -> Booking {
@@ -200,14 +200,14 @@ fn all_year(take parts: List<Part>, pair: Int) -> Booking {
 
 test "a proposal with twenty parts is quickly tried against others with twenty" {
   others = List.filled_by(100, pair => all_year(long_parts(1, 20), pair))
-  expect plan_quickly(long_parts(0, 20), others) is none
+  expect find_quickly(long_parts(0, 20), others) is none
 }
 
 type PartCount = Int where 0 <= it < 20
 data Neighbor { team: Few, fewer_parts: PartCount, wait: Few, rest: Few }
 
 // The limit leaves a few times what single parts need, and a team's parts all overlap.
-test "however many parts experiments name, a plan is the same as for one each, and as quick" (
+test "however many parts experiments name, a booking is the same as for one each, and as quick" (
   fewer_parts: PartCount,
   neighbors: [Neighbor; 100],
 ) {
@@ -224,6 +224,6 @@ test "however many parts experiments name, a plan is the same as for one each, a
     many.push(booked)
   }
 
-  expect shape(plan_quickly(long_parts(0, 20 - fewer_parts), many))
-    == shape(plan_quickly(long_parts(0, 1), single))
+  expect shape(find_quickly(long_parts(0, 20 - fewer_parts), many))
+    == shape(find_quickly(long_parts(0, 1), single))
 }

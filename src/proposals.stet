@@ -7,7 +7,7 @@ import server/verbs { Verbs }
 import ./access { Engineer }
 import ./booking { Booking, can_both_stand, max_parts_per_test, Part, RunWeeks }
 import ./planner { GroupSize, Needs, Outdated, SampleSize }
-import ./quotes { Quote }
+import ./booking_plans { BookingPlan }
 import ./replanning
 import ./state as stored { database, Experiment, Name, State }
 import ./views { BookingView }
@@ -21,12 +21,11 @@ pub fn add_routes(edit router: http.Router<Text>) {
 fn book(engineer: Engineer, request: Request, proposal: Proposal) -> Response {
   replanning.until_current(() => {
     planned_in = weeks.at(Clock.now())
-    quoted =
-      database.read(request, state => some(proposal.quote(state, planned_in)) catch _ { none })
+    plan = database.read(request, state => some(proposal.plan(state, planned_in)) catch _ { none })
 
     database.write(request, engineer.caller, (state, tx) => {
       (id, this_week) = (tx.new_id(), weeks.at(tx.now))
-      experiment = proposal.book(edit state, id, tx.user_id, this_week, quoted) catch Outdated(_) {
+      experiment = proposal.book(edit state, id, tx.user_id, this_week, plan) catch Outdated(_) {
         fail replanning.start_over(edit tx)
       }
 
@@ -39,7 +38,7 @@ fn book(engineer: Engineer, request: Request, proposal: Proposal) -> Response {
 fn quote(_: Engineer, request: Request, proposal: Proposal) -> BookingView {
   this_week = weeks.at(Clock.now())
   database.read(request, state => {
-    views.of_booking(state, proposal.quote(state, this_week).found else fail no_room())
+    views.of_booking(state, proposal.plan(state, this_week).found else fail no_room())
   })
 }
 
@@ -92,12 +91,12 @@ fn Proposal.earliest(self, this_week: Week) -> Week {
 }
 
 // The slow part of a booking.
-fn Proposal.quote(self, state: State, this_week: Week) -> Quote {
+fn Proposal.plan(self, state: State, this_week: Week) -> BookingPlan {
   earliest = @earliest(this_week)
-  Quote(@needs(state), earliest, state.supply(this_week), bookings_from(state, earliest))
+  BookingPlan(@needs(state), earliest, state.supply(this_week), bookings_from(state, earliest))
 }
 
-// Books a proposal under a new id. `quoted` is none if the proposal was invalid when it was
+// Books a proposal under a new id. `plan` is none if the proposal was invalid when it was
 // planned.
 fn Proposal.book(
   self,
@@ -105,7 +104,7 @@ fn Proposal.book(
   id: Str,
   owner: Str,
   this_week: Week,
-  quoted: Quote?,
+  plan: BookingPlan?,
 ) -> Experiment {
   claim if succeeds {
     state.experiments.row(id) == result
@@ -128,24 +127,25 @@ fn Proposal.book(
   }
 
   // If the calendar hasn't changed, it gets the answer that its quote gave.
-  claim if @quote(old state, this_week) returns current and quoted == current {
+  claim if @plan(old state, this_week) returns current and plan == current {
     not (fails Outdated)
       and if succeeds { result.booking == current.found } else { current.found is none }
   }
 
   needs = @needs(state)
-  found = find_booking(state, needs, @earliest(this_week), this_week, quoted else fail Outdated {})
+  found =
+    booking_from_plan(state, needs, @earliest(this_week), this_week, plan else fail Outdated {})
   experiment = Experiment { name: @name, owner, needs, booking: found }
   state.experiments.insert(id, experiment)
   experiment
 }
 
-fn find_booking(
+fn booking_from_plan(
   state: State,
   needs: Needs,
   earliest: Week,
   this_week: Week,
-  quoted: Quote,
+  plan: BookingPlan,
 ) -> Booking {
   proved require earliest > this_week
   claim if succeeds {
@@ -162,7 +162,7 @@ fn find_booking(
 
   supply = state.supply(this_week)
   proof stored.supply_agrees(state, supply, this_week)
-  quoted.revised(needs, earliest, supply, bookings_from(state, earliest)) else fail no_room()
+  plan.revised(needs, earliest, supply, bookings_from(state, earliest)) else fail no_room()
 }
 
 fn bookings_from(state: State, week: Week) -> List<Booking> {

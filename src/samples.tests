@@ -36,7 +36,7 @@ pub fn reserve(
 ) -> List<Reservation> {
   var reserved = List<Reservation>()
   for (needs, earliest) in wanted {
-    found = planner.plan(needs, earliest, supply, calendar) else continue
+    found = planner.find_booking(needs, earliest, supply, calendar) else continue
     calendar.push(found)
     reserved.push(Reservation { needs, booking: found })
   }

@@ -182,7 +182,7 @@ fn keep_line(extended: Booking, others: [Reservation], supply: Supply) -> List<B
       continue
     }
 
-    outcome = planner.plan_sparing(other.needs, other.booking.start, supply, settled, standing)
+    outcome = planner.find_sparing(other.needs, other.booking.start, supply, settled, standing)
     prove is_fair_turn(extended, others, outcomes, outcome, supply)
     prove spares_if_it_can(extended, others, outcomes, outcome, supply)
     if outcome is some(moved) {
@@ -225,7 +225,7 @@ fn fill_gaps(extended: Booking, others: [Reservation], supply: Supply) -> List<B
     invariant every index in 0..done { misses_no_room(extended, others, outcomes, index, supply) }
 
     if outcomes[done] is not none { continue }
-    moved = planner.plan(other.needs, other.booking.start, supply, calendar) else continue
+    moved = planner.find_booking(other.needs, other.booking.start, supply, calendar) else continue
     calendar.push(moved)
     outcomes[done] = moved
   }
@@ -282,7 +282,7 @@ pub spec fn is_fair_turn(
   if can_stay(extended, others, ahead, was.booking) { return outcome == was.booking }
 
   (if outcome is some(moved) {
-    planner.is_valid_plan(moved, was.needs, was.booking.start, supply, [extended])
+    planner.is_valid_booking(moved, was.needs, was.booking.start, supply, [extended])
       and every earlier in ahead {
         if earlier is some(place) { can_both_stand(moved, place) }
       }
@@ -326,7 +326,7 @@ spec fn fits_behind(
   ahead: [Booking?],
   supply: Supply,
 ) -> Bool {
-  planner.is_unshared_plan(rival, was.needs, was.booking.start, supply, [extended])
+  planner.is_unshared_booking(rival, was.needs, was.booking.start, supply, [extended])
     and every earlier in ahead {
       if earlier is some(place) { booking.share_nothing(rival, place) }
     }
@@ -406,7 +406,7 @@ pub spec fn misses_no_room(
 ) -> Bool {
   was = others.get(index) else return true
   can_both_stand(extended, was.booking) or every rival: Booking {
-    if planner.is_unshared_plan(rival, was.needs, was.booking.start, supply, [extended])
+    if planner.is_unshared_booking(rival, was.needs, was.booking.start, supply, [extended])
         and every j, outcome in outcomes {
           if j != index and outcome is some(placed) { booking.share_nothing(rival, placed) }
         } {

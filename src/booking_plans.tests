@@ -5,7 +5,7 @@ fn book_all(edit calendar: List<Booking>, wishes: [Wish], supply: Supply) {
   calendar += reserve(wanted, supply, calendar).map(reserved => reserved.booking)
 }
 
-test "whatever is booked or canceled meanwhile, a revised quote is what a new one would be" (
+test "whatever is booked or canceled meanwhile, a revised plan is what a new one would be" (
   before: [Wish; 14],
   since: [Wish; 2],
   wanted: Wish,
@@ -13,18 +13,18 @@ test "whatever is booked or canceled meanwhile, a revised quote is what a new on
   (needs, supply) = (wanted.needs(), steady(each(12, 24)))
   var calendar = List<Booking>()
   book_all(edit calendar, before, supply)
-  quoted = Quote(needs, 1, supply, calendar)
+  plan = BookingPlan(needs, 1, supply, calendar)
   for canceled in 0..=calendar.size {
     for count in 0..=since.size {
       var now = copy calendar
       if canceled < now.size { _ = now.remove(canceled) }
       book_all(edit now, since[..count], supply)
-      revised = quoted.revised(needs, 1, supply, now) catch Outdated(_) {
+      revised = plan.revised(needs, 1, supply, now) catch Outdated(_) {
         expect supply.forecast.size > 12  // It would have finished a shorter search.
         continue
       }
 
-      expect revised == planner.plan(needs, 1, supply, now)
+      expect revised == planner.find_booking(needs, 1, supply, now)
     }
   }
 }
@@ -40,18 +40,18 @@ fn blocking(start: Week, weeks: booking.RunWeeks) -> Booking {
   }
 }
 
-test "a quote is revised from the week that it had reached, and by twelve weeks at most" {
+test "a plan is revised from the week that it had reached, and by twelve weeks at most" {
   (needs, supply, first) = (needing("links", 1_000), steady(80), blocking(1, 50))
-  quoted = Quote(needs, 1, supply, [first])
-  expect quoted.found?.start == 51
-  expect quoted.revised(needs, 1, supply, [first, blocking(51, 11)])?.start == 62
-  expect quoted.revised(needs, 1, supply, [first, blocking(51, 12)]) fails Outdated {}
+  plan = BookingPlan(needs, 1, supply, [first])
+  expect plan.found?.start == 51
+  expect plan.revised(needs, 1, supply, [first, blocking(51, 11)])?.start == 62
+  expect plan.revised(needs, 1, supply, [first, blocking(51, 12)]) fails Outdated {}
 }
 
-test "a quote is outdated by another week, forecast or length of rest" {
+test "a plan is outdated by another week, forecast or length of rest" {
   (needs, supply) = (needing("links", 1_000), steady(9))
-  quoted = Quote(needs, 1, supply, [])
-  expect quoted.revised(needs, 2, supply, []) fails Outdated {}
-  expect quoted.revised(needs, 1, steady(10), []) fails Outdated {}
-  expect quoted.revised(Needs { ..needs, rest_weeks: 3 }, 1, supply, []) fails Outdated {}
+  plan = BookingPlan(needs, 1, supply, [])
+  expect plan.revised(needs, 2, supply, []) fails Outdated {}
+  expect plan.revised(needs, 1, steady(10), []) fails Outdated {}
+  expect plan.revised(Needs { ..needs, rest_weeks: 3 }, 1, supply, []) fails Outdated {}
 }

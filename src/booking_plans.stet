@@ -3,29 +3,30 @@ import ./booking { Booking }
 import ./planner { Needs, Outdated, Supply }
 import ./weeks { Week }
 
-// What `planner.plan` returned, along with all that it depended on.
-pub type Quote {
+// What `planner.find_booking` returned, along with all that it depended on.
+pub type BookingPlan {
   pub readonly needs: Needs,
   pub readonly earliest: Week,
   pub readonly supply: Supply,
   pub readonly others: List<Booking>,
   pub readonly found: Booking?,
 }
-  claim planner.is_best_plan(@found, @needs, @earliest, @supply, @others)
+  claim planner.is_best_booking(@found, @needs, @earliest, @supply, @others)
 
-pub fn Quote.new(
+pub fn BookingPlan.new(
   take needs: Needs,
   earliest: Week,
   take supply: Supply,
   take others: List<Booking>,
-) -> Quote {
-  found = planner.plan(needs, earliest, supply, others)
-  Quote { needs, earliest, supply, others, found }
+) -> BookingPlan {
+  found = planner.find_booking(needs, earliest, supply, others)
+  BookingPlan { needs, earliest, supply, others, found }
 }
 
-// What `planner.plan` would return now. Bookings that are made together tend to want the same
-// buckets, so this goes on with the search, where they would otherwise keep outdating each other.
-pub fn Quote.revised(
+// What `planner.find_booking` would return now. Bookings that are made together tend to want the
+// same buckets, so this goes on with the search, where they would otherwise keep outdating each
+// other.
+pub fn BookingPlan.revised(
   self,
   needs: Needs,
   earliest: Week,
@@ -33,7 +34,7 @@ pub fn Quote.revised(
   others: [Booking],
 ) -> Booking? {
   claim if succeeds {
-    planner.is_best_plan(result, needs, earliest, supply, others)
+    planner.is_best_booking(result, needs, earliest, supply, others)
   }
 
   claim if @needs == needs and @earliest == earliest and @supply == supply and @others == others {
@@ -42,14 +43,14 @@ pub fn Quote.revised(
 
   if @needs != needs or @earliest != earliest or @supply != supply { fail Outdated {} }
   if @others == others { return @found }
-  planner.resume_plan(try @first_hopeful_week(others), needs, earliest, supply, others)
+  planner.resume_search(try @first_hopeful_week(others), needs, earliest, supply, others)
 }
 
 // The first week that could now be its final one, if any could. A new booking only takes room away,
 // so a week that was ruled out is worth another try only if it reaches one that has gone.
-fn Quote.first_hopeful_week(self, others: [Booking]) -> Week? {
+fn BookingPlan.first_hopeful_week(self, others: [Booking]) -> Week? {
   claim every rival: Booking {
-    if planner.is_unshared_plan(rival, @needs, @earliest, @supply, others) {
+    if planner.is_unshared_booking(rival, @needs, @earliest, @supply, others) {
       result is some(week) and booking.end_of(rival) > week
     }
   }
@@ -60,9 +61,9 @@ fn Quote.first_hopeful_week(self, others: [Booking]) -> Week? {
   if @found is some(found) { hopeful.push(found.end() - 1) }
 
   prove every rival: Booking {
-    if planner.is_unshared_plan(rival, @needs, @earliest, @supply, others)
+    if planner.is_unshared_booking(rival, @needs, @earliest, @supply, others)
         and every week in hopeful { booking.end_of(rival) <= week } {
-      planner.is_unshared_plan(rival, @needs, @earliest, @supply, @others)
+      planner.is_unshared_booking(rival, @needs, @earliest, @supply, @others)
     }
   }
 

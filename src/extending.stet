@@ -3,9 +3,10 @@ part terms/extending, proofs/extending
 
 import error
 import ./booking { Booking, can_both_stand, end_of, rest_end_of, RunWeeks }
+import ./extension_plans { ExtensionPlan }
 import ./extension_views { ExtensionView }
 import ./planner { Needs, Outdated, Supply }
-import ./slips { Plan, Reservation }
+import ./slips { Reservation }
 import ./state as stored { Experiment, State }
 import ./weeks { Week }
 
@@ -60,16 +61,21 @@ fn lengthened(
 }
 
 // The slow part of an extension. It's none if the test can't be extended at all.
-pub fn ExtensionRequest.plan(self, state: State, this_week: Week) -> Plan? {
+pub fn ExtensionRequest.plan(self, state: State, this_week: Week) -> ExtensionPlan? {
   extended = lengthened(state, try state.experiments.get(@id), @extra, this_week) catch _ {
     return none
   }
 
   others = others_in_turn(state, @id, this_week)
-  Plan(extended.booking, reservations_of(others), state.supply(this_week), @may_push)
+  ExtensionPlan(extended.booking, reservations_of(others), state.supply(this_week), @may_push)
 }
 
-pub fn ExtensionRequest.work_out(self, state: State, this_week: Week, plan: Plan?) -> Extension {
+pub fn ExtensionRequest.work_out(
+  self,
+  state: State,
+  this_week: Week,
+  plan: ExtensionPlan?,
+) -> Extension {
   claim (succeeds or fails Outdated)
     == (state.experiments.row(@id) is some(was) and can_lengthen(state, was, @extra, this_week))
   claim if succeeds {
@@ -176,7 +182,7 @@ pub fn ExtensionRequest.carry_out(
   self,
   edit state: State,
   this_week: Week,
-  plan: Plan?,
+  plan: ExtensionPlan?,
   digest: Text?,
 ) -> ExtensionView {
   claim identical(state, State { ..old state, experiments: state.experiments })

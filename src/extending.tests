@@ -12,7 +12,7 @@ fn book(edit state: State, id: Str, wish: Wish, earliest: Week) {
 }
 
 // An extension of the test "first" in week 0, as it was planned and previewed.
-data Planned { before: State, wanted: ExtensionRequest, plan: Plan?, moves: List<Move> }
+data Planned { before: State, wanted: ExtensionRequest, plan: ExtensionPlan?, moves: List<Move> }
 
 fn plan_among(wishes: [Wish], extra: RunWeeks, may_push: Bool) -> Planned {
   var before = State { settings: stored.Settings { buckets: 20, rest_weeks: 2 } }

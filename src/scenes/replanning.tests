@@ -5,7 +5,8 @@ import ./helpers/calendars {
   forecast, forecast_steadily, with_busy_calendar, with_four_parts, with_quiet_calendar,
 }
 import ./helpers/calls {
-  add_part, book, book_four, extend, not_before, path_of, preview, proposal, set_deadline,
+  add_part, book, book_four, extend, finish_by, not_before, path_of, preview, proposal,
+  set_deadline,
 }
 import ./helpers/dates { monday, sunday }
 import ./helpers/replies { expect_refusal, weeks_of }
@@ -33,6 +34,31 @@ fn amid_writes(write: fn(Int), call: fn() -> Reply) -> Reply {
 
   set_disk_fault(:ok)
   reply
+}
+
+// Makes a call while `write` is waiting for a slow disk, so that its first plan doesn't see that.
+fn just_after(write: fn() -> Reply, call: fn() -> Reply) -> Reply {
+  set_disk_fault(:slow(1s))
+  (_, reply) = tasks.all(write, () => {
+    wait(200ms)
+    call()
+  })
+
+  set_disk_fault(:ok)
+  reply
+}
+
+test "a request that's refused as it's planned is made if the reason has gone by its turn to write" {
+  with_busy_calendar(() => {
+    rita = hire("rita", "reviewer")
+    a = just_after(
+      () => rita.post("/parts", `{"name":"images"}`),
+      () => { book(rita, "images", 400_000, [finish_by(sunday(1))]) },
+    )
+
+    expect a.status() == 201
+    expect just_after(() => set_deadline(rita, a, none), () => extend(rita, a, 1)).status() == 200
+  })
 }
 
 test "bookings that outdate each other's plans are all made, and a retry repeats none" {

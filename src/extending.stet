@@ -5,7 +5,8 @@ import error
 import ./booking { Booking, can_both_stand, end_of, rest_end_of, RunWeeks }
 import ./extension_plans { ExtensionPlan }
 import ./extension_views { ExtensionView }
-import ./planner { Needs, Outdated, Supply }
+import ./planner { Needs, Supply }
+import ./replanning { Outdated }
 import ./slips { Reservation }
 import ./state as stored { Experiment, State }
 import ./weeks { Week }
@@ -98,12 +99,7 @@ pub fn ExtensionRequest.work_out(
   others = others_in_turn(state, @id, this_week)
   reservations = reservations_of(others)
   planned = plan else fail Outdated {}
-  outcomes = planned.outcomes_for(
-    extended.booking,
-    reservations,
-    state.supply(this_week),
-    @may_push,
-  ) else fail Outdated {}
+  outcomes = planned.revised(extended.booking, reservations, state.supply(this_week), @may_push)
   extension = Extension {
     id: @id,
     extended,

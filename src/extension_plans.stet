@@ -3,6 +3,7 @@ part proofs/extension_plans
 
 import ./booking { are_compatible, Booking, end_of }
 import ./planner { Needs, Supply }
+import ./replanning { Outdated }
 import ./slips { Reservation }
 import ./weeks { Week }
 
@@ -42,37 +43,39 @@ fn find_pusher(extended: Booking, from: Booking, ahead: [Booking?]) -> Int? {
   ahead.find_where(outcome => outcome is some(place) and not are_compatible(place, from))
 }
 
-// Returns what `slips.make_way` would now, or none if it would take a new plan to know. Those that
+// What `slips.make_way` would return now. It fails if it would take a new plan to know. Those that
 // move are where they were in line, so `pushers` still applies.
-pub fn ExtensionPlan.outcomes_for(
+pub fn ExtensionPlan.revised(
   self,
   extended: Booking,
   others: [Reservation],
   supply: Supply,
   may_push: Bool,
-) -> List<Booking?>? {
-  claim if result is some(outcomes) {
-    @supply == supply and slips.makes_way(extended, others, @supply, may_push, outcomes)
+) -> List<Booking?> {
+  claim if succeeds {
+    @supply == supply and slips.makes_way(extended, others, @supply, may_push, result)
   }
 
-  claim if @is_for(extended, others, supply, may_push) { result is not none }
+  claim if @is_for(extended, others, supply, may_push) { succeeds }
 
-  if @extended != extended or @supply != supply or @may_push != may_push { return none }
+  if @extended != extended or @supply != supply or @may_push != may_push { fail Outdated {} }
 
   // The back of the line starts once the moves have rested. It's neither pushed nor in their way.
   rested = @rested_by()
   front = (@others.find_last_where(other => other.booking.start < rested) else -1) + 1
-  if others.size < front { return none }
+  if others.size < front { fail Outdated {} }
   back = others[front..].map(other => other.booking)
-  if back.any(booked => booked.start < rested) { return none }
+  if back.any(booked => booked.start < rested) { fail Outdated {} }
   for turn in 0..front {
-    if not has_same_outcome(@others[turn], others[turn], @outcomes[turn], @supply) { return none }
+    if not has_same_outcome(@others[turn], others[turn], @outcomes[turn], @supply) {
+      fail Outdated {}
+    }
   }
 
   // Without pushing, one that has no room could take the place of one that has left the back.
   if not may_push and @outcomes.has(none) {
     remaining = Set.of(back)
-    if not @others[front..].all(other => remaining.has(other.booking)) { return none }
+    if not @others[front..].all(other => remaining.has(other.booking)) { fail Outdated {} }
   }
 
   outcomes = @outcomes[..front] + back.map(booked => some(booked))

@@ -8,8 +8,7 @@ import ./access { Reviewer }
 import ./booking { RunWeeks }
 import ./extending { ExtensionRequest }
 import ./extension_views { ExtensionView }
-import ./planner { Outdated }
-import ./replanning
+import ./replanning { Outdated }
 import ./state { database }
 import ./weeks
 

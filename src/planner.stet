@@ -32,9 +32,6 @@ pub fn Needs.allows_end(self, end: Week) -> Bool {
 // A week's searches are spread evenly over the buckets. A week with no forecast can't be booked.
 pub data Supply { buckets: BucketCount, forecast: Map<Week, Searches> }
 
-// What was planned ahead of a change no longer suits the calendar, and has to be planned again.
-pub data Outdated {}
-
 // Returns the booking that ends soonest, starts no sooner than `earliest` and suits `others`.
 pub fn find_booking(needs: Needs, earliest: Week, supply: Supply, others: [Booking]) -> Booking? {
   claim is_best_booking(result, needs, earliest, supply, others)
@@ -43,30 +40,8 @@ pub fn find_booking(needs: Needs, earliest: Week, supply: Supply, others: [Booki
   soonest_between(earliest, last_week, needs, earliest, supply, others)
 }
 
-// Trying this many weeks takes well under a second on any calendar, so a change can afford it.
-const resumed_weeks = 12
-
-// Does the rest of `find_booking`'s search, when it's known that no final week before `first_week`
-// will do. It fails if that would take more than a few weeks.
-pub fn resume_search(
-  first_week: Week,
-  needs: Needs,
-  earliest: Week,
-  supply: Supply,
-  others: [Booking],
-) -> Booking? {
-  proved require has_no_room_before(first_week, needs, earliest, supply, others)
-  claim if succeeds { is_best_booking(result, needs, earliest, supply, others) }
-
-  last_week = first_week + resumed_weeks - 1
-  found = soonest_between(first_week, last_week, needs, earliest, supply, others)
-  has_more = supply.forecast.keys().any(week => week > last_week and needs.allows_end(week + 1))
-  if found is none and has_more { fail Outdated {} }
-  found
-}
-
 // Tries each of these weeks in turn as a booking's final one.
-fn soonest_between(
+pub fn soonest_between(
   first_week: Week,
   last_week: Week,
   needs: Needs,

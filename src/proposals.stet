@@ -6,9 +6,9 @@ import server/http { Request, Response }
 import server/verbs { Verbs }
 import ./access { Engineer }
 import ./booking { Booking, can_both_stand, max_parts_per_test, Part, RunWeeks }
-import ./planner { GroupSize, Needs, Outdated, SampleSize }
 import ./booking_plans { BookingPlan }
-import ./replanning
+import ./planner { GroupSize, Needs, SampleSize }
+import ./replanning { Outdated }
 import ./state as stored { database, Experiment, Name, State }
 import ./views { BookingView }
 import ./weeks { Monday, Week }

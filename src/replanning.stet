@@ -8,6 +8,9 @@ import server/saved_state { Tx }
 // For the routes that plan. On a full calendar, hundreds of moves take several seconds.
 pub const options = http.Options { cpu: 60s, time_limit: 120s }
 
+// What was planned ahead of a change no longer suits the calendar, and has to be planned again.
+pub data Outdated {}
+
 // What a write fails with if its plan is outdated.
 pub fn start_over(edit tx: Tx) -> error.Error {
   tx.rollback()  // This lets the request write again.

@@ -18,6 +18,11 @@ pub data ExtensionRequest { id: Text, extra: RunWeeks, may_push: Bool }
 pub data Move { id: Text, experiment: Experiment, to: Experiment?, because_of: Text }
 pub data Extension { id: Text, extended: Experiment, moves: List<Move> }
 
+// What the test would become. This makes all of the refusals that don't depend on the moves.
+pub fn ExtensionRequest.extended(self, state: State, this_week: Week) -> Experiment {
+  lengthened(state, error.found(state.experiments.get(@id)), @extra, this_week)
+}
+
 fn lengthened(
   state: State,
   take experiment: Experiment,
@@ -61,21 +66,30 @@ fn lengthened(
   experiment
 }
 
-// The slow part of an extension. It's none if the test can't be extended at all.
-pub fn ExtensionRequest.plan(self, state: State, this_week: Week) -> ExtensionPlan? {
-  extended = lengthened(state, try state.experiments.get(@id), @extra, this_week) catch _ {
-    return none
-  }
-
+// The slow part of an extension.
+pub fn ExtensionRequest.plan(self, state: State, this_week: Week) -> ExtensionPlan {
+  extended = @extended(state, this_week)
   others = others_in_turn(state, @id, this_week)
   ExtensionPlan(extended.booking, reservations_of(others), state.supply(this_week), @may_push)
 }
 
-pub fn ExtensionRequest.work_out(
+// What the extension would do now. It's all that `work_out` makes of a new plan, so that function's
+// claims hold of it too.
+pub fn ExtensionRequest.preview(self, state: State, this_week: Week) -> Extension {
+  claim succeeds
+    == (state.experiments.row(@id) is some(was) and can_lengthen(state, was, @extra, this_week))
+
+  plan = @plan(state, this_week)
+  moves = moves_among(others_in_turn(state, @id, this_week), plan.outcomes, plan.pushers, @id)
+  Extension { id: @id, extended: @extended(state, this_week), moves }
+}
+
+// What the extension does, by a plan that was made earlier.
+fn ExtensionRequest.work_out(
   self,
   state: State,
   this_week: Week,
-  plan: ExtensionPlan?,
+  plan: ExtensionPlan,
 ) -> Extension {
   claim (succeeds or fails Outdated)
     == (state.experiments.row(@id) is some(was) and can_lengthen(state, was, @extra, this_week))
@@ -95,37 +109,39 @@ pub fn ExtensionRequest.work_out(
   claim if succeeds and @may_push { result.keeps_line(state, this_week) }
   claim if succeeds and not @may_push { result.misses_no_room(state, this_week) }
 
-  extended = lengthened(state, error.found(state.experiments.get(@id)), @extra, this_week)
+  extended = @extended(state, this_week)
   others = others_in_turn(state, @id, this_week)
   reservations = reservations_of(others)
-  planned = plan else fail Outdated {}
-  outcomes = planned.revised(extended.booking, reservations, state.supply(this_week), @may_push)
-  extension = Extension {
-    id: @id,
-    extended,
-    moves: moves_among(others, outcomes, planned.pushers, @id),
-  }
-
+  outcomes = plan.revised(extended.booking, reservations, state.supply(this_week), @may_push)
+  moves = moves_among(others, outcomes, plan.pushers, @id)
+  extension = Extension { id: @id, extended, moves }
   proof {
     if @may_push {
-      line_carries_over(state, extension, others, reservations, outcomes, planned.supply, this_week)
+      line_carries_over(state, extension, others, reservations, outcomes, plan.supply, this_week)
     } else {
-      gaps_carry_over(state, extension, others, reservations, outcomes, planned.supply, this_week)
+      gaps_carry_over(state, extension, others, reservations, outcomes, plan.supply, this_week)
     }
   }
 
   extension
 }
 
-fn reservations_of(others: [(Text, Experiment)]) -> List<Reservation> {
-  others.map(((_, other)) => Reservation { needs: other.needs, booking: other.booking })
-}
-
-// So an extension is only planned again if something has changed.
+// So an extension is only planned again if something has changed, and otherwise does exactly what
+// its preview showed.
 pub proof fn new_plan_is_current(wanted: ExtensionRequest, state: State, this_week: Week) {
   claim if wanted.plan(state, this_week) returns plan {
     not (wanted.work_out(state, this_week, plan) fails Outdated)
   }
+
+  claim if wanted.plan(state, this_week) returns plan
+      and wanted.work_out(state, this_week, plan) returns made
+      and wanted.preview(state, this_week) returns previewed {
+    made == previewed
+  }
+}
+
+fn reservations_of(others: [(Text, Experiment)]) -> List<Reservation> {
+  others.map(((_, other)) => Reservation { needs: other.needs, booking: other.booking })
 }
 
 // The line, which has every other experiment that holds buckets after this week. Ties go by id,
@@ -178,7 +194,7 @@ pub fn ExtensionRequest.carry_out(
   self,
   edit state: State,
   this_week: Week,
-  plan: ExtensionPlan?,
+  plan: ExtensionPlan,
   digest: Text?,
 ) -> ExtensionView {
   claim identical(state, State { ..old state, experiments: state.experiments })
@@ -194,7 +210,7 @@ pub fn ExtensionRequest.carry_out(
       }
   }
 
-  // `planned` and `shown` are what a preview with the same state and plan works out and shows.
+  // With a new plan, `planned` and `shown` are what a preview works out and shows.
   claim if @work_out(old state, this_week, plan) returns planned
       and extension_views.of_extension(old state, planned) returns shown {
     succeeds

@@ -12,7 +12,7 @@ fn book(edit state: State, id: Str, wish: Wish, earliest: Week) {
 }
 
 // An extension of the test "first" in week 0, as it was planned and previewed.
-data Planned { before: State, wanted: ExtensionRequest, plan: ExtensionPlan?, moves: List<Move> }
+data Planned { before: State, wanted: ExtensionRequest, plan: ExtensionPlan, moves: List<Move> }
 
 fn plan_among(wishes: [Wish], extra: RunWeeks, may_push: Bool) -> Planned {
   var before = State { settings: stored.Settings { buckets: 20, rest_weeks: 2 } }
@@ -22,17 +22,16 @@ fn plan_among(wishes: [Wish], extra: RunWeeks, may_push: Bool) -> Planned {
 
   wanted = ExtensionRequest { id: "first", extra, may_push }
   plan = wanted.plan(before, 0)
-  moves = wanted.work_out(before, 0, plan).moves
+  moves = wanted.preview(before, 0).moves
   Planned { before, wanted, plan, moves }
 }
 
-// Returns whether the plan is still used after an edit. If so, it has to do what a new one would.
+// Returns whether the plan is still used after an edit. If so, it has to match a new preview.
 fn Planned.survives(self, make_edit: fn(edit State)) -> Bool {
   var after = copy @before
   make_edit(edit after)
   made = @wanted.work_out(after, 0, @plan) catch Outdated(_) { return false }
-  new_plan = @wanted.plan(after, 0)
-  expect made == @wanted.work_out(after, 0, new_plan)
+  expect made == @wanted.preview(after, 0)
   true
 }
 

@@ -56,7 +56,7 @@ pub fn ExtensionPlan.revised(
     @supply == supply and slips.makes_way(extended, others, @supply, may_push, result)
   }
 
-  claim if @is_for(extended, others, supply, may_push) { succeeds }
+  claim if @is_for(extended, others, supply, may_push) { succeeds and result == @outcomes }
 
   if @extended != extended or @supply != supply or @may_push != may_push { fail Outdated {} }
 

@@ -8,7 +8,7 @@ import ./access { Reviewer }
 import ./booking { RunWeeks }
 import ./extending { ExtensionRequest }
 import ./extension_views { ExtensionView }
-import ./replanning { Outdated }
+import ./replanning
 import ./state { database }
 import ./weeks
 
@@ -27,11 +27,7 @@ fn preview(_: Reviewer, request: Request, id: Str, unread: Later<PreviewQuery>) 
   wanted = ExtensionRequest { id, extra: query.weeks, may_push: query.push }
   this_week = weeks.at(Clock.now())
   database.read(request, state => {
-    extension = wanted.work_out(state, this_week, wanted.plan(state, this_week)) catch Outdated(_) {
-      panic("the plan was made from this state")
-    }
-
-    extension_views.of_extension(state, extension)
+    extension_views.of_extension(state, wanted.preview(state, this_week))
   })
 }
 
@@ -41,18 +37,15 @@ fn extend(reviewer: Reviewer, request: Request, id: Str, unread: Later<Extension
   allow_only_params(request, [])
   body = unread.read()
   wanted = ExtensionRequest { id, extra: body.weeks, may_push: body.push }
-  replanning.until_current(() => {
-    this_week = weeks.at(Clock.now())
-    plan = database.read(request, state => wanted.plan(state, this_week))
-
-    database.write(request, reviewer.caller, (state, tx) => {
-      view = wanted.carry_out(edit state, weeks.at(tx.now), plan, body.digest) catch Outdated(_) {
-        fail replanning.start_over(edit tx)
-      }
-
-      http.json_of(200, view)
-    })
-  })
+  replanning.plan_and_save(
+    request,
+    reviewer.caller,
+    check: (state, this_week) => { _ = wanted.extended(state, this_week) },
+    plan: (state, this_week) => wanted.plan(state, this_week),
+    save: (state, tx, plan) => {
+      http.json_of(200, wanted.carry_out(edit state, weeks.at(tx.now), plan, body.digest))
+    },
+  )
 }
 
 // The server library skips a query parameter that a route doesn't read. Here it may have been meant

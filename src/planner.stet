@@ -285,7 +285,7 @@ pub spec fn is_as_good(found: Booking, rival: Booking) -> Bool {
 }
 
 // An earlier end wins, then sparing everyone, and then fewer buckets.
-spec fn is_preferred(found: Booking, rival: Booking, everyone: [Booking]) -> Bool {
+pub spec fn is_preferred(found: Booking, rival: Booking, everyone: [Booking]) -> Bool {
   if end_of(found) != end_of(rival) { return end_of(found) < end_of(rival) }
   spares = every other in everyone { can_both_stand(found, other) }
   rival_spares = every other in everyone { booking.share_nothing(rival, other) }

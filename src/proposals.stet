@@ -19,19 +19,17 @@ pub fn add_routes(edit router: http.Router<Text>) {
 }
 
 fn book(engineer: Engineer, request: Request, proposal: Proposal) -> Response {
-  replanning.until_current(() => {
-    planned_in = weeks.at(Clock.now())
-    plan = database.read(request, state => some(proposal.plan(state, planned_in)) catch _ { none })
-
-    database.write(request, engineer.caller, (state, tx) => {
+  replanning.plan_and_save(
+    request,
+    engineer.caller,
+    check: (state, _) => { _ = proposal.needs(state) },
+    plan: (state, this_week) => proposal.plan(state, this_week),
+    save: (state, tx, plan) => {
       (id, this_week) = (tx.new_id(), weeks.at(tx.now))
-      experiment = proposal.book(edit state, id, tx.user_id, this_week, plan) catch Outdated(_) {
-        fail replanning.start_over(edit tx)
-      }
-
+      experiment = proposal.book(edit state, id, tx.user_id, this_week, plan)
       http.json_of(201, views.of_experiment(state, id, experiment, this_week))
-    })
-  })
+    },
+  )
 }
 
 // Shows what a proposal would get now, and reserves nothing.
@@ -96,15 +94,14 @@ fn Proposal.plan(self, state: State, this_week: Week) -> BookingPlan {
   BookingPlan(@needs(state), earliest, state.supply(this_week), bookings_from(state, earliest))
 }
 
-// Books a proposal under a new id. `plan` is none if the proposal was invalid when it was
-// planned.
+// Books a proposal under a new id.
 fn Proposal.book(
   self,
   edit state: State,
   id: Str,
   owner: Str,
   this_week: Week,
-  plan: BookingPlan?,
+  plan: BookingPlan,
 ) -> Experiment {
   claim if succeeds {
     state.experiments.row(id) == result
@@ -133,8 +130,7 @@ fn Proposal.book(
   }
 
   needs = @needs(state)
-  found =
-    booking_from_plan(state, needs, @earliest(this_week), this_week, plan else fail Outdated {})
+  found = booking_from_plan(state, needs, @earliest(this_week), this_week, plan)
   experiment = Experiment { name: @name, owner, needs, booking: found }
   state.experiments.insert(id, experiment)
   experiment

@@ -1,12 +1,10 @@
 import tasks
-import server/saved_state
 
-// Plans for a second, and fails as the store does if the time is up. Otherwise it asks to start
-// over.
+// Plans for a second, and fails as the store does if the time is up. Otherwise its plan is
+// outdated.
 fn never_current() -> Response {
   if tasks.sleep(1s) is not :woke { fail error.unavailable("it ran out of time") }
-  var tx = saved_state.fake_tx("rita", Moment.epoch())
-  fail start_over(edit tx)
+  fail Outdated {}
 }
 
 test "a request that's held off until its time is up says that the calendar kept changing" {

@@ -62,18 +62,27 @@ fn keep_line(extended: Booking, others: [Reservation], supply: Supply) -> List<B
 
     if new_places.all(place => are_compatible(place, other.booking)) {
       prove is_fair_turn(extended, others, outcomes, other.booking, supply)
+      proof others_still_stand(extended, others, outcomes, other.booking)
       settled.push(other.booking)
       outcomes.push(other.booking)
       continue
     }
 
+    prove not can_stay(extended, others, outcomes, other.booking)
     outcome = planner.find_sparing(other.needs, other.booking.start, supply, settled, standing)
-    prove is_fair_turn(extended, others, outcomes, outcome, supply)
-    prove spares_if_it_can(extended, others, outcomes, outcome, supply)
+    proof preferred_place_is_fair(extended, others, outcomes, outcome, supply, settled, standing)
+    proof others_still_stand(extended, others, outcomes, outcome)
     if outcome is some(moved) {
       prove moved != other.booking
+      prove every place in settled { can_both_stand(moved, place) }
+      spec stood = standing
       standing.retain(booked => are_compatible(moved, booked))
       standing.push(moved)
+      prove every place: Booking {
+        standing.has(place)
+          == (place == moved or (stood.has(place) and can_both_stand(moved, place)))
+      }
+
       settled.push(moved)
       new_places.push(moved)
     }

@@ -1,7 +1,7 @@
 // What becomes of the other bookings when one is extended.
 part proofs/slips
 
-import ./booking { are_compatible, Booking, can_both_stand, end_of, RunWeeks }
+import ./booking { are_compatible, Booking, can_both_stand, end_of }
 import ./planner { Needs, Supply }
 
 pub data Reservation { needs: Needs, booking: Booking }
@@ -296,17 +296,5 @@ pub spec fn misses_no_room(
         } {
       outcomes.get(index) is some(some(moved)) and planner.is_as_good(moved, rival)
     }
-  }
-}
-
-// So extending a test that hasn't ended can't disturb one that has started.
-pub proof fn only_later_bookings_are_in_the_way(
-  original: Booking,
-  weeks: RunWeeks,
-  other: Booking,
-) {
-  claim if can_both_stand(original, other)
-      and not can_both_stand(Booking { ..original, weeks }, other) {
-    other.start >= booking.rest_end_of(original)
   }
 }

@@ -4,6 +4,8 @@
 None.
 
 ## Rules that must always hold
+src/rules.stet lists its guards by these numbers.
+
 1. An experiment that alters one of my parts never has one of my buckets, while mine runs or rests.
    I get my full rest whether or not I stopped.
 2. My treatment and comparison groups have the same number of buckets and the same dates, and no

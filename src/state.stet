@@ -17,6 +17,9 @@ pub Settings is Json
 pub type Name = Text
   where not it.is_blank() and it.size <= 200, "must be 1 to 200 bytes, and not blank"
 
+// Its parts and its length of rest are in both `needs` and `booking`. Whether two bookings clash
+// depends on those, and is judged from the bookings alone. A booking that slips is made again from
+// `needs` alone. So an edit has to change both, and `is_valid` says that they agree.
 pub data Experiment {
   name: Name,
   owner: Text,

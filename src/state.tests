@@ -361,3 +361,13 @@ test "there are at most 10,000 parts and 2,000 unfinished experiments" {
     for index in 0..9_999 + extra { state.parts.put("{index}", PartRecord { added_by: "bo" }) }
   })
 }
+
+test "a calendar that's over its quota can still have a test canceled, or its forecast changed" {
+  var before = sample_state(last_forecast: 30)
+  for index in 0..2_000 {
+    before.experiments.put("{index}", experiment_of("bo", "links", [8], 1 + 4 * index))
+  }
+
+  expect allows(before, "ann", :engineer, state => state.experiments.remove("booked"))
+  expect allows(before, "rita", :reviewer, state => state.forecast.put(1, 100))
+}

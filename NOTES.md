@@ -32,10 +32,7 @@ src/rules.stet lists its guards by these numbers.
 ## Other rules
 
 ### Booking
-- A booking starts next Monday at the soonest, and only runs in weeks that have a forecast. Its rest
-  may go past the forecast.
-- The comparison group rests too.
-- A resting experiment counts as overlapping, so an unrelated one may use its buckets only evenly.
+- A booking only runs in weeks that have a forecast, but its rest may go past them.
 - Every bucket is taken to get the same share of a week's searches.
 - Buckets are numbered from 0 and booked as twins (0 with 1, 2 with 3), one twin in each group.
 - Unused buckets are booked before shared ones. Shared ones come two at a time, so a group may get
@@ -49,16 +46,15 @@ src/rules.stet lists its guards by these numbers.
 - Canceling deletes an experiment, and moves no other forward.
 - A stop keeps the test's `searches`, moves no other test, and can't be undone. In the last week it
   changes no date, but still rules out an extension.
-- A deadline can be changed until the test's last week is over, even if it was stopped. A change
-  that leaves out `finish_by` gets 400.
+- A change of deadline that leaves out `finish_by` gets 400.
 - A name that no part could have, such as `Links`, counts as unregistered when it's added to a test.
   A body with no `name` gets 400 before the test is looked up.
 - `part_conflict` comes after a part's other refusals.
 
 ### Extending
 - A test that isn't stopped can be extended until its last week is over, even by too little to make
-  up a shortfall. It keeps its buckets. Its limits on length rise to match, so it keeps the extension
-  if it slips later.
+  up a shortfall. It keeps its buckets. Its limits on length rise to match, so it keeps the
+  extension if it slips later.
 - An extension multiplies `searches` by the new length over the old, and rounds up. That's capped at
   the longer booking's `expected_searches`, but `searches` never falls.
 - A booking that has to move may get other buckets on the same dates, or another size and length
@@ -67,8 +63,8 @@ src/rules.stet lists its guards by these numbers.
   win. It tries to spare those who clash with neither the longer test nor a move that's settled
   before its own. If it can't spare them all, it doesn't try to push the fewest, or to avoid those
   with deadlines.
-- Rule 9 takes the new places of those ahead of me as given. One of them may choose its buckets so as
-  to spare one behind me, even if those are the buckets that I needed.
+- Rule 9 takes the new places of those ahead of me as given. One of them may choose its buckets so
+  as to spare one behind me, even if those are the buckets that I needed.
 - A move changes `slipped_by` if it changes either the start or the end.
 - An extension is planned again if the calendar changes before it's saved, unless the change is to a
   deadline that leaves its moves as they are, or to a booking that starts after they and the longer
@@ -80,14 +76,11 @@ src/rules.stet lists its guards by these numbers.
 - A new length of rest doesn't apply to what's already booked, even if it hasn't started.
 - The number of buckets can't change while there's any experiment. Finished ones are kept, so it's
   fixed for good once the first has started.
-- A new forecast moves no booking, but changes its `expected_searches` and its `shortfall`. `short`
-  includes the tests that were short already.
+- A new forecast moves no booking, but changes its `expected_searches` and its `shortfall`.
 - A part stays registered.
-- The limits are 1,000 buckets, 156 weeks of forecast ahead or of one test, 52 weeks of rest, 10^12
-  searches a week, 10,000 parts and 2,000 unfinished experiments.
 
 ### Accounts
 - Members are listed in the order that they joined, outsiders included.
 - An admin can't change an admin's role, so can't be removed.
-- An account whose password is lost can't be recovered, even if a thief changed it. An admin can make
-  it an outsider, unless it's an admin's, and its owner joins again under another name.
+- An account whose password is lost can't be recovered, even if a thief changed it. An admin can
+  make it an outsider, unless it's an admin's, and its owner joins again under another name.

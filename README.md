@@ -256,9 +256,9 @@ The numbers are those of the rules in [NOTES.md](NOTES.md).
 
 ### Proved of the service's decisions
 
-- A proposal is saved with the parts, searches, limits and dates that it asked for. If it could fit
-  on buckets that nobody else holds, it gets a place that ends at least as soon, unless it has to be
-  planned again.
+- A proposal is saved with the parts, searches, limits and deadline that it asked for, and starts no
+  sooner than its `not_before`. If it could fit on buckets that nobody else holds, a place is found
+  that ends at least as soon, unless it has to be planned again.
 - A booking that slips ends no later than it could, from its old start onward, on buckets that the
   longer test and those ahead of it don't hold. With pushing off, that only goes for buckets that
   nobody else holds. (9)
